@@ -1,0 +1,38 @@
+// These tests run the real server on a simulated network, disk and clock.
+import json
+import server/scenarios { Reply, TestClient, anonymous, as_user, day, kill, start, wait }
+import ./samples { sample_lift }
+
+fn with_server(scene: fn()) {
+  attendant = ["ATTENDANT_NAME=sato", "ATTENDANT_PASSWORD=sato password"]
+  scenarios.run(main, settings: attendant, scene)
+}
+
+fn sign_up(name: Str) -> TestClient {
+  as_user(name).with_login(anonymous().post("/join", "name={name}&password={name}+password", :form))
+}
+
+fn log_in(name: Str) -> TestClient {
+  as_user(name)
+    .with_login(anonymous().post("/login", "name={name}&password={name}+password", :form))
+}
+
+test "only the attendant records the lift, and its speeds have to make sense" with scenarios {
+  with_server(() => {
+    (sato, lift) = (log_in("sato"), json.encode(sample_lift))
+    expect anonymous().put("/lift", lift).status() == 401
+    expect sign_up("ann").put("/lift", lift).status() == 403
+    expect sato.put("/lift", lift.replace("500", "0")).status() == 400
+    expect sato.put("/lift", lift.replace("500", "1001")).status() == 400
+    expect sato.put("/lift", lift).int_at("loaded_mm_per_second") == 500
+  })
+}
+
+test "an old session needs the password to delete the account" with scenarios {
+  with_server(() => {
+    ann = sign_up("ann")
+    wait(day)
+    expect ann.delete("/me").status() == 403
+    expect ann.call("DELETE", "/me", `{"password":"ann password"}`).status() == 204
+  })
+}

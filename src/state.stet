@@ -1,0 +1,27 @@
+// The stored data, and the rules that every change to it has to pass.
+import server/saved_state { Tx }
+import server/store
+import ./tower { Tower }
+
+// The role of the account that ATTENDANT_NAME creates. Residents have role 0.
+pub const attendant_role = 1
+
+// There's no tower until the attendant has recorded its lift.
+pub type State { pub tower: Tower? = none }
+pub State is store.Tables
+
+pub const database = saved_state.Database<State>.new()
+
+pub State is saved_state.Stored {
+  keeps_members = true
+
+  fn rules(before: State, after: State, edit tx: Tx) {
+    State { tower } = after  // A new field won't compile until it's listed here.
+
+    is_same_tower = tower?.lift == before.tower?.lift
+    tx.guard_rule(
+      "only the attendant changes the tower",
+      tx.role >= attendant_role or is_same_tower,
+    )
+  }
+}

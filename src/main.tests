@@ -1,7 +1,7 @@
 // These tests run the real server on a simulated network, disk and clock.
 import json
 import server/scenarios { Reply, TestClient, anonymous, as_user, day, kill, start, wait }
-import ./samples { sample_lift }
+import ./samples { sample_lift, sample_shelf }
 
 fn with_server(scene: fn()) {
   attendant = ["ATTENDANT_NAME=sato", "ATTENDANT_PASSWORD=sato password"]
@@ -25,6 +25,25 @@ test "only the attendant records the lift, and its speeds have to make sense" wi
     expect sato.put("/lift", lift.replace("500", "0")).status() == 400
     expect sato.put("/lift", lift.replace("500", "1001")).status() == 400
     expect sato.put("/lift", lift).int_at("loaded_mm_per_second") == 500
+  })
+}
+
+test "shelves are recorded once there's a lift, and survive a crash" with scenarios {
+  with_server(() => {
+    sato = log_in("sato")
+    expect sato.put("/shelves/1", json.encode(sample_shelf(1))).text_at("error") == "no_lift"
+    expect sato.put("/lift", json.encode(sample_lift)).status() == 200
+    for level in [3, 1, 2] {
+      expect sato.put("/shelves/{level}", json.encode(sample_shelf(level))).status() == 200
+    }
+
+    expect sato.delete("/shelves/2").status() == 204
+    expect sato.delete("/shelves/2").status() == 404
+    kill()
+    start([])
+    tower = sato.get("/tower")
+    expect tower.int_at("shelves.size") == 2
+    expect tower.json_at("shelves.1") == `{"number":3,"elevation_mm":6000,"max_height_mm":1550}`
   })
 }
 

@@ -1,6 +1,7 @@
 // The stored data, and the rules that every change to it has to pass.
 import server/saved_state { Tx }
 import server/store
+import ./refusal { Refusal }
 import ./tower { Tower }
 
 // The role of the account that ATTENDANT_NAME creates. Residents have role 0.
@@ -12,13 +13,24 @@ pub State is store.Tables
 
 pub const database = saved_state.Database<State>.new()
 
+pub fn State.read_tower(self) -> Tower { @tower else fail Refusal.no_lift.to_error() }
+
+// Returns the tower as the change leaves it.
+pub fn State.change_tower(edit self, change: fn(edit Tower) fails Refusal) -> Tower {
+  var tower = @read_tower()
+  change(edit tower) catch refusal { fail refusal.to_error() }
+  @tower = tower
+  tower
+}
+
 pub State is saved_state.Stored {
   keeps_members = true
 
   fn rules(before: State, after: State, edit tx: Tx) {
     State { tower } = after  // A new field won't compile until it's listed here.
 
-    is_same_tower = tower?.lift == before.tower?.lift
+    is_same_tower =
+      tower?.lift == before.tower?.lift and tower?.layout.shelves == before.tower?.layout.shelves
     tx.guard_rule(
       "only the attendant changes the tower",
       tx.role >= attendant_role or is_same_tower,

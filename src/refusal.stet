@@ -1,0 +1,10 @@
+// Why the tower can't do what it was asked. A case's name is the error code that a client sees.
+import error
+
+pub table Refusal  | status: u16 | message: Literal {
+  no_lift          | 409         | "the attendant hasn't recorded the lift yet"
+  no_such_shelf    | 404         | "the tower has no such shelf"
+  too_many_shelves | 409         | "a tower has at most 200 shelves"
+}
+
+pub fn Refusal.to_error(self) -> error.Error { error.new(@status, "{@message}", code: "{self}") }

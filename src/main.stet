@@ -9,12 +9,14 @@ import server/http
 import server/members
 import server/saved_state
 import ./accounts
+import ./car_routes
 import ./state { attendant_role, database }
 import ./tower_routes
 
 fn add_routes(edit router: http.Router<Text>) {
   accounts.add_routes(edit router)
   tower_routes.add_routes(edit router)
+  car_routes.add_routes(edit router)
   router.health("/healthz", () => true)
 }
 

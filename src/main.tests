@@ -1,7 +1,7 @@
 // These tests run the real server on a simulated network, disk and clock.
 import json
 import server/scenarios { Reply, TestClient, anonymous, as_user, day, kill, start, wait }
-import ./samples { sample_lift, sample_shelf }
+import ./samples { sample_lift, sample_shelf, sedan }
 
 fn with_server(scene: fn()) {
   attendant = ["ATTENDANT_NAME=sato", "ATTENDANT_PASSWORD=sato password"]
@@ -15,6 +15,29 @@ fn sign_up(name: Str) -> TestClient {
 fn log_in(name: Str) -> TestClient {
   as_user(name)
     .with_login(anonymous().post("/login", "name={name}&password={name}+password", :form))
+}
+
+// Records a tower of 20 levels, and returns the attendant.
+fn build_tower() -> TestClient {
+  sato = log_in("sato")
+  expect sato.put("/lift", json.encode(sample_lift)).status() == 200
+  for level in 1..=20 {
+    expect sato.put("/shelves/{level}", json.encode(sample_shelf(level))).status() == 200
+  }
+
+  sato
+}
+
+fn register(attendant: TestClient, resident: Str, car: Int, shelf: Int) -> Reply {
+  fields = json.object().put("number", car).put("resident", resident).put("height_mm", sedan)
+  attendant.post("/cars", fields.put("shelf", shelf).finish())
+}
+
+// Signs up a resident, whose car has the same number as the shelf that it's on.
+fn move_in(attendant: TestClient, name: Str, car: Int) -> TestClient {
+  resident = sign_up(name)
+  expect register(attendant, name, car, shelf: car).status() == 201
+  resident
 }
 
 test "only the attendant records the lift, and its speeds have to make sense" with scenarios {
@@ -44,6 +67,27 @@ test "shelves are recorded once there's a lift, and survive a crash" with scenar
     tower = sato.get("/tower")
     expect tower.int_at("shelves.size") == 2
     expect tower.json_at("shelves.1") == `{"number":3,"elevation_mm":6000,"max_height_mm":1550}`
+  })
+}
+
+test "a car is seen by its resident and the attendant, and by nobody else" with scenarios {
+  with_server(() => {
+    sato = build_tower()
+    (ann, bo) = (move_in(sato, "ann", 19), move_in(sato, "bo", 20))
+    expect ann.get("/cars/19").body == `{"number":19,"height_mm":1550,"place":"shelf","shelf":19}`
+    expect bo.get("/cars/19").body == bo.get("/cars/18").body
+    expect bo.get("/cars/19").status() == 404
+    expect bo.get("/cars").int_at("cars.size") == 1 and sato.get("/cars").int_at("cars.size") == 2
+    expect sato.get("/tower").int_at("shelves.18.car") == 19
+
+    expect register(ann, "ann", 1, shelf: 1).status() == 403
+    expect register(sato, "nobody", 1, shelf: 1).text_at("field") == "resident"
+    expect register(sato, "ann", 1, shelf: 20).text_at("error") == "shelf_taken"
+
+    expect ann.delete("/cars/19").status() == 403
+    expect sato.delete("/cars/19").status() == 204
+    expect register(sato, "bo", 19, shelf: 19).status() == 201
+    expect ann.get("/cars/19").status() == 404
   })
 }
 

@@ -5,6 +5,11 @@ pub table Refusal  | status: u16 | message: Literal {
   no_lift          | 409         | "the attendant hasn't recorded the lift yet"
   no_such_shelf    | 404         | "the tower has no such shelf"
   too_many_shelves | 409         | "a tower has at most 200 shelves"
+  shelf_taken      | 409         | "a car has that shelf"
+  too_tall         | 409         | "the car is too tall for that shelf"
+  no_such_car      | 404         | "there's no such car"
+  number_taken     | 409         | "another car has that number"
+  no_room          | 409         | "a car that's out would have no shelf to come home to"
 }
 
 pub fn Refusal.to_error(self) -> error.Error { error.new(@status, "{@message}", code: "{self}") }

@@ -1,6 +1,7 @@
 // A sample tower for the tests.
 import ./layout { Height, Shelf }
 import ./lift { Lift }
+import ./tower { Tower }
 
 pub const sample_lift = Lift {
   loaded_mm_per_second: 500,
@@ -14,4 +15,12 @@ pub const sedan = 1_550
 // Shelves are 2 m apart, so each level is 4 s with a car and 2 s without.
 pub fn sample_shelf(level: Int, max_height_mm: Height = sedan) -> Shelf {
   Shelf { elevation_mm: 2_000 * level, max_height_mm }
+}
+
+// Shelf n is on level n. The cars are sedans, and are numbered from 1.
+pub fn sample_tower(levels: Int, cars_on: [Int]) -> Tower {
+  var tower = Tower(sample_lift)
+  for level in 1..=levels { tower.set_shelf(level, sample_shelf(level)) }
+  for i, shelf in cars_on { tower.add_car(i + 1, sedan, shelf) }
+  tower
 }

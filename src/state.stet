@@ -1,14 +1,18 @@
 // The stored data, and the rules that every change to it has to pass.
 import server/saved_state { Tx }
 import server/store
+import ./layout { CarNumber }
 import ./refusal { Refusal }
 import ./tower { Tower }
 
 // The role of the account that ATTENDANT_NAME creates. Residents have role 0.
 pub const attendant_role = 1
 
-// There's no tower until the attendant has recorded its lift.
-pub type State { pub tower: Tower? = none }
+pub type State {
+  pub tower: Tower? = none,  // There's none until the attendant has recorded its lift.
+  pub owners: store.Table<CarNumber, Text> = store.Table(),  // each car's resident, by member id
+}
+
 pub State is store.Tables
 
 pub const database = saved_state.Database<State>.new()
@@ -27,13 +31,19 @@ pub State is saved_state.Stored {
   keeps_members = true
 
   fn rules(before: State, after: State, edit tx: Tx) {
-    State { tower } = after  // A new field won't compile until it's listed here.
+    State { tower, owners } = after  // A new field won't compile until it's listed here.
 
-    is_same_tower =
-      tower?.lift == before.tower?.lift and tower?.layout.shelves == before.tower?.layout.shelves
+    is_same_tower = tower?.lift == before.tower?.lift
+      and tower?.layout.shelves == before.tower?.layout.shelves
+      and owners.all_changes(before.owners, (_, _, _) => false)
     tx.guard_rule(
       "only the attendant changes the tower",
       tx.role >= attendant_role or is_same_tower,
     )
+
+    some(current) = tower else return
+    is_owned = owners.all().keys() == current.layout.cars.keys().sorted()
+    tx.guard_rule("each registered car has an owner, and no other does", is_owned)
+    tx.guard_rule("there's a shelf for every car", current.layout.has_room_for_all())
   }
 }

@@ -1,22 +1,34 @@
 // These tests break each rule in `State.rules` on purpose. The routes never do, so nothing else
 // would notice if a rule were weakened or removed.
 import ./lift { Lift }
-import ./samples { sample_lift, sample_shelf }
+import ./samples { sample_lift, sample_shelf, sample_tower, sedan }
 
-// Returns whether the rules let a resident make this edit.
-fn resident_may(make_edit: fn(edit State)) -> Bool {
-  before = State { tower: Tower(sample_lift) }
-  var after = copy before, tx = saved_state.fake_tx("ann", Moment.epoch())
+// Returns the rule that this edit breaks, starting from a tower in which Ann has car 1.
+fn broken_rule(role: Int, make_edit: fn(edit State)) -> Text? {
+  var before = State { tower: sample_tower(3, cars_on: [3]) }
+  before.owners.insert(1, "ann")
+  var after = copy before, tx = saved_state.fake_tx("ann", Moment.epoch(), role)
   make_edit(edit after)
   saved_state.run_rules(before, after, edit tx)
-  tx.broken_rule is none
+  tx.broken_rule.map(broken => "{broken.text()}")
+}
+
+fn change(edit state: State, make_edit: fn(edit Tower) fails Refusal) {
+  _ = state.change_tower(make_edit)
 }
 
 test "only the attendant changes the tower" {
-  expect resident_may(_ => {})
-  expect not resident_may(state => state.tower = none)
-  expect not resident_may(state => state.tower = Tower(Lift { ..sample_lift, transfer_seconds: 1 }))
-  expect not resident_may(state => {
-    _ = state.change_tower(tower => tower.set_shelf(9, sample_shelf(9)))
-  })
+  role = each(0, attendant_role)
+  rule: Text? = if role == 0 { "only the attendant changes the tower" } else { none }
+  faster = Lift { ..sample_lift, transfer_seconds: 1 }
+  expect broken_rule(role, _ => {}) is none
+  expect broken_rule(role, state => change(edit state, tower => tower.set_lift(faster))) == rule
+  expect broken_rule(role, state => change(edit state, tower => tower.remove_shelf(1))) == rule
+  expect broken_rule(role, state => state.owners.put(1, "bo")) == rule
+}
+
+test "each registered car has an owner, and no other does" {
+  rule = "each registered car has an owner, and no other does"
+  expect broken_rule(attendant_role, state => state.owners.insert(2, "bo")) == rule
+  expect broken_rule(attendant_role, state => state.owners.remove(1)) == rule
 }

@@ -1,0 +1,34 @@
+// What the lift can do, and how long each thing takes.
+import ./layout { CarNumber, ShelfNumber }
+import ./lift { Elevation, Lift, travel_seconds }
+
+// Whole seconds since 1970, up to the end of the year 9999.
+pub type Time = Int where 0 <= it <= 253_402_300_799
+
+pub type Action =
+  | empty
+  | fetch(car: CarNumber, from: ShelfNumber)  // down to the entrance
+  | hand_over(car: CarNumber)  // The lift waits while the driver drives out.
+  | put_back(car: CarNumber, to: ShelfNumber)  // up again, since its driver isn't there
+  | park(car: CarNumber, to: ShelfNumber)  // The driver drives in, and then the car goes up.
+  | lower(car: CarNumber, from: ShelfNumber, to: ShelfNumber)  // ahead of its pickup
+
+pub fn Action.car(self) -> CarNumber? {
+  match self {
+    :empty => none
+    :fetch(car, _) | :hand_over(car) | :put_back(car, _) | :park(car, _) | :lower(car, _, _) => car
+  }
+}
+
+pub fn Action.seconds(self, lift: Lift, from: Elevation, to: Elevation) -> Int {
+  loaded = travel_seconds(from, to, lift.loaded_mm_per_second)
+  match self {
+    :empty => travel_seconds(from, to, lift.empty_mm_per_second)
+    :fetch(_, _) | :put_back(_, _) => loaded + lift.transfer_seconds
+    :hand_over(_) => loaded + lift.boarding_seconds
+    :park(_, _) => lift.boarding_seconds + loaded + lift.transfer_seconds
+    :lower(_, _, _) => lift.transfer_seconds + loaded + lift.transfer_seconds
+  }
+}
+
+pub data Movement { action: Action, from: Elevation, to: Elevation, start: Time, end: Time }

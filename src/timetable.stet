@@ -1,0 +1,87 @@
+// The movements that the lift has yet to begin. Code elsewhere says what the lift should do, and
+// this module adds the empty journeys and works out the times.
+import server/store
+import ./lift { Elevation, Lift, travel_seconds }
+import ./movement { Action, Movement, Time }
+
+pub type Timetable {
+  pub readonly lift: Lift,
+
+  // Where and when the lift is free, before the first of the movements.
+  first_stop: Elevation = 0,
+  free_from: Time = 0,
+  pub readonly movements: List<Movement> = [],
+}
+  // The lift does one thing at a time, and sets off from where it stopped.
+  claim if @movements.size > 0 {
+    @movements[0].from == @first_stop and @movements[0].start >= @free_from
+  }
+  claim every i in 1..@movements.size {
+    @movements[i].from == @movements[i - 1].to and @movements[i].start >= @movements[i - 1].end
+  }
+  // Each movement has the time that it takes.
+  claim every step in @movements {
+    step.end - step.start >= step.action.seconds(@lift, step.from, step.to)
+  }
+  // No movement is faster than the lift, whether it's loaded or empty.
+  claim every step in @movements {
+    (step.end - step.start) * top_speed(@lift, step.action) >= (step.to - step.from).abs()
+  }
+
+pub Timetable is store.Row
+pub Timetable is Equal
+
+fn top_speed(lift: Lift, action: Action) -> Int {
+  if action is :empty { lift.empty_mm_per_second } else { lift.loaded_mm_per_second }
+}
+
+// The lift starts at the entrance.
+pub fn Timetable.new(lift: Lift) -> Timetable { Timetable { lift } }
+
+// An empty timetable that begins where and when this one does.
+pub fn Timetable.cleared(self, lift: Lift) -> Timetable {
+  Timetable { lift, first_stop: @first_stop, free_from: @free_from }
+}
+
+fn Timetable.last_stop(self) -> Elevation { @movements.last()?.to else @first_stop }
+
+pub fn Timetable.free_at(self) -> Time { @movements.last()?.end else @free_from }
+
+// The earliest that the lift can be there, after all its movements.
+pub fn Timetable.arrival_at(self, elevation: Elevation) -> Time {
+  @free_at() + travel_seconds(@last_stop(), elevation, @lift.empty_mm_per_second)
+}
+
+// Adds a movement, which starts as soon as it can from `not_before` on. The lift sets off for it at
+// the last moment, so that until then it's free for something else.
+pub fn Timetable.add(edit self, action: Action, from: Elevation, to: Elevation, not_before: Int) {
+  start: Time = max(not_before, @arrival_at(from))
+  stop = @last_stop()
+  if stop != from {
+    leaves = start - travel_seconds(stop, from, @lift.empty_mm_per_second)
+    @movements.push(Movement { action: :empty, from: stop, to: from, start: leaves, end: start })
+  }
+
+  @movements.push(Movement {
+    action,
+    from,
+    to,
+    start,
+    end: start + action.seconds(@lift, from, to),
+  })
+}
+
+// Keeps the lift from anything more until `time`, by drawing out its last movement if it has one.
+pub fn Timetable.hold_until(edit self, time: Time) {
+  if time <= @free_at() { return }
+  if @movements.is_empty() { @free_from = time } else { @movements[@movements.size - 1].end = time }
+}
+
+// Takes off the first movement, which the lift has begun. It can't be changed from now on.
+pub fn Timetable.begin_first(edit self) {
+  require not @movements.is_empty()
+
+  first = @movements.remove(0)
+  @first_stop = first.to
+  @free_from = first.end
+}

@@ -2,6 +2,7 @@
 import json { Json }
 import server/store
 import ./lift { Elevation }
+import ./movement { Action }
 import ./refusal { Refusal }
 
 // A real tower has a few dozen for each lift.
@@ -18,7 +19,8 @@ pub type Height = Int where 1 <= it <= 10_000
 pub data Shelf { elevation_mm: Elevation, max_height_mm: Height }
 pub Shelf is Json
 
-pub type Place = outside | shelf(ShelfNumber)
+// A car that has been fetched keeps its shelf until it's driven away, so it can always be put back.
+pub type Place = outside | shelf(ShelfNumber) | entrance(from: ShelfNumber)
 
 pub data Car { height_mm: Height, place: Place }
 
@@ -26,7 +28,7 @@ pub data Car { height_mm: Height, place: Place }
 pub fn Car.shelf(self) -> ShelfNumber? {
   match @place {
     :outside => none
-    :shelf(number) => number
+    :shelf(number) | :entrance(number) => number
   }
 }
 
@@ -47,6 +49,13 @@ pub type Layout {
       a == b or first.shelf() is none or first.shelf() != second.shelf()
     }
   }
+  // The entrance holds one car.
+  // allow(slow-guard): as above.
+  claim every a, first in @cars {
+    every b, second in @cars {
+      a == b or first.place is not :entrance(_) or second.place is not :entrance(_)
+    }
+  }
 
 pub Layout is store.Row
 pub Layout is Equal
@@ -55,6 +64,15 @@ pub fn Layout.new() -> Layout { Layout {} }
 
 pub fn Layout.is_taken(self, shelf: ShelfNumber) -> Bool {
   @cars.any((_, car) => car.shelf() == shelf)
+}
+
+// The car that's at the entrance. It's standing on the lift.
+pub fn Layout.car_at_entrance(self) -> CarNumber? {
+  for number, car in @cars {
+    if car.place is :entrance(_) { return number }
+  }
+
+  none
 }
 
 // Why a car of this height can't be put on the shelf.
@@ -107,4 +125,38 @@ pub fn Layout.add_car(edit self, number: CarNumber, height_mm: Height, shelf: Sh
 
 pub fn Layout.remove_car(edit self, number: CarNumber) {
   if @cars.swap_remove(number) is none { fail Refusal.no_such_car }
+}
+
+// Moves a car as the action says. Returns false, and changes nothing, if that can't be done.
+pub fn Layout.apply(edit self, action: Action) -> Bool {
+  // No car appears, vanishes or changes its height, and only the one that's carried moves.
+  claim every number: CarNumber {
+    @cars.get(number)?.height_mm == (old @cars).get(number)?.height_mm
+  }
+
+  claim every number: CarNumber {
+    if not result or action.car() != number { @cars.get(number) == (old @cars).get(number) }
+  }
+
+  if @cars.any((number, car) => car.place is :entrance(_) and action.car() != number) {
+    return false
+  }
+
+  number = action.car() else return true
+  car = @cars.get(number) else return false
+  place = @place_after(car, action) else return false
+  @cars[number] = Car { ..car, place }
+  true
+}
+
+fn Layout.place_after(self, car: Car, action: Action) -> Place? {
+  match (car.place, action) {
+    (:shelf(on), :fetch(_, from)) if on == from => :entrance(on)
+    (:entrance(_), :hand_over(_)) => :outside
+    (:entrance(from), :put_back(_, to)) if from == to => :shelf(to)
+    (:outside, :park(_, to)) if @shelf_refusal(to, car.height_mm) is none => :shelf(to)
+    (:shelf(on), :lower(_, from, to)) if on == from and @shelf_refusal(to, car.height_mm) is none =>
+      :shelf(to)
+    else => none
+  }
 }

@@ -22,7 +22,7 @@ pub fn of_tower(tower: Tower) -> TowerView {
   TowerView { lift: tower.lift, shelves: shelves.sorted_by(shelf => shelf.number) }
 }
 
-pub type Whereabouts = away | shelf
+pub type Whereabouts = away | shelf | entrance
 
 pub data CarView { number: CarNumber, height_mm: Int, place: Whereabouts, shelf: ShelfNumber? }
 pub CarView is Json
@@ -32,6 +32,7 @@ pub fn of_car(tower: Tower, number: CarNumber) -> CarView {
   place: Whereabouts = match car.place {
     :outside => :away
     :shelf(_) => :shelf
+    :entrance(_) => :entrance
   }
 
   CarView { number, height_mm: car.height_mm, place, shelf: car.shelf() }

@@ -1,0 +1,67 @@
+import ./movement { Action }
+import ./samples { sample_shelf, sedan }
+
+// Sedans 1 and 2 are on shelves 2 and 3. Minivan 3 is out, and fits only shelf 1. Shelf 4 is spare.
+fn start() -> Layout {
+  var layout = Layout()
+  layout.set_shelf(1, sample_shelf(1, 2_000))
+  for level in 2..=4 { layout.set_shelf(level, sample_shelf(level)) }
+  layout.add_car(1, sedan, 2)
+  layout.add_car(2, sedan, 3)
+  layout.add_car(3, 2_000, none)
+  layout
+}
+
+fn step(action: Action, from_level: Int, to_level: Int) -> Movement {
+  Movement { action, from: 2_000 * from_level, to: 2_000 * to_level, start: 100, end: 200 }
+}
+
+test "fair movements pass" {
+  expect is_possible(start(), [
+    step(:park(3, 1), 0, 1),
+    step(:lower(2, 3, 4), 3, 4),
+    step(:fetch(1, 2), 2, 0),
+    step(:put_back(1, 2), 0, 2),
+    step(:empty, 2, 4),
+    step(:fetch(2, 4), 4, 0),
+    step(:hand_over(2), 0, 0),
+  ])
+}
+
+test "a car can't go to a shelf that's taken, too low, missing or needed for a car that's out" {
+  expect not is_possible(start(), [step(:lower(2, 3, 2), 3, 2)])
+  expect not is_possible(start(), [step(:park(3, 4), 0, 4)])
+  expect not is_possible(start(), [step(:lower(2, 3, 5), 3, 5)])
+  expect not is_possible(start(), [step(:lower(2, 3, 1), 3, 1), step(:lower(2, 1, 3), 1, 3)])
+}
+
+test "a car can't be taken from where it isn't" {
+  expect not is_possible(start(), [step(:fetch(1, 3), 3, 0), step(:hand_over(1), 0, 0)])
+  expect not is_possible(start(), [step(:lower(1, 3, 4), 3, 4)])
+  expect not is_possible(start(), [step(:hand_over(1), 0, 0)])
+  expect not is_possible(start(), [step(:put_back(1, 2), 0, 2)])
+  expect not is_possible(start(), [step(:park(1, 4), 0, 4)])
+}
+
+test "the lift does nothing else until it's rid of the car that it fetched" {
+  (fetch, hand_over) = (step(:fetch(1, 2), 2, 0), step(:hand_over(1), 0, 0))
+  expect not is_possible(start(), [fetch])
+  expect not is_possible(start(), [fetch, step(:empty, 0, 1), hand_over])
+  expect not is_possible(start(), [fetch, step(:park(3, 1), 0, 1), hand_over])
+}
+
+test "a movement has to be timed for its real journey" {
+  expect not is_possible(start(), [step(:fetch(1, 2), 1, 0), step(:hand_over(1), 0, 0)])
+  expect not is_possible(start(), [step(:fetch(1, 2), 2, 1), step(:hand_over(1), 0, 0)])
+  expect not is_possible(start(), [step(:fetch(1, 2), 2, 0), step(:hand_over(1), 1, 1)])
+  expect not is_possible(start(), [step(:park(3, 1), 0, 0)])
+  expect not is_possible(start(), [step(:lower(2, 3, 4), 3, 3)])
+}
+
+test "a promise is kept only by handing over that car at that time" {
+  movements = [step(:fetch(1, 2), 2, 0), step(:hand_over(1), 0, 0)]
+  expect keeps_promises(movements, [Pickup { car: 1, wanted: 0, promised: 100 }])
+  expect not keeps_promises(movements, [Pickup { car: 1, wanted: 0, promised: 99 }])
+  expect not keeps_promises(movements, [Pickup { car: 2, wanted: 0, promised: 100 }])
+  expect not keeps_promises(movements, [])
+}

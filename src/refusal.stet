@@ -10,6 +10,10 @@ pub table Refusal  | status: u16 | message: Literal {
   no_such_car      | 404         | "there's no such car"
   number_taken     | 409         | "another car has that number"
   no_room          | 409         | "a car that's out would have no shelf to come home to"
+  already_booked   | 409         | "the car has a pickup already"
+  not_parked       | 409         | "the car isn't in the tower"
+  in_the_past      | 400         | "that time has passed"
+  too_far_ahead    | 400         | "a pickup can be booked at most 366 days ahead"
 }
 
 pub fn Refusal.to_error(self) -> error.Error { error.new(@status, "{@message}", code: "{self}") }

@@ -1,6 +1,7 @@
 // The stored data, and the rules that every change to it has to pass.
 import server/saved_state { Tx }
 import server/store
+import ./audit
 import ./layout { CarNumber }
 import ./refusal { Refusal }
 import ./tower { Tower }
@@ -33,7 +34,7 @@ pub State is saved_state.Stored {
   fn rules(before: State, after: State, edit tx: Tx) {
     State { tower, owners } = after  // A new field won't compile until it's listed here.
 
-    is_same_tower = tower?.lift == before.tower?.lift
+    is_same_tower = tower?.timetable.lift == before.tower?.timetable.lift
       and tower?.layout.shelves == before.tower?.layout.shelves
       and owners.all_changes(before.owners, (_, _, _) => false)
     tx.guard_rule(
@@ -44,6 +45,13 @@ pub State is saved_state.Stored {
     some(current) = tower else return
     is_owned = owners.all().keys() == current.layout.cars.keys().sorted()
     tx.guard_rule("each registered car has an owner, and no other does", is_owned)
-    tx.guard_rule("there's a shelf for every car", current.layout.has_room_for_all())
+
+    movements = current.timetable.movements
+    is_possible = audit.is_possible(current.layout, movements)
+    tx.guard_rule("the lift can make its movements, and there's a shelf for every car", is_possible)
+    tx.guard_rule(
+      "the movements keep every promise",
+      audit.keeps_promises(movements, current.pickups),
+    )
   }
 }

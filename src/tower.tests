@@ -1,4 +1,6 @@
-import ./samples { sample_shelf, sample_tower, sedan }
+import server/saved_state
+import ./samples { sample_lift, sample_shelf, sample_tower, sedan }
+import ./state { attendant_role, State }
 
 const minivan = 2_000
 
@@ -13,4 +15,90 @@ test "nothing may take the last shelf that a car that's out would fit" {
   expect tower.remove_shelf(3) fails :no_room
   tower.add_car(3, sedan, none)
   expect tower.add_car(4, sedan, none) fails :no_room
+}
+
+const seven = 7 * 3_600
+
+fn Tower.promised(self, car: CarNumber) -> Int {
+  @pickup(car)?.promised else panic("the car isn't booked")
+}
+
+// Every shelf has a car, whose number is its level. Once the lift is at the entrance, bringing a
+// car takes 6 s a level and 10 s more.
+fn full_tower() -> Tower { sample_tower(20, cars_on: List.filled_by(20, i => i + 1)) }
+
+test "a free lift has the car ready when it's wanted" {
+  var tower = full_tower()
+  tower.book(20, seven)
+  expect tower.promised(20) == seven
+  expect tower.timetable.movements.map(step => step.start - seven) == [-130, -90, 0]
+}
+
+test "a car that's wanted at once takes longer from a higher shelf" {
+  var tower = full_tower()
+  level = each(1, 20)
+  tower.book(level, 0)
+  expect tower.promised(level) == 6 * level + 10
+}
+
+test "cars that are wanted at the same time come in the order of their bookings" {
+  var tower = full_tower()
+  for car in [10, 20, 1] { tower.book(car, seven) }
+  expect [10, 20, 1].map(car => tower.promised(car) - seven) == [0, 60 + 130, 190 + 60 + 16]
+}
+
+test "a booking goes ahead of another only if that one is still on time" {
+  var tower = full_tower()
+  tower.book(20, seven)
+  lead = each(190, 189)
+  tower.book(1, seven - lead)
+  expect tower.promised(20) == seven
+  expect tower.promised(1) == if lead == 190 { seven - 190 } else { seven + 76 }
+}
+
+test "a booking takes the first gap that's long enough for its shelf" {
+  var tower = full_tower()
+  tower.book(1, seven)
+  tower.book(2, seven + 200)
+  tower.book(20, seven)
+  tower.book(3, seven)
+  expect tower.promised(20) == seven + 200 + 190 and tower.promised(3) == seven + 88
+}
+
+test "a booking needs a parked car that isn't booked, and a time in the coming year" {
+  var tower = sample_tower(2, cars_on: [2])
+  tower.add_car(2, sedan, none)
+  tower.now = seven
+  expect tower.book(2, seven) fails :not_parked
+  expect tower.book(1, seven - 61) fails :in_the_past
+  expect tower.book(1, seven + 367 * 86_400) fails :too_far_ahead
+  tower.book(1, seven - 60)
+  expect tower.promised(1) == seven + 22
+  expect tower.book(1, seven + 600) fails :already_booked
+}
+
+test "a slower lift moves only the promises that it can't keep, and a faster one moves none" {
+  var tower = full_tower()
+  for car in [1, 2] { tower.book(car, seven) }
+  tower.book(3, seven + 600)
+  tower.set_lift(Lift { ..sample_lift, transfer_seconds: 30 })
+  tower.set_lift(sample_lift)
+  expect [1, 2, 3].map(car => tower.promised(car) - seven) == [0, 102, 600]
+}
+
+// This is here, and not in state.tests, since only this module can spoil a Tower.
+test "the store refuses movements that are impossible, or that miss a promise" {
+  var tower = sample_tower(1, cars_on: [1])
+  tower.book(1, seven)
+  expect rule_broken_by(tower) is none
+  expect rule_broken_by(Tower { ..tower, pickups: [] }) == "the movements keep every promise"
+  expect rule_broken_by(Tower { ..tower, layout: sample_tower(2, cars_on: [2]).layout })
+    == "the lift can make its movements, and there's a shelf for every car"
+}
+
+fn rule_broken_by(tower: Tower) -> Text? {
+  var after = State { tower }, tx = saved_state.fake_tx("sato", Moment.epoch(), attendant_role)
+  after.owners.insert(1, "ann")
+  saved_state.run_rules(State {}, after, edit tx)
+  tx.broken_rule.map(broken => "{broken.text()}")
 }

@@ -19,7 +19,7 @@ pub fn of_tower(tower: Tower) -> TowerView {
     car: holders.get(number),
   })
 
-  TowerView { lift: tower.lift, shelves: shelves.sorted_by(shelf => shelf.number) }
+  TowerView { lift: tower.timetable.lift, shelves: shelves.sorted_by(shelf => shelf.number) }
 }
 
 pub type Whereabouts = away | shelf | entrance

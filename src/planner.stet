@@ -18,8 +18,12 @@ pub fn Plan.delay(self, promises: [Pickup]) -> Int {
 // `start` is an empty timetable, which says where and when the lift is free.
 pub fn plan(layout: Layout, take start: Timetable, now: Time, pickups: [Pickup]) -> Plan {
   var planner = Planner { layout, timetable: start, served: [] }
+
+  // A driver who is overdue holds the lift until now. The others are planned as if they left now.
+  if layout.car_at_entrance() is not none { planner.hand_over(pickups[0]) }
   planner.timetable.hold_until(now)
-  for pickup in pickups {
+
+  for pickup in pickups[planner.served.size..] {
     planner.fetch(pickup)
     planner.hand_over(pickup)
   }

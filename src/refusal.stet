@@ -14,6 +14,9 @@ pub table Refusal  | status: u16 | message: Literal {
   not_parked       | 409         | "the car isn't in the tower"
   in_the_past      | 400         | "that time has passed"
   too_far_ahead    | 400         | "a pickup can be booked at most 366 days ahead"
+  no_pickup        | 404         | "the car has no pickup"
+  not_at_entrance  | 409         | "the car isn't at the entrance"
+  on_the_lift      | 409         | "the car is on the lift"
 }
 
 pub fn Refusal.to_error(self) -> error.Error { error.new(@status, "{@message}", code: "{self}") }

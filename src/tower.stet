@@ -2,7 +2,7 @@
 import server/store
 import ./layout { CarNumber, Height, Layout, Shelf, ShelfNumber }
 import ./lift { Lift }
-import ./movement { Time }
+import ./movement { Action, Movement, Time }
 import ./pickup { Pickup }
 import ./planner { Plan }
 import ./refusal { Refusal }
@@ -15,7 +15,8 @@ const clock_skew_seconds = 60
 
 pub type Tower {
   pub readonly now: Time = 0,
-  pub readonly layout: Layout,
+  pub readonly under_way: Movement? = none,
+  pub readonly layout: Layout,  // as it will be once that movement ends
   pub readonly timetable: Timetable,
   pub readonly pickups: List<Pickup> = [],  // in the order of their promised times
 }
@@ -26,6 +27,32 @@ pub fn Tower.new(lift: Lift) -> Tower { Tower { layout: Layout(), timetable: Tim
 
 pub fn Tower.pickup(self, car: CarNumber) -> Pickup? {
   @pickups.first_where(pickup => pickup.car == car)
+}
+
+pub fn Tower.is_moving(self, car: CarNumber) -> Bool { @under_way?.action.car() == car }
+
+// Time passing
+
+// The lift follows its timetable by itself, except that a handover lasts until the driver is known
+// to have left. A clock that's set back undoes nothing.
+pub fn Tower.advance(edit self, time: Time) {
+  @now = max(@now, time)
+  while @timetable.movements.first() is some(next) and next.start < @now {
+    if next.action is :hand_over(_) {
+      if next.end < @now { @revise() }
+      break
+    }
+
+    @carry_out(next.action)
+    @under_way = next
+    @timetable.begin_first()
+  }
+
+  if @under_way is some(last) and last.end <= @now { @under_way = none }
+}
+
+fn Tower.carry_out(edit self, action: Action) {
+  if not @layout.apply(action) { panic("the timetable has only movements that can be made") }
 }
 
 // What the attendant records
@@ -49,6 +76,7 @@ pub fn Tower.add_car(edit self, car: CarNumber, height: Height, shelf: ShelfNumb
 }
 
 pub fn Tower.remove_car(edit self, car: CarNumber) {
+  if @is_moving(car) or @layout.car_at_entrance() == car { fail Refusal.on_the_lift }
   @layout.remove_car(car)
   @pickups.retain(pickup => pickup.car != car)
   @revise()
@@ -80,6 +108,15 @@ pub fn Tower.book(edit self, car: CarNumber, wanted: Time) {
   offer = @first_offer(car, earliest) else panic("there's always time after the last pickup")
   @pickups.insert(offer.slot, Pickup { car, wanted: earliest, promised: offer.promised })
   @timetable = offer.timetable
+}
+
+// The driver has driven out, so the lift is free.
+pub fn Tower.collect(edit self, car: CarNumber) {
+  if @pickup(car) is none { fail Refusal.no_pickup }
+  if @is_moving(car) or @layout.car_at_entrance() != car { fail Refusal.not_at_entrance }
+  @carry_out(:hand_over(car))
+  @pickups.retain(pickup => pickup.car != car)
+  @revise()
 }
 
 // Planning

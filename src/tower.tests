@@ -1,4 +1,5 @@
 import server/saved_state
+import ./layout { Place }
 import ./samples { sample_lift, sample_shelf, sample_tower, sedan }
 import ./state { attendant_role, State }
 
@@ -68,7 +69,7 @@ test "a booking takes the first gap that's long enough for its shelf" {
 test "a booking needs a parked car that isn't booked, and a time in the coming year" {
   var tower = sample_tower(2, cars_on: [2])
   tower.add_car(2, sedan, none)
-  tower.now = seven
+  tower.advance(seven)
   expect tower.book(2, seven) fails :not_parked
   expect tower.book(1, seven - 61) fails :in_the_past
   expect tower.book(1, seven + 367 * 86_400) fails :too_far_ahead
@@ -84,6 +85,65 @@ test "a slower lift moves only the promises that it can't keep, and a faster one
   tower.set_lift(Lift { ..sample_lift, transfer_seconds: 30 })
   tower.set_lift(sample_lift)
   expect [1, 2, 3].map(car => tower.promised(car) - seven) == [0, 102, 600]
+}
+
+fn Tower.place(self, car: CarNumber) -> Place? { @layout.cars.get(car)?.place }
+
+test "a car can be collected from its promised time, and is then outside" {
+  var tower = full_tower()
+  tower.book(20, seven)
+  tower.advance(seven - 90)
+  expect tower.place(20) == :shelf(20)
+  expect tower.collect(20) fails :not_at_entrance
+
+  tower.advance(seven - 1)
+  expect tower.is_moving(20)
+  expect tower.collect(20) fails :not_at_entrance
+  expect tower.remove_car(20) fails :on_the_lift
+
+  tower.advance(seven)
+  expect tower.remove_car(20) fails :on_the_lift
+  tower.collect(20)
+  expect tower.place(20) == :outside and tower.timetable.movements.is_empty()
+  expect tower.collect(20) fails :no_pickup
+}
+
+test "a booking waits for the journey that the lift has begun" {
+  var tower = full_tower()
+  tower.book(20, seven)
+  tower.advance(seven - 129)
+  tower.remove_car(20)
+  tower.book(1, tower.now)
+  expect tower.promised(1) == seven - 90 + 38 + 14
+}
+
+test "a driver who is slow to leave delays those behind, until there's slack to absorb it" {
+  var tower = full_tower()
+  for car in [1, 2] { tower.book(car, seven) }
+  tower.book(3, seven + 600)
+  tower.advance(seven + 60)
+  expect [1, 2, 3].map(car => tower.promised(car) - seven) == [0, 82, 600]
+
+  tower.advance(seven + 100)
+  tower.collect(1)
+  expect [2, 3].map(car => tower.promised(car) - seven) == [122, 600]
+}
+
+test "a driver who leaves early doesn't bring anyone's time forward" {
+  var tower = full_tower()
+  for car in [1, 2] { tower.book(car, seven) }
+  tower.advance(seven + 5)
+  tower.collect(1)
+  expect tower.promised(2) == seven + 82
+}
+
+test "a clock that's set back undoes nothing" {
+  var tower = full_tower()
+  tower.book(1, seven)
+  tower.advance(seven)
+  before = copy tower
+  tower.advance(seven - 3_600)
+  expect tower == before
 }
 
 // This is here, and not in state.tests, since only this module can spoil a Tower.

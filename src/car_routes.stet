@@ -18,19 +18,21 @@ pub fn add_routes(edit router: http.Router<Text>) {
 data CarList is Json { cars: List<CarView> }
 
 fn list_cars(caller: SignedIn<Text>, request: Request) -> CarList {
+  now = Clock.now()
   database.read(request, state => {
     cars =
       state.owners.all().keys().filter(car => access.may_use(state, caller.id, caller.role, car))
     if cars.is_empty() { return CarList { cars: [] } }
-    tower = state.read_tower()
+    tower = state.tower_at(now)
     CarList { cars: cars.map(car => views.of_car(tower, car)) }
   })
 }
 
 fn show_car(caller: SignedIn<Text>, request: Request, car: CarNumber) -> CarView {
+  now = Clock.now()
   database.read(request, state => {
     access.permit(state, caller.id, caller.role, car)
-    views.of_car(state.read_tower(), car)
+    views.of_car(state.tower_at(now), car)
   })
 }
 
@@ -39,15 +41,16 @@ data NewCar is Json { number: CarNumber, resident: Text, height_mm: Height, shel
 fn register(caller: Staff<Text>, request: Request, new: NewCar) -> Response {
   database.write(request, caller, (state, tx) => {
     resident = error.check_field("resident", tx.members.by_name(new.resident), "has no account")
-    changed = state.change_tower(tower => tower.add_car(new.number, new.height_mm, new.shelf))
+    changed =
+      state.change_tower(tx.now, tower => tower.add_car(new.number, new.height_mm, new.shelf))
     state.owners.insert(new.number, resident.id)
     http.json_of(201, views.of_car(changed, new.number))
   })
 }
 
 fn unregister(caller: Staff<Text>, request: Request, car: CarNumber) -> Response {
-  database.write(request, caller, (state, _) => {
-    _ = state.change_tower(tower => tower.remove_car(car))
+  database.write(request, caller, (state, tx) => {
+    _ = state.change_tower(tx.now, tower => tower.remove_car(car))
     state.owners.remove(car)
     http.empty(204)
   })

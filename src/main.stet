@@ -10,6 +10,7 @@ import server/members
 import server/saved_state
 import ./accounts
 import ./car_routes
+import ./pickup_routes
 import ./state { attendant_role, database }
 import ./tower_routes
 
@@ -17,6 +18,7 @@ fn add_routes(edit router: http.Router<Text>) {
   accounts.add_routes(edit router)
   tower_routes.add_routes(edit router)
   car_routes.add_routes(edit router)
+  pickup_routes.add_routes(edit router)
   router.health("/healthz", () => true)
 }
 

@@ -1,6 +1,9 @@
 // These tests run the real server on a simulated network, disk and clock.
 import json
-import server/scenarios { Reply, TestClient, anonymous, as_user, day, kill, start, wait }
+import time
+import server/scenarios {
+  Reply, TestClient, anonymous, as_user, day, kill, move_clock, start, wait,
+}
 import ./samples { sample_lift, sample_shelf, sedan }
 
 fn with_server(scene: fn()) {
@@ -40,6 +43,16 @@ fn move_in(attendant: TestClient, name: Str, car: Int) -> TestClient {
   resident
 }
 
+// A scene begins at 18:00 in Japan, so this is a time on the next day.
+fn tomorrow(clock: Str) -> Text { "2027-03-02T{clock}+09:00" }
+
+fn at(clock: Str) -> Text { json.object().put("at", tomorrow(clock)).finish() }
+
+fn set_clock(clock: Str) {
+  target = time.parse(tomorrow(clock)) else panic("that isn't a time")
+  move_clock(target - Moment.from_ms(scenarios.checkpoint().at) - 900ms)
+}
+
 test "only the attendant records the lift, and its speeds have to make sense" with scenarios {
   with_server(() => {
     (sato, lift) = (log_in("sato"), json.encode(sample_lift))
@@ -74,7 +87,8 @@ test "a car is seen by its resident and the attendant, and by nobody else" with 
   with_server(() => {
     sato = build_tower()
     (ann, bo) = (move_in(sato, "ann", 19), move_in(sato, "bo", 20))
-    expect ann.get("/cars/19").body == `{"number":19,"height_mm":1550,"place":"shelf","shelf":19}`
+    expect ann.get("/cars/19").body
+      == `{"number":19,"height_mm":1550,"place":"shelf","shelf":19,"movements":[]}`
     expect bo.get("/cars/19").body == bo.get("/cars/18").body
     expect bo.get("/cars/19").status() == 404
     expect bo.get("/cars").int_at("cars.size") == 1 and sato.get("/cars").int_at("cars.size") == 2
@@ -88,6 +102,50 @@ test "a car is seen by its resident and the attendant, and by nobody else" with 
     expect sato.delete("/cars/19").status() == 204
     expect register(sato, "bo", 19, shelf: 19).status() == 201
     expect ann.get("/cars/19").status() == 404
+  })
+}
+
+test "a booked car comes down for its driver, even across a crash" with scenarios {
+  with_server(() => {
+    sato = build_tower()
+    (ann, bo) = (move_in(sato, "ann", 1), move_in(sato, "bo", 2))
+    booked = ann.post("/cars/1/pickup", at("07:00:00"))
+    expect booked.status() == 201 and booked.text_at("pickup.promised") == tomorrow("07:00:00")
+    expect bo.post("/cars/1/pickup", at("08:00:00")).status() == 404
+
+    second = bo.post("/cars/2/pickup", `{"at":"2027-03-01T22:00:00Z"}`)
+    expect second.text_at("pickup.wanted") == tomorrow("07:00:00")
+    expect second.text_at("pickup.promised") == tomorrow("07:01:22")
+    expect second.int_at("movements.size") == 2
+    expect bo.get("/schedule").status() == 403
+    expect sato.get("/schedule").json_at("movements.1")
+      == `{"action":"fetch","car":1,"from_shelf":1,"from_mm":2000,"to_mm":0,`
+        + `"start":"2027-03-02T06:59:46+09:00","end":"2027-03-02T07:00:00+09:00"}`
+
+    kill()
+    start([])
+    set_clock("06:59:50")
+    expect ann.get("/cars/1").text_at("place") == "lift"
+    expect ann.post("/cars/1/pickup/collected", "").text_at("error") == "not_at_entrance"
+    set_clock("07:00:20")
+    expect ann.get("/cars/1").text_at("place") == "entrance"
+    expect bo.post("/cars/1/pickup/collected", "").status() == 404
+    expect sato.post("/cars/1/pickup/collected", "").text_at("place") == "away"
+    expect sato.get("/schedule").int_at("pickups.size") == 1
+  })
+}
+
+test "a booking's time may be left out, but can't be past, far off or malformed" with scenarios {
+  with_server(() => {
+    ann = move_in(build_tower(), "ann", 1)
+    expect ann.post("/cars/1/pickup", `{"at":"0001-01-01T00:00:00Z"}`).text_at("error")
+      == "in_the_past"
+    expect ann.post("/cars/1/pickup", `{"at":"9999-12-31T23:59:59Z"}`).text_at("error")
+      == "too_far_ahead"
+    expect ann.post("/cars/1/pickup", `{"at":"07:00"}`).text_at("field") == "at"
+    expect ann.post("/cars/1/pickup", `{}`)
+      .text_at("pickup.promised")
+      .starts_with("2027-03-01T18:00:")
   })
 }
 

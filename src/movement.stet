@@ -5,6 +5,11 @@ import ./lift { Elevation, Lift, travel_seconds }
 // Whole seconds since 1970, up to the end of the year 9999.
 pub type Time = Int where 0 <= it <= 253_402_300_799
 
+// Seconds since 1970. They're rounded up, so that nothing is planned for a moment that has passed.
+pub fn whole_seconds(moment: Moment) -> Int { moment.micros().ceil_div(1_000_000) }
+
+expect whole_seconds(Moment.from_ms(1_000)) == 1 and whole_seconds(Moment.from_ms(1_001)) == 2
+
 pub type Action =
   | empty
   | fetch(car: CarNumber, from: ShelfNumber)  // down to the entrance

@@ -3,6 +3,7 @@ import server/saved_state { Tx }
 import server/store
 import ./audit
 import ./layout { CarNumber }
+import ./movement { whole_seconds }
 import ./refusal { Refusal }
 import ./tower { Tower }
 
@@ -18,11 +19,17 @@ pub State is store.Tables
 
 pub const database = saved_state.Database<State>.new()
 
-pub fn State.read_tower(self) -> Tower { @tower else fail Refusal.no_lift.to_error() }
+// The stored tower is as the last change left it. What the lift has done since then follows from
+// its timetable, so it's worked out here, and nothing has to run in the background.
+pub fn State.tower_at(self, now: Moment) -> Tower {
+  var tower = @tower else fail Refusal.no_lift.to_error()
+  tower.advance(whole_seconds(now))
+  tower
+}
 
 // Returns the tower as the change leaves it.
-pub fn State.change_tower(edit self, change: fn(edit Tower) fails Refusal) -> Tower {
-  var tower = @read_tower()
+pub fn State.change_tower(edit self, now: Moment, change: fn(edit Tower) fails Refusal) -> Tower {
+  var tower = @tower_at(now)
   change(edit tower) catch refusal { fail refusal.to_error() }
   @tower = tower
   tower

@@ -14,7 +14,7 @@ fn broken_rule(role: Int, make_edit: fn(edit State)) -> Text? {
 }
 
 fn change(edit state: State, make_edit: fn(edit Tower) fails Refusal) {
-  _ = state.change_tower(make_edit)
+  _ = state.change_tower(Moment.epoch(), make_edit)
 }
 
 test "only the attendant changes the tower" {

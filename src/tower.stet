@@ -29,6 +29,13 @@ pub fn Tower.pickup(self, car: CarNumber) -> Pickup? {
   @pickups.first_where(pickup => pickup.car == car)
 }
 
+// Every movement that hasn't ended, in order.
+pub fn Tower.movements(self) -> List<Movement> {
+  var all = copy @timetable.movements
+  if @under_way is some(step) { all.insert(0, step) }
+  all
+}
+
 pub fn Tower.is_moving(self, car: CarNumber) -> Bool { @under_way?.action.car() == car }
 
 // Time passing
@@ -92,7 +99,7 @@ fn Tower.change_layout(edit self, change: fn(edit Layout) fails Refusal) {
 // What a driver does
 
 // Promises the first time from `wanted` on that delays nobody else.
-pub fn Tower.book(edit self, car: CarNumber, wanted: Time) {
+pub fn Tower.book(edit self, car: CarNumber, wanted: Int) {
   // A new booking never breaks an existing promise, whether it's accepted or not.
   claim every promise in old @pickups { @pickups.has(promise) }
   claim if succeeds {

@@ -1,9 +1,20 @@
 // What clients are sent. These have their own types, so that a stored field is never sent by
 // accident.
 import json { Json }
+import time
 import ./layout { CarNumber, ShelfNumber }
 import ./lift { Lift }
+import ./movement { Movement, Time }
+import ./pickup { Pickup }
 import ./tower { Tower }
+
+const japan_offset_minutes = 9 * 60
+
+fn japan_time(at: Time) -> Text {
+  time.Timestamp.of(Moment.from_seconds(at)).format_with_offset(japan_offset_minutes)
+}
+
+expect japan_time(0) == "1970-01-01T09:00:00+09:00"
 
 data ShelfView { number: ShelfNumber, elevation_mm: Int, max_height_mm: Int, car: CarNumber? }
 
@@ -22,18 +33,91 @@ pub fn of_tower(tower: Tower) -> TowerView {
   TowerView { lift: tower.timetable.lift, shelves: shelves.sorted_by(shelf => shelf.number) }
 }
 
-pub type Whereabouts = away | shelf | entrance
+data PickupView { car: CarNumber, wanted: Text, promised: Text }
 
-pub data CarView { number: CarNumber, height_mm: Int, place: Whereabouts, shelf: ShelfNumber? }
+fn of_pickup(pickup: Pickup) -> PickupView {
+  PickupView {
+    car: pickup.car,
+    wanted: japan_time(pickup.wanted),
+    promised: japan_time(pickup.promised),
+  }
+}
+
+data MovementView {
+  action: Text,
+  car: CarNumber?,
+  from_shelf: ShelfNumber?,
+  to_shelf: ShelfNumber?,
+  from_mm: Int,
+  to_mm: Int,
+  start: Text,
+  end: Text,
+}
+
+fn of_movement(step: Movement) -> MovementView {
+  (action, from_shelf, to_shelf): (Str, ShelfNumber?, ShelfNumber?) = match step.action {
+    :empty => ("empty", none, none)
+    :fetch(_, from) => ("fetch", from, none)
+    :hand_over(_) => ("hand_over", none, none)
+    :put_back(_, to) => ("put_back", none, to)
+    :park(_, to) => ("park", none, to)
+    :lower(_, from, to) => ("lower", from, to)
+  }
+
+  MovementView {
+    action,
+    car: step.action.car(),
+    from_shelf,
+    to_shelf,
+    from_mm: step.from,
+    to_mm: step.to,
+    start: japan_time(step.start),
+    end: japan_time(step.end),
+  }
+}
+
+pub data ScheduleView { now: Text, pickups: List<PickupView>, movements: List<MovementView> }
+pub ScheduleView is Json
+
+pub fn of_schedule(tower: Tower) -> ScheduleView {
+  ScheduleView {
+    now: japan_time(tower.now),
+    pickups: tower.pickups.map(pickup => of_pickup(pickup)),
+    movements: tower.movements().map(step => of_movement(step)),
+  }
+}
+
+type Whereabouts = away | shelf | lift | entrance
+
+// A resident sees this, so it has nothing about any other car.
+pub data CarView {
+  number: CarNumber,
+  height_mm: Int,
+  place: Whereabouts,
+  shelf: ShelfNumber?,
+  pickup: PickupView?,
+  movements: List<MovementView>,
+}
+
 pub CarView is Json
 
 pub fn of_car(tower: Tower, number: CarNumber) -> CarView {
   car = tower.layout.cars.get(number) else panic("a car that has an owner is registered")
   place: Whereabouts = match car.place {
+    _ if tower.is_moving(number) => :lift
     :outside => :away
     :shelf(_) => :shelf
     :entrance(_) => :entrance
   }
 
-  CarView { number, height_mm: car.height_mm, place, shelf: car.shelf() }
+  CarView {
+    number,
+    height_mm: car.height_mm,
+    place,
+    shelf: if place is :shelf { car.shelf() } else { none },
+    pickup: tower.pickup(number).map(pickup => of_pickup(pickup)),
+    movements: tower.movements()
+      .filter(step => step.action.car() == number)
+      .map(step => of_movement(step)),
+  }
 }

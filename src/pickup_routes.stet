@@ -1,0 +1,43 @@
+// What a driver tells the tower. The attendant may do any of it for them. Each route replies with
+// the car as it then stands.
+import json { Json }
+import server/http { Request, Response, SignedIn }
+import server/verbs { Verbs }
+import ./access
+import ./layout { CarNumber }
+import ./movement { whole_seconds }
+import ./refusal { Refusal }
+import ./state { database }
+import ./tower { Tower }
+import ./views
+
+pub fn add_routes(edit router: http.Router<Text>) {
+  router.write("POST /cars/:car/pickup", book)
+  router.write("POST /cars/:car/pickup/collected", collect)
+}
+
+// With no time, it's for as soon as possible.
+data Booking is Json { at: Moment? }
+
+fn book(caller: SignedIn<Text>, request: Request, car: CarNumber, booking: Booking) -> Response {
+  as_driver(caller, request, car, 201, tower => {
+    tower.book(car, booking.at.map(at => whole_seconds(at)) else tower.now)
+  })
+}
+
+fn collect(caller: SignedIn<Text>, request: Request, car: CarNumber) -> Response {
+  as_driver(caller, request, car, 200, tower => tower.collect(car))
+}
+
+fn as_driver(
+  caller: SignedIn<Text>,
+  request: Request,
+  car: CarNumber,
+  status: u16,
+  change: fn(edit Tower) fails Refusal,
+) -> Response {
+  database.write(request, caller, (state, tx) => {
+    access.permit(state, tx.user_id, tx.role, car)
+    http.json_of(status, views.of_car(state.change_tower(tx.now, change), car))
+  })
+}

@@ -1,0 +1,73 @@
+// Which shelves a car may be put on, as a plan goes along. A shelf that's only freed by a pickup
+// doesn't count until the driver has left, so no plan depends on a driver turning up.
+import ./layout { Height, Layout, ShelfNumber }
+import ./lift { Elevation }
+
+pub data Spot { number: ShelfNumber, elevation: Elevation, limit: Height }
+
+pub fn spot_of(layout: Layout, number: ShelfNumber) -> Spot {
+  shelf = layout.shelves.get(number) else panic("a car's shelf exists")
+  Spot { number, elevation: shelf.elevation_mm, limit: shelf.max_height_mm }
+}
+
+pub type Vacancies {
+  spots: List<Spot>,      // lowest first
+  outside: List<Height>,  // the cars that have no shelf, tallest first
+}
+
+pub fn Vacancies.new(layout: Layout) -> Vacancies {
+  taken = Set.of(layout.cars.filter_map((_, car) => car.shelf()))
+  var spots = List<Spot>(), outside = List<Height>()
+  for number, _ in layout.shelves {
+    if not taken.has(number) { spots.push(spot_of(layout, number)) }
+  }
+
+  for _, car in layout.cars {
+    if car.place is :outside { outside.push(car.height_mm) }
+  }
+
+  spots.sort_by(spot => (spot.elevation, spot.number))
+  outside.sort_by(height => -height)
+  Vacancies { spots, outside }
+}
+
+// The vacant shelves that fit a car, and that the cars outside can do without, lowest first. `from`
+// is the shelf that the car would leave, or none if it's outside.
+pub fn Vacancies.usable(self, height: Height, from: Spot?) -> List<Spot> {
+  var limits = @spots.map(spot => spot.limit), others = copy @outside
+  if from is some(spot) { limits.push(spot.limit) } else { remove_one(edit others, height) }
+
+  reserved = reserved_from(limits, others)
+  @spots.filter(
+    spot => height <= spot.limit and not (reserved is some(least) and spot.limit >= least)
+  )
+}
+
+// Records a move to one of the usable shelves.
+pub fn Vacancies.move_car(edit self, height: Height, from: Spot?, to: Spot) {
+  @spots.retain(spot => spot != to)
+  if from is some(left) {
+    lower =
+      @spots.partition_point(spot => (spot.elevation, spot.number) < (left.elevation, left.number))
+    @spots.insert(lower, left)
+  } else {
+    remove_one(edit @outside, height)
+  }
+}
+
+// The least height at which there are only as many shelves as cars. Every shelf that's at least
+// that tall is spoken for. `heights` has the tallest first.
+fn reserved_from(take limits: List<Height>, heights: [Height]) -> Height? {
+  if heights.is_empty() { return none }
+  limits.sort_by_int(limit => -limit)
+  for i, height in reverse heights {
+    has_spare = limits.get(i + 1) is some(spare) and spare >= height
+    if not has_spare { return height }
+  }
+
+  none
+}
+
+fn remove_one(edit heights: List<Height>, height: Height) {
+  _ = heights.remove(heights.find(height) else panic("a car without a shelf is outside"))
+}

@@ -149,6 +149,24 @@ test "a booking's time may be left out, but can't be past, far off or malformed"
   })
 }
 
+test "a car that comes home waits for the lift, and is then stored" with scenarios {
+  with_server(() => {
+    sato = build_tower()
+    (ann, bo) = (move_in(sato, "ann", 1), sign_up("bo"))
+    expect sato.post("/cars", `{"number":2,"resident":"bo","height_mm":1500}`).text_at("place")
+      == "away"
+    expect ann.post("/cars/1/pickup", `{}`).status() == 201
+    expect bo.post("/cars/2/parking", "").text_at("place") == "waiting"
+    expect bo.delete("/cars/2/parking").text_at("place") == "away"
+    expect bo.post("/cars/2/parking", "").int_at("movements.0.to_shelf") == 20
+
+    wait(30s)
+    expect ann.post("/cars/1/pickup/collected", "").status() == 200
+    wait(3m)
+    expect bo.get("/cars/2").int_at("shelf") == 20
+  })
+}
+
 test "an old session needs the password to delete the account" with scenarios {
   with_server(() => {
     ann = sign_up("ann")

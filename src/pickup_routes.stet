@@ -14,6 +14,8 @@ import ./views
 pub fn add_routes(edit router: http.Router<Text>) {
   router.write("POST /cars/:car/pickup", book)
   router.write("POST /cars/:car/pickup/collected", collect)
+  router.write("POST /cars/:car/parking", park)
+  router.write("DELETE /cars/:car/parking", cancel_parking)
 }
 
 // With no time, it's for as soon as possible.
@@ -27,6 +29,14 @@ fn book(caller: SignedIn<Text>, request: Request, car: CarNumber, booking: Booki
 
 fn collect(caller: SignedIn<Text>, request: Request, car: CarNumber) -> Response {
   as_driver(caller, request, car, 200, tower => tower.collect(car))
+}
+
+fn park(caller: SignedIn<Text>, request: Request, car: CarNumber) -> Response {
+  as_driver(caller, request, car, 201, tower => tower.park(car))
+}
+
+fn cancel_parking(caller: SignedIn<Text>, request: Request, car: CarNumber) -> Response {
+  as_driver(caller, request, car, 200, tower => tower.cancel_parking(car))
 }
 
 fn as_driver(

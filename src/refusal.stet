@@ -17,6 +17,9 @@ pub table Refusal  | status: u16 | message: Literal {
   no_pickup        | 404         | "the car has no pickup"
   not_at_entrance  | 409         | "the car isn't at the entrance"
   on_the_lift      | 409         | "the car is on the lift"
+  not_away         | 409         | "the car is in the tower, or waiting to go in"
+  not_waiting      | 409         | "the car isn't waiting to go in"
+  promise_at_risk  | 409         | "that would break a promised pickup time"
 }
 
 pub fn Refusal.to_error(self) -> error.Error { error.new(@status, "{@message}", code: "{self}") }

@@ -4,9 +4,10 @@ import ./layout { CarNumber, Height, Layout, Shelf, ShelfNumber }
 import ./lift { Lift }
 import ./movement { Action, Movement, Time }
 import ./pickup { Pickup }
-import ./planner { Plan }
+import ./planner { Plan, Strategy }
 import ./refusal { Refusal }
 import ./timetable { Timetable }
+import ./work { Chore, Work }
 
 const max_notice_seconds = 366 * 24 * 3_600
 
@@ -38,6 +39,11 @@ pub fn Tower.movements(self) -> List<Movement> {
 
 pub fn Tower.is_moving(self, car: CarNumber) -> Bool { @under_way?.action.car() == car }
 
+// Whether the car is outside, waiting for its turn to drive in.
+pub fn Tower.is_waiting(self, car: CarNumber) -> Bool {
+  @timetable.movements.any(step => step.action is :park(parked, _) and parked == car)
+}
+
 // Time passing
 
 // The lift follows its timetable by itself, except that a handover lasts until the driver is known
@@ -46,7 +52,7 @@ pub fn Tower.advance(edit self, time: Time) {
   @now = max(@now, time)
   while @timetable.movements.first() is some(next) and next.start < @now {
     if next.action is :hand_over(_) {
-      if next.end < @now { @revise() }
+      if next.end < @now { @postpone() }
       break
     }
 
@@ -66,8 +72,9 @@ fn Tower.carry_out(edit self, action: Action) {
 
 // A slower lift is a fact, so it's accepted even if promises have to move.
 pub fn Tower.set_lift(edit self, lift: Lift) {
+  work = @work()
   @timetable = @timetable.cleared(lift)
-  @revise()
+  @revise(work)
 }
 
 pub fn Tower.set_shelf(edit self, number: ShelfNumber, shelf: Shelf) {
@@ -85,15 +92,16 @@ pub fn Tower.add_car(edit self, car: CarNumber, height: Height, shelf: ShelfNumb
 pub fn Tower.remove_car(edit self, car: CarNumber) {
   if @is_moving(car) or @layout.car_at_entrance() == car { fail Refusal.on_the_lift }
   @layout.remove_car(car)
-  @pickups.retain(pickup => pickup.car != car)
-  @revise()
+  @revise(@work().without_car(car))
 }
 
 fn Tower.change_layout(edit self, change: fn(edit Layout) fails Refusal) {
   var layout = copy @layout
   change(edit layout)
   if not layout.has_room_for_all() { fail Refusal.no_room }
+  plan = Tower { ..self, layout }.punctual_plan(@work()) else fail Refusal.promise_at_risk
   @layout = layout
+  @timetable = plan.timetable
 }
 
 // What a driver does
@@ -107,7 +115,7 @@ pub fn Tower.book(edit self, car: CarNumber, wanted: Int) {
   }
 
   if @pickup(car) is not none { fail Refusal.already_booked }
-  if @layout.cars.get(car)?.shelf() is none { fail Refusal.not_parked }
+  if @layout.cars.get(car)?.shelf() is none and not @is_waiting(car) { fail Refusal.not_parked }
   if wanted < @now - clock_skew_seconds { fail Refusal.in_the_past }
   if wanted > @now + max_notice_seconds { fail Refusal.too_far_ahead }
 
@@ -122,8 +130,21 @@ pub fn Tower.collect(edit self, car: CarNumber) {
   if @pickup(car) is none { fail Refusal.no_pickup }
   if @is_moving(car) or @layout.car_at_entrance() != car { fail Refusal.not_at_entrance }
   @carry_out(:hand_over(car))
-  @pickups.retain(pickup => pickup.car != car)
-  @revise()
+  @revise(@work().without_pickup(car))
+}
+
+// The car has come home, and joins the queue to drive in.
+pub fn Tower.park(edit self, car: CarNumber) {
+  if @layout.cars.get(car)?.place != :outside or @is_waiting(car) { fail Refusal.not_away }
+  var work = @work()
+  work.chores.push(Chore { car, shelf: none })
+  @timetable = @punctual_plan(work)?.timetable else panic("a chore can wait for a gap")
+}
+
+// The car has left the queue, so any pickup that it had is canceled too.
+pub fn Tower.cancel_parking(edit self, car: CarNumber) {
+  if not @is_waiting(car) { fail Refusal.not_waiting }
+  @revise(@work().without_car(car))
 }
 
 // Planning
@@ -132,27 +153,50 @@ pub fn Tower.collect(edit self, car: CarNumber) {
 data Offer { slot: Size, promised: Time, timetable: Timetable }
 
 fn Tower.first_offer(self, car: CarNumber, wanted: Time) -> Offer? {
+  work = @work()
   first_slot = @pickups.count(pickup => pickup.promised <= wanted)
   for slot in first_slot..=@pickups.size {
-    var asked = copy @pickups
-    asked.insert(slot, Pickup { car, wanted, promised: wanted })
-    plan = @plan(asked)
-    promised = plan.pickups[slot].promised
-    if plan.delay(asked) == promised - wanted {
-      return Offer { slot, promised, timetable: plan.timetable }
-    }
+    var asked = copy work
+    asked.pickups.insert(slot, Pickup { car, wanted, promised: wanted })
+    offers = @plans(asked).filter_map(plan => {
+      promised = plan.pickups[slot].promised
+      if plan.delay(asked.pickups) > promised - wanted { return none }
+      Offer { slot, promised, timetable: plan.timetable }
+    })
+
+    if offers.min_by(offer => offer.promised) is some(best) { return best }
   }
 
   none
 }
 
+fn Tower.work(self) -> Work { Work(@pickups, @timetable.movements) }
+
 // Plans the movements again, and moves any promise that can no longer be kept.
-fn Tower.revise(edit self) {
-  plan = @plan(@pickups)
+fn Tower.revise(edit self, work: Work) {
+  plans = @plans(work)
+  @adopt(plans.min_by(plan => plan.delay(work.pickups)) else panic("there's a shelf for every car"))
+}
+
+// Pushes the movements back behind a driver who is overdue. A read does this without saving it, so
+// it chooses nothing new, or a time that one read showed could be earlier in the next.
+fn Tower.postpone(edit self) {
+  @adopt(@plan(@work(), :as_before) else panic("waiting changes no shelf"))
+}
+
+fn Tower.adopt(edit self, take plan: Plan) {
   @pickups = plan.pickups
   @timetable = plan.timetable
 }
 
-fn Tower.plan(self, pickups: [Pickup]) -> Plan {
-  planner.plan(@layout, @timetable.cleared(@timetable.lift), @now, pickups)
+fn Tower.punctual_plan(self, work: Work) -> Plan? {
+  @plans(work).first_where(plan => plan.delay(work.pickups) == 0)
+}
+
+fn Tower.plans(self, work: Work) -> List<Plan> {
+  Strategy.all.filter_map(strategy => @plan(work, strategy))
+}
+
+fn Tower.plan(self, work: Work, strategy: Strategy) -> Plan? {
+  planner.plan(@layout, @timetable.cleared(@timetable.lift), @now, work, strategy)
 }

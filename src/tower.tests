@@ -146,6 +146,55 @@ test "a clock that's set back undoes nothing" {
   expect tower == before
 }
 
+// When the plan has the lift do this.
+fn Tower.start_of(self, action: Action) -> Int? {
+  @movements().first_where(step => step.action == action)?.start
+}
+
+test "a car that comes home goes to the highest shelf that a taller car won't need" {
+  var tower = sample_tower(3, cars_on: [])
+  tower.set_shelf(4, sample_shelf(4, minivan))
+  tower.add_car(1, sedan, none)
+  tower.add_car(2, minivan, none)
+  for car in [1, 2] { tower.park(car) }
+  expect tower.park(1) fails :not_away
+  tower.advance(600)
+  expect tower.place(1) == :shelf(3) and tower.place(2) == :shelf(4)
+  expect tower.park(1) fails :not_away
+}
+
+test "parking waits if it would delay a pickup" {
+  var tower = sample_tower(2, cars_on: [1])
+  tower.add_car(2, sedan, none)
+  tower.book(1, seven)
+  lead = each(94, 93)
+  tower.advance(seven - lead)
+  tower.park(2)
+  expect tower.promised(1) == seven
+  expect tower.start_of(:park(2, 2)) == if lead == 94 { seven - 94 } else { seven + 60 }
+}
+
+test "a waiting car can be booked, and loses its pickup if it leaves the queue" {
+  var tower = sample_tower(2, cars_on: [])
+  tower.add_car(1, sedan, none)
+  expect tower.cancel_parking(1) fails :not_waiting
+  tower.park(1)
+  tower.book(1, 0)
+  expect tower.promised(1) == 78 + 18
+  tower.cancel_parking(1)
+  expect tower.pickups.is_empty() and tower.movements().is_empty()
+}
+
+test "a new shelf isn't used, and an old one isn't removed, at the cost of a promise" {
+  var tower = sample_tower(1, cars_on: [])
+  tower.add_car(1, sedan, none)
+  tower.park(1)
+  tower.book(1, 0)
+  tower.set_shelf(9, sample_shelf(9))
+  expect tower.start_of(:park(1, 1)) == 0
+  expect tower.remove_shelf(1) fails :promise_at_risk
+}
+
 // This is here, and not in state.tests, since only this module can spoil a Tower.
 test "the store refuses movements that are impossible, or that miss a promise" {
   var tower = sample_tower(1, cars_on: [1])

@@ -87,7 +87,7 @@ pub fn of_schedule(tower: Tower) -> ScheduleView {
   }
 }
 
-type Whereabouts = away | shelf | lift | entrance
+type Whereabouts = away | waiting | shelf | lift | entrance
 
 // A resident sees this, so it has nothing about any other car.
 pub data CarView {
@@ -105,7 +105,7 @@ pub fn of_car(tower: Tower, number: CarNumber) -> CarView {
   car = tower.layout.cars.get(number) else panic("a car that has an owner is registered")
   place: Whereabouts = match car.place {
     _ if tower.is_moving(number) => :lift
-    :outside => :away
+    :outside => if tower.is_waiting(number) { :waiting } else { :away }
     :shelf(_) => :shelf
     :entrance(_) => :entrance
   }

@@ -1,11 +1,19 @@
 // Chooses the lift's movements for pickups that are already in order, and fits the chores into the
 // gaps between them. audit.stet checks whatever is chosen here before it's saved.
 import ./layout { CarNumber, Height, Layout }
+import ./lift { Elevation }
 import ./movement { Action, Time }
 import ./pickup { Pickup }
 import ./timetable { Timetable }
 import ./vacancies { Spot, Vacancies, spot_of }
 import ./work { Chore, Work }
+
+// A car is lowered no sooner than this before its pickup. So the low shelves are still vacant when
+// the evening's bookings are in, and a booking for next week doesn't take one from tomorrow's rush.
+const lowering_lead_seconds = 6 * 3_600
+
+// A period is quiet if no pickup is due within this long.
+const quiet_seconds = 10 * 60
 
 // How to choose shelves, from the most preferred way to the least. Choosing them again may miss a
 // promise that the last plan kept, so `as_before` keeps to that plan's.
@@ -31,7 +39,10 @@ pub fn plan(
 ) -> Plan? {
   var planner = Planner { layout, timetable: start, vacancies: Vacancies(layout) }
   planner.chores = match strategy {
-    :afresh => work.chores.map(chore => Chore { ..chore, shelf: none })
+    :afresh => work.chores.filter_map(chore => {
+      :park(car, _) = chore else return none
+      Chore.park(car, none)
+    })
     :as_before => work.chores
   }
 
@@ -41,6 +52,7 @@ pub fn plan(
 
   for pickup in work.pickups[planner.served.size..] {
     planner.do_chores(before: pickup) catch UnusableShelf {} { return none }
+    if strategy is :afresh { planner.lower_departures(work.pickups) }
     planner.fetch(pickup)
     planner.hand_over(pickup)
   }
@@ -58,6 +70,7 @@ type Planner {
   moved_to: Map<CarNumber, Spot> = Map(),  // the cars that this plan has put on a new shelf
   chores: List<Chore> = [],                // those that are still to do
   served: List<Pickup> = [],
+  next_to_lower: Size = 0,  // an index into the pickups
 }
 
 fn Planner.height_of(self, car: CarNumber) -> Height {
@@ -94,20 +107,17 @@ fn Planner.hand_over(edit self, pickup: Pickup) {
 
 // Chores
 
-// A car's journey to a new shelf.
-data Move { car: CarNumber, to: Spot }
-
-fn Move.action(self) -> Action { :park(@car, @to.number) }
-
-// Does as many chores as there's time for. They stay in order, so the pickup has to wait for all of
-// them up to its own car's.
+// Does as many chores as there's time for. They stay in order, since one may free the shelf for the
+// next, so a pickup has to wait for all of them up to its own car's.
 fn Planner.do_chores(edit self, before: Pickup?) {
   while @chores.first() is some(chore) {
-    move = @move_for(chore) else fail UnusableShelf {}
-    if before is some(next)
-        and not @chores.any(each => each.car == next.car)
-        and not @leaves_time_for(next, move) {
-      return
+    var move = @move_for(chore) else fail UnusableShelf {}
+    if before is some(next) {
+      if @chores.any(each => each.car() == next.car) {
+        move.not_before = min(move.not_before, next.promised - lowering_lead_seconds)
+      } else if not @leaves_time_for(next, move) {
+        return
+      }
     }
 
     @make(move)
@@ -115,26 +125,75 @@ fn Planner.do_chores(edit self, before: Pickup?) {
   }
 }
 
-// A car that comes home goes as high as it can, which leaves the low shelves for departures.
 fn Planner.move_for(self, chore: Chore) -> Move? {
-  usable = @vacancies.usable(@height_of(chore.car), @spot(chore.car))
-  to = try usable.last_where(spot => chore.shelf is none or chore.shelf == spot.number)
-  Move { car: chore.car, to }
+  from = @spot(chore.car())
+  usable = @vacancies.usable(@height_of(chore.car()), from)
+  match chore {
+    // A car that comes home goes as high as it can, which leaves the low shelves for departures.
+    :park(car, shelf) => {
+      to = try usable.last_where(spot => shelf is none or shelf == spot.number)
+      Move { car, from, to, not_before: 0 }
+    }
+    :lower(car, shelf, start) => {
+      to = try usable.first_where(spot => spot.number == shelf)
+      holds_up_a_driver = @chores.any(each => each is :park(_, _))
+      Move { car, from, to, not_before: if holds_up_a_driver { 0 } else { start } }
+    }
+  }
 }
 
+// Lowering
+
+// Uses what's left of the gap before the next pickup to bring cars down, the earliest departure
+// first. Each takes the lowest shelf that it can, and leaves its own for the ones after it.
+fn Planner.lower_departures(edit self, pickups: [Pickup]) {
+  next = pickups[@served.size]
+  quiet_until = next.promised - quiet_seconds
+  if not @chores.is_empty() or @timetable.free_at() >= quiet_until { return }
+
+  @next_to_lower = max(@next_to_lower, @served.size)
+  while pickups.get(@next_to_lower) is some(pickup) {
+    if @lowering_for(pickup) is some(move) {
+      if @end_of(move) > quiet_until or not @leaves_time_for(next, move) { return }
+      @make(move)
+    }
+
+    @next_to_lower += 1
+  }
+}
+
+fn Planner.lowering_for(self, pickup: Pickup) -> Move? {
+  from = @booked_spot(pickup.car)
+  usable = @vacancies.usable(@height_of(pickup.car), from)
+  to = try usable.first_where(spot => spot.elevation < from.elevation)
+  Move { car: pickup.car, from, to, not_before: pickup.promised - lowering_lead_seconds }
+}
+
+// Moves
+
+// A car's journey to a new shelf, from another or from outside.
+data Move { car: CarNumber, from: Spot?, to: Spot, not_before: Int }
+
+fn Move.action(self) -> Action {
+  if @from is some(from) { :lower(@car, from.number, @to.number) } else { :park(@car, @to.number) }
+}
+
+fn Move.origin(self) -> Elevation { @from?.elevation else 0 }
+
 fn Planner.end_of(self, move: Move) -> Int {
-  @timetable.arrival_at(0) + move.action().seconds(@timetable.lift, 0, move.to.elevation)
+  start = max(move.not_before, @timetable.arrival_at(move.origin()))
+  start + move.action().seconds(@timetable.lift, move.origin(), move.to.elevation)
 }
 
 // Whether the next pickup would still be on time after this move.
 fn Planner.leaves_time_for(self, next: Pickup, move: Move) -> Bool {
-  from = @booked_spot(next.car)
+  from = if move.car == next.car { move.to } else { @booked_spot(next.car) }
   empty_seconds = Action.empty.seconds(@timetable.lift, move.to.elevation, from.elevation)
   @end_of(move) + empty_seconds + @fetch_seconds(next.car, from) <= next.promised
 }
 
 fn Planner.make(edit self, move: Move) {
-  @timetable.add(move.action(), 0, move.to.elevation, not_before: 0)
-  @vacancies.move_car(@height_of(move.car), none, move.to)
+  @timetable.add(move.action(), move.origin(), move.to.elevation, move.not_before)
+  @vacancies.move_car(@height_of(move.car), move.from, move.to)
   @moved_to[move.car] = move.to
 }

@@ -7,7 +7,7 @@ import ./pickup { Pickup }
 import ./planner { Plan, Strategy }
 import ./refusal { Refusal }
 import ./timetable { Timetable }
-import ./work { Chore, Work }
+import ./work { Work }
 
 const max_notice_seconds = 366 * 24 * 3_600
 
@@ -137,7 +137,7 @@ pub fn Tower.collect(edit self, car: CarNumber) {
 pub fn Tower.park(edit self, car: CarNumber) {
   if @layout.cars.get(car)?.place != :outside or @is_waiting(car) { fail Refusal.not_away }
   var work = @work()
-  work.chores.push(Chore { car, shelf: none })
+  work.chores.push(:park(car, none))
   @timetable = @punctual_plan(work)?.timetable else panic("a chore can wait for a gap")
 }
 

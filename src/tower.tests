@@ -195,6 +195,61 @@ test "a new shelf isn't used, and an old one isn't removed, at the cost of a pro
   expect tower.remove_shelf(1) fails :promise_at_risk
 }
 
+fn Tower.lowerings(self) -> List<Action> {
+  @movements().map(step => step.action).filter(action => action is :lower(_, _, _))
+}
+
+test "the earliest departure is lowered to the lowest shelf, whoever booked first" {
+  var tower = sample_tower(20, cars_on: [18, 19, 20])
+  tower.book(1, seven + 600)
+  tower.book(2, seven)
+  expect tower.lowerings() == [:lower(2, 19, 1), :lower(1, 18, 2)]
+  expect tower.start_of(:lower(2, 19, 1)) == 3_600
+  tower.advance(seven - 3_600)
+  expect [1, 2, 3].map(car => tower.place(car)) == [:shelf(2), :shelf(1), :shelf(20)]
+}
+
+test "lowering gets a rush out sooner, but only if there's a quiet period to do it in" {
+  var tower = sample_tower(20, cars_on: [18, 19, 20])
+  is_short_notice = each(false, true)
+  if is_short_notice { tower.advance(seven - 600) }
+  for car in 1..=3 { tower.book(car, seven) }
+  expect [1, 2, 3].map(car => tower.promised(car) - seven)
+    == if is_short_notice { [0, 184, 374] } else { [0, 82, 170] }
+}
+
+test "a car isn't lowered to a shelf that's too small, or that a taller car will need" {
+  var tower = sample_tower(4, cars_on: [4])
+  for level in [2, 5] { tower.set_shelf(level, sample_shelf(level, minivan)) }
+  tower.set_shelf(1, sample_shelf(1, sedan - 1))
+  tower.add_car(2, minivan, 5)
+  tower.add_car(3, minivan, none)
+  tower.book(1, seven)
+  expect tower.lowerings() == [:lower(1, 4, 3)]
+
+  // The minivan may have it, since it leaves a shelf that's just as tall.
+  tower.book(2, seven + 600)
+  expect tower.lowerings() == [:lower(1, 4, 3), :lower(2, 5, 2)]
+}
+
+test "a booking for next week leaves the low shelf for tomorrow" {
+  var tower = sample_tower(3, cars_on: [2, 3])
+  tower.book(1, seven + 7 * 86_400)
+  tower.advance(1_800)
+  tower.book(2, seven)
+  expect tower.lowerings() == [:lower(2, 3, 1)]
+}
+
+test "if a car comes home to the low shelf that a promise needs, the lowering is done first" {
+  var tower = sample_tower(3, cars_on: [2, 3])
+  tower.add_car(3, sedan, none)
+  for car in [1, 2] { tower.book(car, seven) }
+  tower.park(3)
+  expect tower.promised(2) == seven + 82
+  expect tower.lowerings() == [:lower(1, 2, 1), :lower(2, 3, 2)]
+  expect tower.start_of(:park(3, 3)) == 60
+}
+
 // This is here, and not in state.tests, since only this module can spoil a Tower.
 test "the store refuses movements that are impossible, or that miss a promise" {
   var tower = sample_tower(1, cars_on: [1])

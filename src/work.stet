@@ -1,19 +1,28 @@
 // What the lift has to get done, before any of it is timed.
 import ./layout { CarNumber, ShelfNumber }
-import ./movement { Movement }
+import ./movement { Movement, Time }
 import ./pickup { Pickup }
 
 // Putting a car on a shelf, which has no promised time and waits for a gap between pickups. The
-// shelf is the one in the last plan, if there was one.
-pub data Chore { car: CarNumber, shelf: ShelfNumber? }
+// shelf and the start are those of the last plan. A car that has just come home has no shelf yet.
+pub type Chore =
+  | park(car: CarNumber, shelf: ShelfNumber?)
+  | lower(car: CarNumber, shelf: ShelfNumber, start: Time)
+
+pub fn Chore.car(self) -> CarNumber {
+  match self {
+    :park(car, _) | :lower(car, _, _) => car
+  }
+}
 
 // Each list is in the order that it's to be done.
 pub data Work { pickups: List<Pickup>, chores: List<Chore> }
 
 pub fn Work.new(pickups: [Pickup], planned: [Movement]) -> Work {
   chores = planned.filter_map(step => match step.action {
-    :park(car, to) => Chore { car, shelf: to }
-    :empty | :fetch(_, _) | :hand_over(_) | :put_back(_, _) | :lower(_, _, _) => none
+    :park(car, to) => Chore.park(car, to)
+    :lower(car, _, to) => Chore.lower(car, to, step.start)
+    :empty | :fetch(_, _) | :hand_over(_) | :put_back(_, _) => none
   })
 
   Work { pickups, chores }
@@ -24,5 +33,5 @@ pub fn Work.without_pickup(self, car: CarNumber) -> Work {
 }
 
 pub fn Work.without_car(self, car: CarNumber) -> Work {
-  Work { ..@without_pickup(car), chores: @chores.filter(chore => chore.car != car) }
+  Work { ..@without_pickup(car), chores: @chores.filter(chore => chore.car() != car) }
 }

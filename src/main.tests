@@ -167,6 +167,27 @@ test "a car that comes home waits for the lift, and is then stored" with scenari
   })
 }
 
+test "when a driver is late, the promises and the movements are revised" with scenarios {
+  with_server(() => {
+    sato = build_tower()
+    (ann, bo) = (move_in(sato, "ann", 19), move_in(sato, "bo", 20))
+    _ = ann.post("/cars/19/pickup", at("07:00:00"))
+    booked = bo.post("/cars/20/pickup", at("07:00:00"))
+    expect booked.text_at("pickup.promised") == tomorrow("07:01:22")
+    expect booked.text_at("movements.0.action") == "lower"
+
+    set_clock("07:01:30")
+    expect bo.get("/cars/20").text_at("pickup.promised") == tomorrow("07:01:52")
+    late = ann.post("/cars/19/pickup/late", at("07:30:00"))
+    expect late.text_at("pickup.promised") == tomorrow("07:30:00")
+    expect late.text_at("movements.0.action") == "put_back"
+    expect bo.get("/cars/20").text_at("pickup.promised") == tomorrow("07:02:04")
+
+    expect ann.delete("/cars/19/pickup").status() == 200
+    expect sato.get("/schedule").int_at("pickups.size") == 1
+  })
+}
+
 test "an old session needs the password to delete the account" with scenarios {
   with_server(() => {
     ann = sign_up("ann")

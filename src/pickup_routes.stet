@@ -13,6 +13,8 @@ import ./views
 
 pub fn add_routes(edit router: http.Router<Text>) {
   router.write("POST /cars/:car/pickup", book)
+  router.write("DELETE /cars/:car/pickup", cancel)
+  router.write("POST /cars/:car/pickup/late", report_late)
   router.write("POST /cars/:car/pickup/collected", collect)
   router.write("POST /cars/:car/parking", park)
   router.write("DELETE /cars/:car/parking", cancel_parking)
@@ -25,6 +27,21 @@ fn book(caller: SignedIn<Text>, request: Request, car: CarNumber, booking: Booki
   as_driver(caller, request, car, 201, tower => {
     tower.book(car, booking.at.map(at => whole_seconds(at)) else tower.now)
   })
+}
+
+fn cancel(caller: SignedIn<Text>, request: Request, car: CarNumber) -> Response {
+  as_driver(caller, request, car, 200, tower => tower.cancel(car))
+}
+
+data Lateness is Json { at: Moment }
+
+fn report_late(
+  caller: SignedIn<Text>,
+  request: Request,
+  car: CarNumber,
+  late: Lateness,
+) -> Response {
+  as_driver(caller, request, car, 200, tower => tower.report_late(car, whole_seconds(late.at)))
 }
 
 fn collect(caller: SignedIn<Text>, request: Request, car: CarNumber) -> Response {

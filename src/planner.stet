@@ -15,6 +15,9 @@ const lowering_lead_seconds = 6 * 3_600
 // A period is quiet if no pickup is due within this long.
 const quiet_seconds = 10 * 60
 
+// A car that has come down early waits at the entrance if its driver is due within this long.
+const max_standing_seconds = 5 * 60
+
 // How to choose shelves, from the most preferred way to the least. Choosing them again may miss a
 // promise that the last plan kept, so `as_before` keeps to that plan's.
 pub type Strategy = afresh | as_before
@@ -46,10 +49,7 @@ pub fn plan(
     :as_before => work.chores
   }
 
-  // A driver who is overdue holds the lift until now. The others are planned as if they left now.
-  if layout.car_at_entrance() is not none { planner.hand_over(work.pickups[0]) }
-  planner.timetable.hold_until(now)
-
+  planner.clear_entrance(now, work.pickups.first())
   for pickup in work.pickups[planner.served.size..] {
     planner.do_chores(before: pickup) catch UnusableShelf {} { return none }
     if strategy is :afresh { planner.lower_departures(work.pickups) }
@@ -84,6 +84,25 @@ fn Planner.spot(self, car: CarNumber) -> Spot? {
 
 // Pickups
 
+// A car that's at the entrance, or on its way down, has to be off the lift before anything else. If
+// its driver is overdue, the others are planned as if that driver left now.
+fn Planner.clear_entrance(edit self, now: Time, next: Pickup?) {
+  car = @layout.car_at_entrance() else return @timetable.hold_until(now)
+  if next is some(pickup) and pickup.car == car and @may_stand_for(pickup, now) {
+    @hand_over(pickup)
+    @timetable.hold_until(now)
+  } else {
+    to = @spot(car) else panic("a car at the entrance keeps its shelf")
+    @timetable.hold_until(now)
+    @timetable.add(:put_back(car, to.number), 0, to.elevation, not_before: now)
+  }
+}
+
+fn Planner.may_stand_for(self, pickup: Pickup, now: Time) -> Bool {
+  pickup.promised <= max(now, @timetable.free_at()) + max_standing_seconds
+    and not @has_chore(pickup.car)
+}
+
 fn Planner.booked_spot(self, car: CarNumber) -> Spot {
   @spot(car) else panic("a booked car is parked before it's fetched")
 }
@@ -107,13 +126,15 @@ fn Planner.hand_over(edit self, pickup: Pickup) {
 
 // Chores
 
+fn Planner.has_chore(self, car: CarNumber) -> Bool { @chores.any(chore => chore.car() == car) }
+
 // Does as many chores as there's time for. They stay in order, since one may free the shelf for the
 // next, so a pickup has to wait for all of them up to its own car's.
 fn Planner.do_chores(edit self, before: Pickup?) {
   while @chores.first() is some(chore) {
     var move = @move_for(chore) else fail UnusableShelf {}
     if before is some(next) {
-      if @chores.any(each => each.car() == next.car) {
+      if @has_chore(next.car) {
         move.not_before = min(move.not_before, next.promised - lowering_lead_seconds)
       } else if not @leaves_time_for(next, move) {
         return

@@ -116,13 +116,34 @@ pub fn Tower.book(edit self, car: CarNumber, wanted: Int) {
 
   if @pickup(car) is not none { fail Refusal.already_booked }
   if @layout.cars.get(car)?.shelf() is none and not @is_waiting(car) { fail Refusal.not_parked }
+  earliest = @earliest_for(wanted)
+  @accept(@first_offer(@work(), car, earliest) else panic("there's time after the last pickup"))
+}
+
+// The driver will come at `wanted` instead. They get the first time from then on that's free. The
+// others are delayed only if the car has left its shelf, and there's no time to put it back.
+pub fn Tower.report_late(edit self, car: CarNumber, wanted: Int) {
+  pickup = @pickup(car) else fail Refusal.no_pickup
+  if wanted <= pickup.promised { fail Refusal.not_later }
+  earliest = @earliest_for(wanted)
+  if @first_offer(@work().without_pickup(car), car, earliest) is some(offer) {
+    @pickups.retain(other => other.car != car)
+    @accept(offer)
+  } else {
+    @cancel(car)
+    @book(car, earliest)
+  }
+}
+
+pub fn Tower.cancel(edit self, car: CarNumber) {
+  if @pickup(car) is none { fail Refusal.no_pickup }
+  @revise(@work().without_pickup(car))
+}
+
+fn Tower.earliest_for(self, wanted: Int) -> Time {
   if wanted < @now - clock_skew_seconds { fail Refusal.in_the_past }
   if wanted > @now + max_notice_seconds { fail Refusal.too_far_ahead }
-
-  earliest = max(wanted, @now)
-  offer = @first_offer(car, earliest) else panic("there's always time after the last pickup")
-  @pickups.insert(offer.slot, Pickup { car, wanted: earliest, promised: offer.promised })
-  @timetable = offer.timetable
+  max(wanted, @now)
 }
 
 // The driver has driven out, so the lift is free.
@@ -150,24 +171,28 @@ pub fn Tower.cancel_parking(edit self, car: CarNumber) {
 // Planning
 
 // A place for a new pickup among the others, which keep their promised times.
-data Offer { slot: Size, promised: Time, timetable: Timetable }
+data Offer { slot: Size, pickup: Pickup, timetable: Timetable }
 
-fn Tower.first_offer(self, car: CarNumber, wanted: Time) -> Offer? {
-  work = @work()
-  first_slot = @pickups.count(pickup => pickup.promised <= wanted)
-  for slot in first_slot..=@pickups.size {
+fn Tower.first_offer(self, work: Work, car: CarNumber, wanted: Time) -> Offer? {
+  first_slot = work.pickups.count(pickup => pickup.promised <= wanted)
+  for slot in first_slot..=work.pickups.size {
     var asked = copy work
     asked.pickups.insert(slot, Pickup { car, wanted, promised: wanted })
     offers = @plans(asked).filter_map(plan => {
-      promised = plan.pickups[slot].promised
-      if plan.delay(asked.pickups) > promised - wanted { return none }
-      Offer { slot, promised, timetable: plan.timetable }
+      pickup = plan.pickups[slot]
+      if plan.delay(asked.pickups) > pickup.promised - wanted { return none }
+      Offer { slot, pickup, timetable: plan.timetable }
     })
 
-    if offers.min_by(offer => offer.promised) is some(best) { return best }
+    if offers.min_by(offer => offer.pickup.promised) is some(best) { return best }
   }
 
   none
+}
+
+fn Tower.accept(edit self, take offer: Offer) {
+  @pickups.insert(offer.slot, offer.pickup)
+  @timetable = offer.timetable
 }
 
 fn Tower.work(self) -> Work { Work(@pickups, @timetable.movements) }

@@ -250,6 +250,46 @@ test "if a car comes home to the low shelf that a promise needs, the lowering is
   expect tower.start_of(:park(3, 3)) == 60
 }
 
+test "a driver who gives notice of being late takes the next free time, and delays nobody" {
+  var tower = full_tower()
+  for car in 1..=3 { tower.book(car, seven) }
+  expect tower.report_late(4, seven + 30) fails :no_pickup
+  expect tower.report_late(1, seven) fails :not_later
+  expect tower.report_late(1, seven + 367 * 86_400) fails :too_far_ahead
+  tower.report_late(1, seven + 30)
+  expect [2, 3, 1].map(car => tower.promised(car) - seven) == [82, 170, 246]
+}
+
+test "a car that's down already waits for a short delay, and is put back for a long one" {
+  var tower = full_tower()
+  tower.book(20, seven)
+  tower.advance(seven)
+  delay = each(300, 301)
+  tower.report_late(20, seven + delay)
+  expect tower.promised(20) == seven + delay
+  expect tower.start_of(:put_back(20, 20)) == if delay == 300 { none } else { some(seven) }
+  tower.advance(seven + delay)
+  tower.collect(20)
+}
+
+test "putting a car back delays the next driver only if there's no time for it" {
+  var tower = full_tower()
+  (car, delay) = each((2, 0), (20, 76))
+  for each_car in [car, 1] { tower.book(each_car, seven) }
+  tower.advance(seven + 10)
+  if each(true, false) { tower.report_late(car, seven + 3_600) } else { tower.cancel(car) }
+  expect tower.start_of(:put_back(car, car)) == seven + 10
+  expect tower.promised(1) == seven + 76 + delay
+}
+
+test "a canceled pickup is no longer fetched or lowered" {
+  var tower = sample_tower(2, cars_on: [2])
+  tower.book(1, seven)
+  tower.cancel(1)
+  expect tower.movements().is_empty()
+  expect tower.cancel(1) fails :no_pickup
+}
+
 // This is here, and not in state.tests, since only this module can spoil a Tower.
 test "the store refuses movements that are impossible, or that miss a promise" {
   var tower = sample_tower(1, cars_on: [1])

@@ -188,6 +188,17 @@ test "when a driver is late, the promises and the movements are revised" with sc
   })
 }
 
+test "a driver can see that they missed their pickup" with scenarios {
+  with_server(() => {
+    ann = move_in(build_tower(), "ann", 1)
+    _ = ann.post("/cars/1/pickup", at("07:00:00"))
+    set_clock("07:10:00")
+    car = ann.get("/cars/1")
+    expect car.text_at("missed_pickup") == tomorrow("07:00:00") and car.int_at("shelf") == 1
+    expect ann.post("/cars/1/pickup/collected", "").text_at("error") == "no_pickup"
+  })
+}
+
 test "an old session needs the password to delete the account" with scenarios {
   with_server(() => {
     ann = sign_up("ann")

@@ -14,12 +14,18 @@ const max_notice_seconds = 366 * 24 * 3_600
 // A client's clock may be a little behind ours.
 const clock_skew_seconds = 60
 
+// How long the lift waits for a driver, beyond the time that they have to drive out.
+const patience_seconds = 5 * 60
+
 pub type Tower {
   pub readonly now: Time = 0,
   pub readonly under_way: Movement? = none,
   pub readonly layout: Layout,  // as it will be once that movement ends
   pub readonly timetable: Timetable,
   pub readonly pickups: List<Pickup> = [],  // in the order of their promised times
+
+  // The promised time that a driver didn't come for, until they book again.
+  pub readonly missed: Map<CarNumber, Time> = Map(),
 }
 
 pub Tower is store.Row
@@ -47,8 +53,22 @@ pub fn Tower.is_waiting(self, car: CarNumber) -> Bool {
 // Time passing
 
 // The lift follows its timetable by itself, except that a handover lasts until the driver is known
-// to have left. A clock that's set back undoes nothing.
+// to have left, or is given up on. A clock that's set back undoes nothing.
 pub fn Tower.advance(edit self, time: Time) {
+  while @pickups.first() is some(next) and @last_call(next) < time {
+    @run_until(@last_call(next))
+    @missed[next.car] = next.promised
+    @revise(@work().without_pickup(next.car))
+  }
+
+  @run_until(time)
+}
+
+fn Tower.last_call(self, pickup: Pickup) -> Time {
+  pickup.promised + @timetable.lift.boarding_seconds + patience_seconds
+}
+
+fn Tower.run_until(edit self, time: Time) {
   @now = max(@now, time)
   while @timetable.movements.first() is some(next) and next.start < @now {
     if next.action is :hand_over(_) {
@@ -92,6 +112,7 @@ pub fn Tower.add_car(edit self, car: CarNumber, height: Height, shelf: ShelfNumb
 pub fn Tower.remove_car(edit self, car: CarNumber) {
   if @is_moving(car) or @layout.car_at_entrance() == car { fail Refusal.on_the_lift }
   @layout.remove_car(car)
+  _ = @missed.swap_remove(car)
   @revise(@work().without_car(car))
 }
 
@@ -193,6 +214,7 @@ fn Tower.first_offer(self, work: Work, car: CarNumber, wanted: Time) -> Offer? {
 fn Tower.accept(edit self, take offer: Offer) {
   @pickups.insert(offer.slot, offer.pickup)
   @timetable = offer.timetable
+  _ = @missed.swap_remove(offer.pickup.car)
 }
 
 fn Tower.work(self) -> Work { Work(@pickups, @timetable.movements) }

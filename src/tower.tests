@@ -290,6 +290,29 @@ test "a canceled pickup is no longer fetched or lowered" {
   expect tower.cancel(1) fails :no_pickup
 }
 
+test "a driver who doesn't come holds the lift for five minutes, and then loses the pickup" {
+  var tower = full_tower()
+  for car in [1, 2] { tower.book(car, seven) }
+  tower.advance(seven + 360)
+  expect tower.place(1) == :entrance(1) and tower.missed.is_empty()
+
+  tower.advance(seven + 361)
+  expect tower.under_way?.action == :put_back(1, 1)
+  expect tower.pickup(1) is none and tower.missed.get(1) == seven
+  expect tower.promised(2) == seven + 360 + 14 + 2 + 18
+
+  tower.book(1, tower.now)
+  expect tower.missed.is_empty()
+}
+
+test "if nobody comes, every car ends up on its shelf again" {
+  var tower = full_tower()
+  for car in 1..=20 { tower.book(car, seven) }
+  tower.advance(86_400)
+  expect tower.layout == full_tower().layout
+  expect tower.missed.size == 20 and tower.movements().is_empty()
+}
+
 // This is here, and not in state.tests, since only this module can spoil a Tower.
 test "the store refuses movements that are impossible, or that miss a promise" {
   var tower = sample_tower(1, cars_on: [1])

@@ -96,6 +96,7 @@ pub data CarView {
   place: Whereabouts,
   shelf: ShelfNumber?,
   pickup: PickupView?,
+  missed_pickup: Text?,
   movements: List<MovementView>,
 }
 
@@ -116,6 +117,7 @@ pub fn of_car(tower: Tower, number: CarNumber) -> CarView {
     place,
     shelf: if place is :shelf { car.shelf() } else { none },
     pickup: tower.pickup(number).map(pickup => of_pickup(pickup)),
+    missed_pickup: tower.missed.get(number).map(at => japan_time(at)),
     movements: tower.movements()
       .filter(step => step.action.car() == number)
       .map(step => of_movement(step)),

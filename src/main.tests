@@ -173,15 +173,15 @@ test "when a driver is late, the promises and the movements are revised" with sc
     (ann, bo) = (move_in(sato, "ann", 19), move_in(sato, "bo", 20))
     _ = ann.post("/cars/19/pickup", at("07:00:00"))
     booked = bo.post("/cars/20/pickup", at("07:00:00"))
-    expect booked.text_at("pickup.promised") == tomorrow("07:01:22")
+    expect booked.text_at("pickup.promised") == tomorrow("07:01:16")
     expect booked.text_at("movements.0.action") == "lower"
 
     set_clock("07:01:30")
-    expect bo.get("/cars/20").text_at("pickup.promised") == tomorrow("07:01:52")
+    expect bo.get("/cars/20").text_at("pickup.promised") == tomorrow("07:01:46")
     late = ann.post("/cars/19/pickup/late", at("07:30:00"))
     expect late.text_at("pickup.promised") == tomorrow("07:30:00")
     expect late.text_at("movements.0.action") == "put_back"
-    expect bo.get("/cars/20").text_at("pickup.promised") == tomorrow("07:02:04")
+    expect bo.get("/cars/20").text_at("pickup.promised") == tomorrow("07:03:46")
 
     expect ann.delete("/cars/19/pickup").status() == 200
     expect sato.get("/schedule").int_at("pickups.size") == 1

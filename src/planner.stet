@@ -18,9 +18,11 @@ const quiet_seconds = 10 * 60
 // A car that has come down early waits at the entrance if its driver is due within this long.
 const max_standing_seconds = 5 * 60
 
-// How to choose shelves, from the most preferred way to the least. Choosing them again may miss a
-// promise that the last plan kept, so `as_before` keeps to that plan's.
-pub type Strategy = afresh | as_before
+// How to choose shelves, from the most preferred way to the least.
+// - `lower_all` lowers every departure that it can.
+// - `lower_rushed` saves the low shelves for cars that would be late from where they are.
+// - `as_before` keeps to the last plan's shelves, since choosing again may miss a promise it kept.
+pub type Strategy = lower_all | lower_rushed | as_before
 
 // The pickups are the ones that were asked for, in the same order. A promise that couldn't be kept
 // has been moved to the earliest time that can.
@@ -42,7 +44,7 @@ pub fn plan(
 ) -> Plan? {
   var planner = Planner { layout, timetable: start, vacancies: Vacancies(layout) }
   planner.chores = match strategy {
-    :afresh => work.chores.filter_map(chore => {
+    :lower_all | :lower_rushed => work.chores.filter_map(chore => {
       :park(car, _) = chore else return none
       Chore.park(car, none)
     })
@@ -52,7 +54,7 @@ pub fn plan(
   planner.clear_entrance(now, work.pickups.first())
   for pickup in work.pickups[planner.served.size..] {
     planner.do_chores(before: pickup) catch UnusableShelf {} { return none }
-    if strategy is :afresh { planner.lower_departures(work.pickups) }
+    if strategy is not :as_before { planner.lower_departures(work.pickups, strategy) }
     planner.fetch(pickup)
     planner.hand_over(pickup)
   }
@@ -167,20 +169,30 @@ fn Planner.move_for(self, chore: Chore) -> Move? {
 
 // Uses what's left of the gap before the next pickup to bring cars down, the earliest departure
 // first. Each takes the lowest shelf that it can, and leaves its own for the ones after it.
-fn Planner.lower_departures(edit self, pickups: [Pickup]) {
+fn Planner.lower_departures(edit self, pickups: [Pickup], strategy: Strategy) {
   next = pickups[@served.size]
   quiet_until = next.promised - quiet_seconds
   if not @chores.is_empty() or @timetable.free_at() >= quiet_until { return }
 
   @next_to_lower = max(@next_to_lower, @served.size)
   while pickups.get(@next_to_lower) is some(pickup) {
-    if @lowering_for(pickup) is some(move) {
+    is_chosen = strategy is :lower_all or @is_rushed(pickups, @next_to_lower)
+    if is_chosen and @lowering_for(pickup) is some(move) {
       if @end_of(move) > quiet_until or not @leaves_time_for(next, move) { return }
       @make(move)
     }
 
     @next_to_lower += 1
   }
+}
+
+// Whether a pickup follows the one before it too closely to be fetched from its present shelf.
+fn Planner.is_rushed(self, pickups: [Pickup], at: Size) -> Bool {
+  previous = pickups.get(at - 1) else return false
+  (pickup, lift) = (pickups[at], @timetable.lift)
+  from = @booked_spot(pickup.car)
+  round_trip = Action.empty.seconds(lift, 0, from.elevation) + @fetch_seconds(pickup.car, from)
+  previous.promised + lift.boarding_seconds + round_trip > pickup.promised
 }
 
 fn Planner.lowering_for(self, pickup: Pickup) -> Move? {

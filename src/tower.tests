@@ -215,7 +215,19 @@ test "lowering gets a rush out sooner, but only if there's a quiet period to do 
   if is_short_notice { tower.advance(seven - 600) }
   for car in 1..=3 { tower.book(car, seven) }
   expect [1, 2, 3].map(car => tower.promised(car) - seven)
-    == if is_short_notice { [0, 184, 374] } else { [0, 82, 170] }
+    == if is_short_notice { [0, 184, 374] } else { [0, 76, 158] }
+}
+
+test "the only low shelf goes to the car that would be late without it" {
+  var tower = sample_tower(1, cars_on: [])
+  for level in [19, 20] {
+    tower.set_shelf(level, sample_shelf(level))
+    tower.add_car(level, sedan, level)
+    tower.book(level, seven)
+  }
+
+  expect tower.lowerings() == [:lower(20, 20, 1)]
+  expect tower.promised(20) == seven + 76
 }
 
 test "a car isn't lowered to a shelf that's too small, or that a taller car will need" {
@@ -245,9 +257,9 @@ test "if a car comes home to the low shelf that a promise needs, the lowering is
   tower.add_car(3, sedan, none)
   for car in [1, 2] { tower.book(car, seven) }
   tower.park(3)
-  expect tower.promised(2) == seven + 82
-  expect tower.lowerings() == [:lower(1, 2, 1), :lower(2, 3, 2)]
-  expect tower.start_of(:park(3, 3)) == 60
+  expect tower.promised(2) == seven + 76
+  expect tower.lowerings() == [:lower(2, 3, 1)]
+  expect tower.start_of(:park(3, 3)) == 36
 }
 
 test "a driver who gives notice of being late takes the next free time, and delays nobody" {

@@ -55,7 +55,7 @@ pub fn Tower.is_waiting(self, car: CarNumber) -> Bool {
 // The lift follows its timetable by itself, except that a handover lasts until the driver is known
 // to have left, or is given up on. A clock that's set back undoes nothing.
 pub fn Tower.advance(edit self, time: Time) {
-  while @pickups.first() is some(next) and @last_call(next) < time {
+  while @pickups.first() is some(next) and @last_call(next) <= time {
     @run_until(@last_call(next))
     @missed[next.car] = next.promised
     @revise(@work().without_pickup(next.car))

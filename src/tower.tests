@@ -305,11 +305,12 @@ test "a canceled pickup is no longer fetched or lowered" {
 test "a driver who doesn't come holds the lift for five minutes, and then loses the pickup" {
   var tower = full_tower()
   for car in [1, 2] { tower.book(car, seven) }
-  tower.advance(seven + 360)
+  tower.advance(seven + 359)
   expect tower.place(1) == :entrance(1) and tower.missed.is_empty()
 
-  tower.advance(seven + 361)
-  expect tower.under_way?.action == :put_back(1, 1)
+  // The journey back is listed before it begins, as every movement has to be.
+  tower.advance(seven + 360)
+  expect tower.under_way is none and tower.start_of(:put_back(1, 1)) == seven + 360
   expect tower.pickup(1) is none and tower.missed.get(1) == seven
   expect tower.promised(2) == seven + 360 + 14 + 2 + 18
 

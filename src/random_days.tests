@@ -1,0 +1,286 @@
+// Plays random events on a small tower. A model of the real building follows the movements as
+// they're published, and works out for itself where each car is and how long each journey takes.
+import random
+import ./audit
+import ./layout { CarNumber, Shelf }
+import ./lift { Lift }
+import ./movement { Movement }
+import ./tower { Tower }
+
+type Event =
+  | book(car: Int, at: Int)
+  | late(car: Int, at: Int)
+  | cancel(car: Int)
+  | collect(car: Int)
+  | park(car: Int)
+  | cancel_parking(car: Int)
+  | wait(seconds: Int)
+  | add_car(car: Int, height: Int, shelf: Int?)
+  | remove_car(car: Int)
+  | set_shelf(number: Int, shelf: Shelf)
+  | remove_shelf(number: Int)
+  | set_lift(lift: Lift)
+
+fn pick(edit rng: random.Rng, options: [Int]) -> Int { options[rng.below(options.size)] }
+
+fn random_height(edit rng: random.Rng) -> Int { pick(edit rng, [1_550, 1_550, 1_800, 2_000]) }
+
+fn random_shelf(edit rng: random.Rng) -> Shelf {
+  Shelf { elevation_mm: 3_100 * rng.below(16), max_height_mm: random_height(edit rng) }
+}
+
+fn random_lift(edit rng: random.Rng) -> Lift {
+  loaded = pick(edit rng, [90, 500, 700, 1_500])
+  Lift {
+    loaded_mm_per_second: loaded,
+    empty_mm_per_second: loaded + pick(edit rng, [0, 1, 900]),
+    transfer_seconds: pick(edit rng, [1, 10, 45]),
+    boarding_seconds: pick(edit rng, [1, 60, 200]),
+  }
+}
+
+// Times cluster around the hour and around other promises, so that pickups compete.
+fn random_time(edit rng: random.Rng, tower: Tower) -> Int {
+  near = match rng.below(5) {
+    0 => tower.now
+    1 => tower.now.round_up(3_600) + pick(edit rng, [0, 3_600, 30_000])
+    else => rng.choice(tower.pickups)?.promised else tower.now + 2_000
+  }
+
+  near + pick(edit rng, [0, 0, 1, 40, 250, 700, -100, -700])
+}
+
+fn random_event(edit rng: random.Rng, tower: Tower) -> Event {
+  (car, shelf) = (1 + rng.below(8), 1 + rng.below(9))
+  next_car = tower.pickups.first()?.car else car
+  either_car = pick(edit rng, [car, next_car])
+  until_next = max((tower.timetable.movements.first()?.start else 0) - tower.now, 0)
+  match rng.below(40) {
+    0..=9 => :book(car, random_time(edit rng, tower))
+    10..=12 => :late(either_car, random_time(edit rng, tower))
+    13 => :cancel(either_car)
+    14..=19 => :collect(next_car)
+    20..=23 => :park(car)
+    24 => :cancel_parking(car)
+    25..=30 => :wait(until_next + pick(edit rng, [0, 1, 30, 150]))
+    31..=33 => :wait(pick(edit rng, [1, 20, 90, 400, 2_000]))
+    34..=35 => :add_car(car, random_height(edit rng), if rng.below(2) == 0 { shelf } else { none })
+    36 => :remove_car(car)
+    37 => :set_shelf(shelf, random_shelf(edit rng))
+    38 => :remove_shelf(shelf)
+    else => :set_lift(random_lift(edit rng))
+  }
+}
+
+fn play(edit tower: Tower, event: Event) {
+  match event {
+    :book(car, at) => tower.book(car, at)
+    :late(car, at) => tower.report_late(car, at)
+    :cancel(car) => tower.cancel(car)
+    :collect(car) => tower.collect(car)
+    :park(car) => tower.park(car)
+    :cancel_parking(car) => tower.cancel_parking(car)
+    :wait(seconds) => tower.advance(tower.now + seconds)
+    :add_car(car, height, shelf) => tower.add_car(car, height, shelf.map(on => on))
+    :remove_car(car) => tower.remove_car(car)
+    :set_shelf(number, shelf) => tower.set_shelf(number, shelf)
+    :remove_shelf(number) => tower.remove_shelf(number)
+    :set_lift(lift) => tower.set_lift(lift)
+  }
+}
+
+// The building
+
+type Building {
+  lift_at: Int = 0,
+  busy_until: Int = 0,
+  on_lift: Int? = none,
+  on_shelf: Map<Int, Int> = Map(),  // the car on each shelf
+}
+
+// Makes a movement, and fails the test if a real lift couldn't.
+fn Building.make(edit self, tower: Tower, step: Movement) {
+  lift = tower.timetable.lift
+  expect step.from == @lift_at and step.start >= @busy_until
+  var speed = lift.loaded_mm_per_second, standing = 0
+  match step.action {
+    :empty => {
+      expect @on_lift is none
+      speed = lift.empty_mm_per_second
+    }
+    :fetch(car, from) => {
+      @load(tower, car, from, step.from)
+      expect step.to == 0
+      standing = lift.transfer_seconds
+    }
+    :lower(car, from, to) => {
+      @load(tower, car, from, step.from)
+      @unload(tower, car, to, step.to)
+      standing = 2 * lift.transfer_seconds
+    }
+    :put_back(car, to) => {
+      @unload(tower, car, to, step.to)
+      standing = lift.transfer_seconds
+    }
+    :park(car, to) => {
+      expect @on_lift is none and step.from == 0 and not @on_shelf.values().has(car)
+      @on_lift = car
+      @unload(tower, car, to, step.to)
+      standing = lift.boarding_seconds + lift.transfer_seconds
+    }
+    :hand_over(_) => panic("that's the driver's to do")
+  }
+
+  expect (step.end - step.start - standing) * speed >= (step.to - step.from).abs()
+  @lift_at = step.to
+  @busy_until = step.end
+}
+
+fn Building.load(edit self, tower: Tower, car: Int, shelf: Int, elevation: Int) {
+  expect @on_lift is none and @on_shelf.swap_remove(shelf) == car
+  expect tower.layout.shelves.get(shelf)?.elevation_mm == elevation
+  @on_lift = car
+}
+
+fn Building.unload(edit self, tower: Tower, car: Int, number: Int, elevation: Int) {
+  shelf = tower.layout.shelves.get(number) else panic("there's no such shelf")
+  height = tower.layout.cars.get(car)?.height_mm else panic("there's no such car")
+  expect @on_lift == car and not @on_shelf.has(number)
+  expect shelf.elevation_mm == elevation and height <= shelf.max_height_mm
+  @on_lift = none
+  @on_shelf[number] = car
+}
+
+// Reads the schedule as a lift's controller would, and makes each movement when it's due. It reads
+// again whenever a promise or a movement is due, and every 40 s while a car is at the entrance.
+fn Building.follow(edit self, stored: Tower, until: Int) {
+  var seen = copy stored
+  while seen.now < until {
+    next = seen.timetable.movements.first() else break
+    var at = min(until, max(next.start, seen.now) + 1)
+    if next.action is :hand_over(_) and next.start < seen.now {
+      last_call = next.start + seen.timetable.lift.boarding_seconds + 300
+      at = min(until, min(seen.now + 40, last_call))
+    }
+
+    var later = copy stored
+    later.advance(at)
+    if next.action is not :hand_over(_) and next.start < at { @make(seen, next) }
+    expect_no_earlier(seen, later)
+    seen = later
+  }
+}
+
+fn Building.note(edit self, before: Tower, event: Event) {
+  match event {
+    :wait(seconds) => @follow(before, before.now + seconds)
+    :collect(car) => {
+      expect @on_lift == car and @lift_at == 0 and @busy_until <= before.now
+      @on_lift = none
+      @busy_until = before.now
+    }
+    :add_car(car, _, some(shelf)) => {
+      expect not @on_shelf.has(shelf)
+      @on_shelf[shelf] = car
+    }
+    :remove_car(car) => @on_shelf.retain((_, each) => each != car)
+    else => {}
+  }
+}
+
+fn Building.expect_same_places(self, tower: Tower) {
+  expect @on_lift == tower.layout.car_at_entrance().map(car => Int(car))
+  shelved = tower.layout.cars.filter_map((number, car) => {
+    :shelf(on) = car.place else return none
+    (Int(on), Int(number))
+  })
+
+  expect @on_shelf == Map.of_pairs(shelved)
+}
+
+// The promises
+
+fn expect_no_earlier(before: Tower, after: Tower) {
+  for was in before.pickups {
+    if after.pickup(was.car) is some(now) { expect now.promised >= was.promised }
+  }
+}
+
+// Says whose pickup an event is about, and whether it's an excuse for delaying the others.
+fn excuse(before: Tower, event: Event) -> (Int?, Bool) {
+  in_the_way = before.layout.car_at_entrance().map(car => Int(car))
+  match event {
+    :book(car, _) | :collect(car) | :cancel_parking(car) | :remove_car(car) => (car, false)
+    :late(car, _) | :cancel(car) => (car, in_the_way == car)
+    :park(_) | :add_car(_, _, _) | :set_shelf(_, _) | :remove_shelf(_) => (none, false)
+    :set_lift(_) => (none, true)
+    :wait(seconds) => {
+      boarding = before.timetable.lift.boarding_seconds
+      (none, before.pickups.any(pickup => pickup.promised + boarding < before.now + seconds))
+    }
+  }
+}
+
+fn expect_fair(before: Tower, event: Event, after: Tower) {
+  (subject, may_delay) = excuse(before, event)
+  for was in before.pickups.filter(pickup => subject != pickup.car) {
+    if after.pickup(was.car) is some(now) {
+      expect now == was or (may_delay and now.promised > was.promised)
+    } else {
+      expect event is :wait(_) and after.missed.has(was.car)
+    }
+  }
+
+  if event is :book(car, at) | :late(car, at) {
+    expect after.pickup(car) is some(pickup) and pickup.promised >= max(at, after.now)
+  }
+
+  // A car is there on time, and nobody is dropped from the queue to drive in.
+  for pickup in after.pickups.filter(pickup => pickup.promised <= after.now) {
+    expect after.layout.car_at_entrance() == pickup.car and not after.is_moving(pickup.car)
+  }
+
+  for number, car in after.layout.cars {
+    if before.is_waiting(number) and event != :cancel_parking(number) and event is not :wait(_) {
+      expect after.is_waiting(number) and car.place is :outside
+    }
+  }
+}
+
+fn play_a_day(seed: u64, events: Int) {
+  var rng = random.new(seed), building = Building {}
+  var tower = Tower(random_lift(edit rng))
+  tower.advance(86_400)
+  for number in 1..=6 + rng.below(4) { tower.set_shelf(number, random_shelf(edit rng)) }
+  for turn in 0..events {
+    event: Event = if turn < 8 {
+      :add_car(turn + 1, random_height(edit rng), if rng.below(4) > 0 { turn + 1 } else { none })
+    } else {
+      random_event(edit rng, tower)
+    }
+
+    before = copy tower
+    play(edit tower, event) catch refusal {
+      expect tower == before
+      if event is :park(car) { expect refusal is :not_away and not is_away(tower, car) }
+      continue
+    }
+
+    building.note(before, event)
+    building.expect_same_places(tower)
+    expect_fair(before, event, tower)
+    expect audit.is_possible(tower.layout, tower.timetable.movements)
+    expect audit.keeps_promises(tower.timetable.movements, tower.pickups)
+  }
+}
+
+fn is_away(tower: Tower, car: CarNumber) -> Bool {
+  tower.layout.cars.get(car)?.place == :outside and not tower.is_waiting(car)
+}
+
+test "whatever happens, a real lift could follow the plan, and promises move only with cause" (
+  seed: u64,
+) {
+  set_time_limit(120s)
+  for day in 0..20 { play_a_day(seed +% u64(day), events: 300) }
+}

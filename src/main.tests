@@ -1,6 +1,9 @@
 // These tests run the real server on a simulated network, disk and clock.
 import json
+import tasks
 import time
+import server/access_test { Customer }
+import server/request_search
 import server/scenarios {
   Reply, TestClient, anonymous, as_user, day, kill, move_clock, start, wait,
 }
@@ -20,11 +23,11 @@ fn log_in(name: Str) -> TestClient {
     .with_login(anonymous().post("/login", "name={name}&password={name}+password", :form))
 }
 
-// Records a tower of 20 levels, and returns the attendant.
-fn build_tower() -> TestClient {
+// Records the lift and a shelf on each level, and returns the attendant.
+fn build_tower(levels: Int = 20) -> TestClient {
   sato = log_in("sato")
   expect sato.put("/lift", json.encode(sample_lift)).status() == 200
-  for level in 1..=20 {
+  for level in 1..=levels {
     expect sato.put("/shelves/{level}", json.encode(sample_shelf(level))).status() == 200
   }
 
@@ -206,4 +209,87 @@ test "an old session needs the password to delete the account" with scenarios {
     expect ann.delete("/me").status() == 403
     expect ann.call("DELETE", "/me", `{"password":"ann password"}`).status() == 204
   })
+}
+
+// `simulate` runs this many times, with the server's tasks in a different order in each.
+test "residents who book the same time at once each get their own, and keep it" with scenarios {
+  with_server(() => {
+    sato = build_tower(levels: 3)
+    residents = [move_in(sato, "ann", 1), move_in(sato, "bo", 2), move_in(sato, "cy", 3)]
+    replies = simulate(only: [], () => tasks.map_index(3, i => {
+      residents[i].post("/cars/{i + 1}/pickup", at("07:00:00"))
+    }))
+
+    promises = replies.map(reply => reply.text_at("pickup.promised"))
+    expect Set.of(promises).size == 3 and promises.has(tomorrow("07:00:00"))
+    for i, promise in promises {
+      expect residents[i].get("/cars/{i + 1}").text_at("pickup.promised") == promise
+    }
+  })
+}
+
+fn book_with_key(client: TestClient, car: Int) -> Reply {
+  client.with_header("idempotency-key", "key-{car}").post("/cars/{car}/pickup", at("07:00:00"))
+}
+
+// Each run has a different fault: a crash, a power loss, a full disk or a failed sync.
+test "whatever fails, a promise that was sent is kept, and a booking can be retried"
+    with scenarios {
+  with_server(() => {
+    sato = build_tower(levels: 2)
+    residents = [move_in(sato, "ann", 1), move_in(sato, "bo", 2)]
+    replies = simulate(() => tasks.map_index(2, i => book_with_key(residents[i], i + 1)))
+    for i, reply in replies {
+      retry = book_with_key(residents[i], i + 1)
+      expect retry.status() == 201
+      promise = residents[i].get("/cars/{i + 1}").text_at("pickup.promised")
+      expect retry.text_at("pickup.promised") == promise
+      if reply.end is :status(201) { expect reply.text_at("pickup.promised") == promise }
+    }
+  })
+}
+
+// The next two tests find every route by themselves, given one request that works for each.
+fn with_tower(scene: fn()) {
+  with_server(() => {
+    _ = build_tower(levels: 8)
+    scene()
+  })
+}
+
+fn set_up_resident(name: Str) -> Customer {
+  sato = log_in("sato")
+  car = 1 + sato.get("/cars").int_at("cars.size")
+  (resident, spare) = (move_in(sato, name, car), log_in(name))
+  second_car = json.object().put("number", car + 1).put("resident", name).put("height_mm", sedan)
+  expect sato.post("/cars", second_car.finish()).status() == 201
+
+  // The second car has to wait while the first is fetched.
+  _ = resident.post("/cars/{car}/pickup", `{}`)
+  expect resident.post("/cars/{car + 1}/parking", "").status() == 201
+  expect resident.delete("/cars/{car + 1}/parking").status() == 200
+
+  // The lift may be busy with a neighbour's car.
+  while resident.get("/cars/{car}").text_at("place") != "entrance" { wait(40s) }
+  expect resident.post("/cars/{car}/pickup/collected", "").status() == 200
+  expect resident.post("/cars/{car}/parking", "").status() == 201
+  expect resident.post("/cars/{car}/pickup", at("07:00:00")).status() == 201
+  expect resident.post("/cars/{car}/pickup/late", at("08:00:00")).status() == 200
+  wait(2m)
+  Customer {
+    people: [resident],
+    leavers: [(spare, spare.new_request("POST", "/logout", ""))],
+    staff: [sato],
+    staff_only: ["/tower", "/schedule", "/lift", "/shelves/*", "POST /cars", "DELETE /cars/:car"],
+  }
+}
+
+test "each route keeps residents apart" with scenarios {
+  set_time_limit(5m)
+  access_test.run(with_tower, set_up_resident)
+}
+
+test "no sequence of requests breaks a rule" (seed: request_search.Seed) with scenarios {
+  set_time_limit(5m)
+  request_search.run(with_tower, seed, set_up_resident)
 }

@@ -16,9 +16,14 @@ import ./tower_routes
 
 fn add_routes(edit router: http.Router<Text>) {
   accounts.add_routes(edit router)
-  tower_routes.add_routes(edit router)
-  car_routes.add_routes(edit router)
-  pickup_routes.add_routes(edit router)
+
+  // Planning for the largest tower comes close to the usual limit of 250 ms.
+  router.with(http.Options { cpu: 1s }, group => {
+    tower_routes.add_routes(edit group)
+    car_routes.add_routes(edit group)
+    pickup_routes.add_routes(edit group)
+  })
+
   router.health("/healthz", () => true)
 }
 

@@ -1,0 +1,119 @@
+// Runs the built server with the largest tower, in which every car is wanted at the same moment.
+// Each booking then has to try every gap in the rush. Afterward, the server is killed, and has to
+// come back with the same promises.
+import exec
+import json { Json }
+import settings
+import time
+import web
+
+const shelves = 200
+const slowest_allowed = 2s
+
+data Joined is Json { token: Text }
+data Pickup is Json { car: Int, promised: Moment }
+data Car is Json { pickup: Pickup }
+data Schedule is Json { pickups: List<Pickup> }
+
+// Starts the server, and waits until it says that it's ready.
+fn start(data_folder: Literal) -> exec.Child {
+  program = settings.program("PROGRAM") else panic("PROGRAM isn't set")
+  options = exec.Start {
+    output: :pipe,
+    error: :discard,
+    overrides: exec.any_environment(),
+    settings: [
+      exec.EnvVar { name: "DATA", value: "{data_folder}" },
+      exec.EnvVar { name: "ATTENDANT_NAME", value: "sato" },
+      exec.EnvVar { name: "ATTENDANT_PASSWORD", value: "sato password" },
+    ],
+  }
+
+  :started(server) = exec.start(program, options) else panic("the server didn't start")
+  if Exec.stream(server, :output)?.next() is none { panic("the server didn't start") }
+  server
+}
+
+fn log_in() -> web.Client {
+  url = settings.url("URL") else panic("URL isn't set")
+  var api = web.Client { site: web.site(url) }
+  login = json.object().put("name", "sato").put("password", "sato password").finish()
+  api.auth = web.bearer_from_secret(copy api.post_json<Joined>("/login", login).token, url)
+  api
+}
+
+fn put(api: web.Client, path: Url, body: json.Whole) {
+  _ = api.request(path, web.Request { method: "PUT", body: :json(body) })
+}
+
+fn set_lift(api: web.Client, transfer_seconds: Int) {
+  lift = json.object().put("loaded_mm_per_second", 1_500).put("empty_mm_per_second", 2_000)
+  put(
+    api,
+    "/lift",
+    lift.put("transfer_seconds", transfer_seconds).put("boarding_seconds", 45).finish(),
+  )
+}
+
+// The first cars are on the top shelves, and the rest are outside.
+fn build_tower(api: web.Client, stored: Int, outside: Int) {
+  set_lift(api, transfer_seconds: 10)
+  for number in 1..=shelves {
+    shelf = json.object()
+      .put("elevation_mm", 1_000 * number)
+      .put("max_height_mm", 1_550 + number * 37 % 500)
+    put(api, "/shelves/{number}", shelf.finish())
+  }
+
+  for number in 1..=stored + outside {
+    var car = json.object()
+      .put("number", number)
+      .put("resident", "sato")
+      .put("height_mm", 1_550 - number % 50)
+    if number <= stored { car = car.put("shelf", shelves + 1 - number) }
+    _ = api.post("/cars", :json(car.finish()))
+  }
+}
+
+// Each of the `outside` cars comes home first if `is_queuing`, and is then booked too.
+fn try_rush(name: Literal, stored: Int, outside: Int, is_queuing: Bool) {
+  var server = start(name)
+  api = log_in()
+  build_tower(api, stored, outside)
+  booked = if is_queuing { stored + outside } else { stored }
+  for car in stored + 1..=booked { _ = api.post("/cars/{car}/parking", :empty) }
+
+  booking = json.object().put("at", time.format(Clock.now() + 24h)).finish()
+  var promises = List<Pickup>(), slowest = 0s
+  for car in 1..=booked {
+    began = Clock.monotonic()
+    promises.push(api.post_json<Car>("/cars/{car}/pickup", booking).pickup)
+    slowest = max(slowest, Clock.monotonic() - began)
+  }
+
+  Console.print("{name}: the slowest of {booked} bookings took {slowest}")
+  if slowest > slowest_allowed { panic("a booking was too slow") }
+
+  _ = exec.stop(server, :kill, 0s)
+  server = start(name)
+  if api.get_json<Schedule>("/schedule").pickups != promises.sorted_by(pickup => pickup.promised) {
+    panic("a promise has changed")
+  }
+
+  // The other routes have to cope with the whole rush too.
+  _ = api.get("/tower")
+  _ = api.get("/cars")
+  late = json.object().put("at", time.format(promises[0].promised + 1s)).finish()
+  _ = api.post("/cars/1/pickup/late", :json(late))
+  _ = api.request("/cars/2/pickup", web.Request { method: "DELETE" })
+  _ = api.request("/cars/3", web.Request { method: "DELETE" })
+  set_lift(api, transfer_seconds: 20)
+
+  if exec.stop(server, :term, 10s) is not :exited(0) { panic("the server didn't stop cleanly") }
+}
+
+fn main() {
+  try_rush("full", stored: 200, outside: 0, is_queuing: false)
+  try_rush("a-third-out", stored: 134, outside: 66, is_queuing: false)
+  try_rush("half-queuing", stored: 100, outside: 100, is_queuing: true)
+}

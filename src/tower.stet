@@ -195,17 +195,21 @@ pub fn Tower.cancel_parking(edit self, car: CarNumber) {
 data Offer { slot: Size, pickup: Pickup, timetable: Timetable }
 
 fn Tower.first_offer(self, work: Work, car: CarNumber, wanted: Time) -> Offer? {
+  claim if result is some(offer) { offer.pickup.car == car and offer.pickup.wanted == wanted }
+
   first_slot = work.pickups.count(pickup => pickup.promised <= wanted)
   for slot in first_slot..=work.pickups.size {
     var asked = copy work
     asked.pickups.insert(slot, Pickup { car, wanted, promised: wanted })
-    offers = @plans(asked).filter_map(plan => {
-      pickup = plan.pickups[slot]
-      if plan.delay(asked.pickups) > pickup.promised - wanted { return none }
-      Offer { slot, pickup, timetable: plan.timetable }
+
+    // In these, all of the delay is the new pickup's own.
+    fair = @plans(asked).filter(plan => {
+      plan.delay(asked.pickups) == plan.pickups[slot].promised - wanted
     })
 
-    if offers.min_by(offer => offer.pickup.promised) is some(best) { return best }
+    best = fair.min_by(plan => plan.pickups[slot].promised) else continue
+    pickup = Pickup { car, wanted, promised: best.pickups[slot].promised }
+    return Offer { slot, pickup, timetable: best.timetable }
   }
 
   none

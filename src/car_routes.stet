@@ -18,21 +18,21 @@ pub fn add_routes(edit router: http.Router<Text>) {
 data CarList is Json { cars: List<CarView> }
 
 fn list_cars(caller: SignedIn<Text>, request: Request) -> CarList {
-  now = Clock.now()
+  (now, accounts) = (Clock.now(), database.members())
   database.read(request, state => {
     cars =
       state.owners.all().keys().filter(car => access.may_use(state, caller.id, caller.role, car))
     if cars.is_empty() { return CarList { cars: [] } }
     tower = state.tower_at(now)
-    CarList { cars: cars.map(car => views.of_car(tower, car)) }
+    CarList { cars: cars.map(car => views.of_car(tower, car, state.resident_name(accounts, car))) }
   })
 }
 
 fn show_car(caller: SignedIn<Text>, request: Request, car: CarNumber) -> CarView {
-  now = Clock.now()
+  (now, accounts) = (Clock.now(), database.members())
   database.read(request, state => {
     access.permit(state, caller.id, caller.role, car)
-    views.of_car(state.tower_at(now), car)
+    views.of_car(state.tower_at(now), car, state.resident_name(accounts, car))
   })
 }
 
@@ -44,7 +44,7 @@ fn register(caller: Staff<Text>, request: Request, new: NewCar) -> Response {
     changed =
       state.change_tower(tx.now, tower => tower.add_car(new.number, new.height_mm, new.shelf))
     state.owners.insert(new.number, resident.id)
-    http.json_of(201, views.of_car(changed, new.number))
+    http.json_of(201, views.of_car(changed, new.number, resident.name))
   })
 }
 

@@ -91,7 +91,7 @@ test "a car is seen by its resident and the attendant, and by nobody else" with 
     sato = build_tower()
     (ann, bo) = (move_in(sato, "ann", 19), move_in(sato, "bo", 20))
     expect ann.get("/cars/19").body
-      == `{"number":19,"height_mm":1550,"place":"shelf","shelf":19,"movements":[]}`
+      == `{"number":19,"resident":"ann","height_mm":1550,"place":"shelf","shelf":19,"movements":[]}`
     expect bo.get("/cars/19").body == bo.get("/cars/18").body
     expect bo.get("/cars/19").status() == 404
     expect bo.get("/cars").int_at("cars.size") == 1 and sato.get("/cars").int_at("cars.size") == 2
@@ -199,6 +199,18 @@ test "a driver can see that they missed their pickup" with scenarios {
     car = ann.get("/cars/1")
     expect car.text_at("missed_pickup") == tomorrow("07:00:00") and car.int_at("shelf") == 1
     expect ann.post("/cars/1/pickup/collected", "").text_at("error") == "no_pickup"
+  })
+}
+
+test "a car stays in the attendant's care after its resident deletes their account" with scenarios {
+  with_server(() => {
+    sato = build_tower(levels: 1)
+    ann = move_in(sato, "ann", 1)
+    expect sato.get("/cars").text_at("cars.0.resident") == "ann"
+    expect ann.delete("/me").status() == 204
+    expect sign_up("ann").get("/cars/1").status() == 404
+    expect not sato.get("/cars/1").contains("resident")
+    expect sato.post("/cars/1/pickup", `{}`).status() == 201
   })
 }
 

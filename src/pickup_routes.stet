@@ -65,6 +65,7 @@ fn as_driver(
 ) -> Response {
   database.write(request, caller, (state, tx) => {
     access.permit(state, tx.user_id, tx.role, car)
-    http.json_of(status, views.of_car(state.change_tower(tx.now, change), car))
+    changed = state.change_tower(tx.now, change)
+    http.json_of(status, views.of_car(changed, car, state.resident_name(tx.members, car)))
   })
 }

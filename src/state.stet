@@ -1,4 +1,5 @@
 // The stored data, and the rules that every change to it has to pass.
+import server/members { Members }
 import server/saved_state { Tx }
 import server/store
 import ./audit
@@ -18,6 +19,11 @@ pub type State {
 pub State is store.Tables
 
 pub const database = saved_state.Database<State>.new()
+
+// Returns none if the car's resident has deleted their account.
+pub fn State.resident_name(self, accounts: Members, car: CarNumber) -> Text? {
+  accounts.get(try @owners.get(car))?.name
+}
 
 // The stored tower is as the last change left it. What the lift has done since then follows from
 // its timetable, so it's worked out here, and nothing has to run in the background.

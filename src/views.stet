@@ -92,6 +92,7 @@ type Whereabouts = away | waiting | shelf | lift | entrance
 // A resident sees this, so it has nothing about any other car.
 pub data CarView {
   number: CarNumber,
+  resident: Text?,
   height_mm: Int,
   place: Whereabouts,
   shelf: ShelfNumber?,
@@ -102,7 +103,7 @@ pub data CarView {
 
 pub CarView is Json
 
-pub fn of_car(tower: Tower, number: CarNumber) -> CarView {
+pub fn of_car(tower: Tower, number: CarNumber, take resident: Text?) -> CarView {
   car = tower.layout.cars.get(number) else panic("a car that has an owner is registered")
   place: Whereabouts = match car.place {
     _ if tower.is_moving(number) => :lift
@@ -113,6 +114,7 @@ pub fn of_car(tower: Tower, number: CarNumber) -> CarView {
 
   CarView {
     number,
+    resident,
     height_mm: car.height_mm,
     place,
     shelf: if place is :shelf { car.shelf() } else { none },

@@ -7,6 +7,7 @@ SPEC.md is a short brief. These are the answers that the service gives until the
 - **May a late driver delay the others?** Only by being in the way. If their car has already left its shelf, the lift has to wait for them or put it back, and the promises behind it move later. Keeping time free for that at every pickup would fit fewer cars into the rush.
 - **May there be more cars than shelves?** No. A car is registered only if the tower has room for it, so a driver who comes home is never turned away.
 - **May a car that's out be booked, or a car be booked twice?** No. Nothing says when it would be back, or on which shelf, so no time could be promised.
+- **Who may open an account?** Anyone who can reach the service. It can do nothing until the attendant registers a car to its name, so they should ask the resident for that name. There's no password reset.
 
 ## Rules that must always hold
 1. Someone else's booking never changes the time that I was promised.
@@ -15,3 +16,18 @@ SPEC.md is a short brief. These are the answers that the service gives until the
 4. The lift is never asked for the impossible. It carries one car at a time, sets off from where it stopped, and is given time for every journey, even an empty one.
 5. When I come home, there's a shelf for my car.
 6. Only I and the attendant can see my car or book it, and only the attendant can change the tower.
+
+## Other rules
+- A promise never moves earlier. It moves later only if its own driver is late, if another driver holds the lift or has their car put back, or if the attendant records a slower lift. Nobody is notified, so drivers have to look.
+- The lift waits for a driver for the boarding time and 5 minutes more. Then the pickup is missed, the car goes back to its shelf, and the driver has to book again.
+- A driver who reports being late gives up their time, and gets the first free one from their new time on. If their car is down already, it stays there only if they're due within 5 minutes and nobody is delayed.
+- A booking may be up to 366 days ahead. A time in the last minute means now. Times are rounded up to whole seconds.
+- A car is lowered in the 6 hours before its pickup, by a move that ends at least 10 minutes before any pickup is due. Once a promise depends on the move, it's made even if its period is no longer quiet.
+- Earlier departures get the lower shelves, unless a promise needs them for cars that closely follow another. A car is never raised to free a shelf.
+- No car is put on a shelf that's needed for a taller car that's out, or on one whose car has yet to be driven away.
+- Cars that come home drive in by turns, in the gaps between pickups, and go to the highest shelf that they may use. Their time is an estimate, and not a promise. If a promise depends on the shelf that one would take, it waits while those cars are lowered.
+- A movement that has begun is never changed. Any other may be, at any change.
+- A shelf that has a car can't be changed or removed. A change to the shelves, or a new car, is refused if it would break a promise or leave a car that's out without a shelf.
+- To correct a car's place, height or resident, the attendant removes it and registers it again, which cancels its pickup. That's refused while it's on the lift or at the entrance.
+- When a resident deletes their account, their car stays registered, and only the attendant can book it.
+- A tower has at most 200 shelves, from the level of the entrance to 200 m above it. The lift starts at the entrance, and can't be slower empty than loaded.

@@ -51,7 +51,9 @@ pub fn plan(
     :as_before => work.chores
   }
 
-  planner.clear_entrance(now, work.pickups.first())
+  // A promise may depend on the chores that the last plan did once it had put the car back.
+  may_stand = strategy is not :as_before or not work.puts_back
+  planner.clear_entrance(now, if may_stand { work.pickups.first() } else { none })
   for pickup in work.pickups[planner.served.size..] {
     planner.do_chores(before: pickup) catch UnusableShelf {} { return none }
     if strategy is not :as_before { planner.lower_departures(work.pickups, strategy) }

@@ -294,6 +294,22 @@ test "putting a car back delays the next driver only if there's no time for it" 
   expect tower.promised(1) == seven + 76 + delay
 }
 
+// Car 1 is on its way down and has to be put back, which leaves time to park car 3 before car 2's
+// pickup. Without that pickup, car 1 could stand at the entrance, but then car 3 would be late.
+test "giving up the pickup of a car that's on its shelf delays nobody, even as another is put back" {
+  var tower = sample_tower(3, cars_on: [1, 2])
+  tower.add_car(3, sedan, none)
+  tower.book(1, 0)
+  tower.advance(3)
+  tower.cancel(1)
+  tower.park(3)
+  tower.book(2, 200)
+  for car in [1, 3] { tower.book(car, 201) }
+  promises = [1, 3].map(car => tower.promised(car))
+  if each(true, false) { tower.report_late(2, 3_600) } else { tower.cancel(2) }
+  expect [1, 3].map(car => tower.promised(car)) == promises
+}
+
 test "a canceled pickup is no longer fetched or lowered" {
   var tower = sample_tower(2, cars_on: [2])
   tower.book(1, seven)

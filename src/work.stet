@@ -15,8 +15,9 @@ pub fn Chore.car(self) -> CarNumber {
   }
 }
 
-// Each list is in the order that it's to be done.
-pub data Work { pickups: List<Pickup>, chores: List<Chore> }
+// Each list is in the order that it's to be done. `puts_back` says whether the last plan sent the
+// car at the entrance back to its shelf.
+pub data Work { pickups: List<Pickup>, chores: List<Chore>, puts_back: Bool = false }
 
 pub fn Work.new(pickups: [Pickup], planned: [Movement]) -> Work {
   chores = planned.filter_map(step => match step.action {
@@ -25,7 +26,7 @@ pub fn Work.new(pickups: [Pickup], planned: [Movement]) -> Work {
     :empty | :fetch(_, _) | :hand_over(_) | :put_back(_, _) => none
   })
 
-  Work { pickups, chores }
+  Work { pickups, chores, puts_back: planned.any(step => step.action is :put_back(_, _)) }
 }
 
 pub fn Work.without_pickup(self, car: CarNumber) -> Work {

@@ -172,7 +172,7 @@ pub fn Tower.collect(edit self, car: CarNumber) {
   if @pickup(car) is none { fail Refusal.no_pickup }
   if @is_moving(car) or @layout.car_at_entrance() != car { fail Refusal.not_at_entrance }
   @carry_out(:hand_over(car))
-  @revise(@work().without_pickup(car))
+  @revise(@work().without_car(car))
 }
 
 // The car has come home, and joins the queue to drive in.

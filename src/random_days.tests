@@ -5,6 +5,7 @@ import ./audit
 import ./layout { CarNumber, Shelf }
 import ./lift { Lift }
 import ./movement { Movement }
+import ./refusal { Refusal }
 import ./tower { Tower }
 
 type Event =
@@ -206,6 +207,13 @@ fn expect_no_earlier(before: Tower, after: Tower) {
   }
 }
 
+fn is_slower(lift: Lift, was: Lift) -> Bool {
+  lift.loaded_mm_per_second < was.loaded_mm_per_second
+    or lift.empty_mm_per_second < was.empty_mm_per_second
+    or lift.transfer_seconds > was.transfer_seconds
+    or lift.boarding_seconds > was.boarding_seconds
+}
+
 // Says whose pickup an event is about, and whether it's an excuse for delaying the others.
 fn excuse(before: Tower, event: Event) -> (Int?, Bool) {
   in_the_way = before.layout.car_at_entrance().map(car => Int(car))
@@ -213,7 +221,7 @@ fn excuse(before: Tower, event: Event) -> (Int?, Bool) {
     :book(car, _) | :collect(car) | :cancel_parking(car) | :remove_car(car) => (car, false)
     :late(car, _) | :cancel(car) => (car, in_the_way == car)
     :park(_) | :add_car(_, _, _) | :set_shelf(_, _) | :remove_shelf(_) => (none, false)
-    :set_lift(_) => (none, true)
+    :set_lift(lift) => (none, is_slower(lift, before.timetable.lift))
     :wait(seconds) => {
       boarding = before.timetable.lift.boarding_seconds
       (none, before.pickups.any(pickup => pickup.promised + boarding < before.now + seconds))
@@ -235,7 +243,7 @@ fn expect_fair(before: Tower, event: Event, after: Tower) {
     expect after.pickup(car) is some(pickup) and pickup.promised >= max(at, after.now)
   }
 
-  // A car is there on time, and nobody is dropped from the queue to drive in.
+  // A car is there on time, and nobody joins or leaves the queue to drive in without asking to.
   for pickup in after.pickups.filter(pickup => pickup.promised <= after.now) {
     expect after.layout.car_at_entrance() == pickup.car and not after.is_moving(pickup.car)
   }
@@ -244,6 +252,35 @@ fn expect_fair(before: Tower, event: Event, after: Tower) {
     if before.is_waiting(number) and event != :cancel_parking(number) and event is not :wait(_) {
       expect after.is_waiting(number) and car.place is :outside
     }
+
+    if after.is_waiting(number) { expect before.is_waiting(number) or event == :park(number) }
+  }
+}
+
+// The refusals
+
+// Whether the tower has a reason to refuse this. It has none for a driver's fair request.
+fn may_refuse(tower: Tower, event: Event, refusal: Refusal) -> Bool {
+  match (event, refusal) {
+    (:book(car, _), :already_booked) => tower.pickup(car) is not none
+    (:book(car, _), :not_parked) => is_away(tower, car) or not tower.layout.cars.has(car)
+    (:book(_, at), :in_the_past) | (:late(_, at), :in_the_past) => at < tower.now - 60
+    (:late(car, at), :not_later) => tower.pickup(car) is some(pickup) and at <= pickup.promised
+    (:late(car, _), :no_pickup) | (:cancel(car), :no_pickup) | (:collect(car), :no_pickup) =>
+      tower.pickup(car) is none
+    (:collect(car), :not_at_entrance) => {
+      tower.is_moving(car) or tower.layout.car_at_entrance() != car
+    }
+    (:park(car), :not_away) => not is_away(tower, car)
+    (:cancel_parking(car), :not_waiting) => not tower.is_waiting(car)
+    (:remove_car(car), :no_such_car) => not tower.layout.cars.has(car)
+    (:remove_car(car), :on_the_lift) => {
+      tower.is_moving(car) or tower.layout.car_at_entrance() == car
+    }
+
+    // layout.tests and tower.tests say when these are refused.
+    (:add_car(_, _, _), _) | (:set_shelf(_, _), _) | (:remove_shelf(_), _) => true
+    else => false
   }
 }
 
@@ -262,7 +299,7 @@ fn play_a_day(seed: u64, events: Int) {
     before = copy tower
     play(edit tower, event) catch refusal {
       expect tower == before
-      if event is :park(car) { expect refusal is :not_away and not is_away(tower, car) }
+      expect may_refuse(tower, event, refusal)
       continue
     }
 

@@ -129,6 +129,43 @@ test "a driver who is slow to leave delays those behind, until there's slack to 
   expect [2, 3].map(car => tower.promised(car) - seven) == [122, 600]
 }
 
+// Car 6's driver is overdue. Car 1 is to be parked after two lowerings, and then fetched. Choosing
+// shelves again would skip those once the delay had grown, and bring car 1's promise forward.
+fn tower_with_a_tempting_replan() -> Tower {
+  var tower = Tower(Lift { ..sample_lift, empty_mm_per_second: 500 })
+  limits = [2_000, 1_800, 2_000, 1_800, 2_000, 1_800, 1_550]
+  for i, level in [13, 8, 11, 14, 5, 10, 8] {
+    tower.set_shelf(i + 1, Shelf { elevation_mm: 3_100 * level, max_height_mm: limits[i] })
+  }
+
+  tower.add_car(1, 1_800, none)
+  for (car, height, shelf) in [(3, 2_000, 1), (4, sedan, 4), (5, sedan, 5), (6, sedan, 2)] {
+    tower.add_car(car, height, shelf)
+  }
+
+  tower.add_car(7, 1_800, 6)
+  tower.advance(590)
+  promises = [(6, 701), (5, 833), (1, 1_425), (7, 20_701), (4, 22_308), (3, 22_516)]
+  pickups = promises.map(((car, at)) => Pickup { car, wanted: at, promised: at })
+  work = Work { pickups, chores: [:lower(4, 7, 980), :lower(3, 3, 1_069), :park(1, 4)] }
+  tower.adopt(tower.plan(work, :as_before) else panic("its shelves are usable"))
+  expect tower.pickups == pickups
+  tower
+}
+
+test "while a driver is overdue, no read shows an earlier time than the read before it" {
+  saved = tower_with_a_tempting_replan()
+  var seen = copy saved
+  for time in 701..701 + 360 {
+    var later = copy saved
+    later.advance(time)
+    for pickup in seen.pickups { expect later.promised(pickup.car) >= pickup.promised }
+    seen = later
+  }
+
+  expect seen.lowerings() == saved.lowerings() and seen.promised(1) == 1_425 + 299
+}
+
 test "a driver who leaves early doesn't bring anyone's time forward" {
   var tower = full_tower()
   for car in [1, 2] { tower.book(car, seven) }

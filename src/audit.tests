@@ -50,6 +50,14 @@ test "the lift does nothing else until it's rid of the car that it fetched" {
   expect not is_possible(start(), [fetch, step(:park(3, 1), 0, 1), hand_over])
 }
 
+test "no movement may depend on a driver having come" {
+  pickup: List<Movement> = [step(:fetch(1, 2), 2, 0), step(:hand_over(1), 0, 0)]
+  expect is_possible(start(), pickup + [step(:lower(2, 3, 4), 3, 4)])
+  expect not is_possible(start(), pickup + [step(:lower(2, 3, 2), 3, 2)])
+  expect not is_possible(start(), pickup + [step(:park(1, 4), 0, 4)])
+  expect not is_possible(start(), pickup + pickup)
+}
+
 test "a movement has to be timed for its real journey" {
   expect not is_possible(start(), [step(:fetch(1, 2), 1, 0), step(:hand_over(1), 0, 0)])
   expect not is_possible(start(), [step(:fetch(1, 2), 2, 1), step(:hand_over(1), 0, 0)])
@@ -64,4 +72,57 @@ test "a promise is kept only by handing over that car at that time" {
   expect not keeps_promises(movements, [Pickup { car: 1, wanted: 0, promised: 99 }])
   expect not keeps_promises(movements, [Pickup { car: 2, wanted: 0, promised: 100 }])
   expect not keeps_promises(movements, [])
+}
+
+test "only a handover may have started, and it has to last until now" {
+  (fetch, hand_over) = (step(:fetch(1, 2), 2, 0), step(:hand_over(1), 0, 0))
+  expect is_up_to_date([fetch], 100) and not is_up_to_date([fetch], 101)
+  expect is_up_to_date([hand_over], 200) and not is_up_to_date([hand_over], 201)
+}
+
+// The plain version: makes every movement, and looks for room after each. A car whose driver
+// doesn't come is put back instead.
+fn works_out(start: Layout, movements: [Movement], comes: fn(CarNumber) -> Bool) -> Bool {
+  var layout = copy start
+  for each_step in movements {
+    action: Action = match each_step.action {
+      :hand_over(car) if not comes(car) =>
+        :put_back(car, layout.cars.get(car)?.shelf() else return false)
+      else => each_step.action
+    }
+
+    if not (layout.apply(action) and layout.has_room_for_all()) { return false }
+  }
+
+  layout.car_at_entrance() is none
+}
+
+// Each job is a pickup from a shelf, a parking or a lowering. Shelf n is on level n.
+fn every_job() -> List<List<Movement>> {
+  var jobs = List<List<Movement>>()
+  for car in 1..=3 {
+    for shelf in 1..=4 {
+      jobs.push([step(:fetch(car, shelf), shelf, 0), step(:hand_over(car), 0, 0)])
+      jobs.push([step(:park(car, shelf), 0, shelf)])
+      for to in 1..=4 { jobs.push([step(:lower(car, shelf, to), shelf, to)]) }
+    }
+  }
+
+  jobs
+}
+
+test "three jobs pass just when they work out whichever drivers come" {
+  var layout = copy start()
+  if each(false, true) { layout.set_shelf(4, sample_shelf(4, 2_000)) }
+  jobs = every_job()
+  for first in jobs.filter(job => works_out(layout, job, _ => true)) {
+    for second in jobs {
+      for third in jobs {
+        movements = first + second + third
+        expect is_possible(layout, movements) == [0, 1, 2, 3, 4, 5, 6, 7].all(drivers => {
+          works_out(layout, movements, car => ((drivers >> (car - 1)) & 1) == 1)
+        })
+      }
+    }
+  }
 }

@@ -307,6 +307,7 @@ fn play_a_day(seed: u64, events: Int) {
     building.expect_same_places(tower)
     expect_fair(before, event, tower)
     expect audit.is_possible(tower.layout, tower.timetable.movements)
+    expect audit.is_up_to_date(tower.timetable.movements, tower.now)
     expect audit.keeps_promises(tower.timetable.movements, tower.pickups)
   }
 }

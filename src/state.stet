@@ -63,6 +63,10 @@ pub State is saved_state.Stored {
     is_possible = audit.is_possible(current.layout, movements)
     tx.guard_rule("the lift can make its movements, and there's a shelf for every car", is_possible)
     tx.guard_rule(
+      "no movement is planned for the past",
+      audit.is_up_to_date(movements, current.now),
+    )
+    tx.guard_rule(
       "the movements keep every promise",
       audit.keeps_promises(movements, current.pickups),
     )

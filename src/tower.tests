@@ -396,13 +396,14 @@ test "if nobody comes, every car ends up on its shelf again" {
 }
 
 // This is here, and not in state.tests, since only this module can spoil a Tower.
-test "the store refuses movements that are impossible, or that miss a promise" {
+test "the store refuses movements that are impossible, overdue, or miss a promise" {
   var tower = sample_tower(1, cars_on: [1])
   tower.book(1, seven)
   expect rule_broken_by(tower) is none
   expect rule_broken_by(Tower { ..tower, pickups: [] }) == "the movements keep every promise"
   expect rule_broken_by(Tower { ..tower, layout: sample_tower(2, cars_on: [2]).layout })
     == "the lift can make its movements, and there's a shelf for every car"
+  expect rule_broken_by(Tower { ..tower, now: seven }) == "no movement is planned for the past"
 }
 
 fn rule_broken_by(tower: Tower) -> Text? {

@@ -6,7 +6,7 @@ import ./movement { Action, Time }
 import ./pickup { Pickup }
 import ./timetable { Timetable }
 import ./vacancies { Spot, Vacancies, spot_of }
-import ./work { Chore, Work }
+import ./work { Chore, Unplannable, Work }
 
 // A car is lowered no sooner than this before its pickup. So the low shelves are still vacant when
 // the evening's bookings are in, and a booking for next week doesn't take one from tomorrow's rush.
@@ -29,12 +29,13 @@ pub type Strategy = lower_all | lower_rushed | as_before
 pub data Plan { timetable: Timetable, pickups: List<Pickup> }
 
 // By how many seconds, in all, the plan misses these promises.
-pub fn Plan.delay(self, promises: [Pickup]) -> Int {
-  @pickups.sum(pickup => pickup.promised) - promises.sum(pickup => pickup.promised)
+pub fn Plan.delay(self, promises: [Pickup]) -> i128 {
+  @pickups.sum(pickup => i128(pickup.promised)) - promises.sum(pickup => i128(pickup.promised))
 }
 
 // `start` is an empty timetable, which says where and when the lift is free. Returns none if the
-// strategy is `as_before`, and the attendant has since made one of its shelves unusable.
+// work doesn't fit the layout, as when the strategy is `as_before`, and the attendant has since
+// made one of its shelves unusable.
 pub fn plan(
   layout: Layout,
   take start: Timetable,
@@ -42,6 +43,9 @@ pub fn plan(
   work: Work,
   strategy: Strategy,
 ) -> Plan? {
+  // Reads plan too, so this has to cope with whatever was saved.
+  claim never panics except [timetable.past_the_year_9999]
+
   var planner = Planner { layout, timetable: start, vacancies: Vacancies(layout) }
   planner.chores = match strategy {
     :lower_all | :lower_rushed => work.chores.filter_map(chore => {
@@ -51,21 +55,9 @@ pub fn plan(
     :as_before => work.chores
   }
 
-  // A promise may depend on the chores that the last plan did once it had put the car back.
-  may_stand = strategy is not :as_before or not work.puts_back
-  planner.clear_entrance(now, if may_stand { work.pickups.first() } else { none })
-  for pickup in work.pickups[planner.served.size..] {
-    planner.do_chores(before: pickup) catch UnusableShelf {} { return none }
-    if strategy is not :as_before { planner.lower_departures(work.pickups, strategy) }
-    planner.fetch(pickup)
-    planner.hand_over(pickup)
-  }
-
-  planner.do_chores(before: none) catch UnusableShelf {} { return none }
+  planner.do_work(now, work, strategy) catch Unplannable {} { return none }
   Plan { timetable: planner.timetable, pickups: planner.served }
 }
-
-type UnusableShelf {}
 
 type Planner {
   layout: read Layout,
@@ -77,8 +69,22 @@ type Planner {
   next_to_lower: Size = 0,  // an index into the pickups
 }
 
+fn Planner.do_work(edit self, now: Time, work: Work, strategy: Strategy) {
+  // A promise may depend on the chores that the last plan did once it had put the car back.
+  may_stand = strategy is not :as_before or not work.puts_back
+  @clear_entrance(now, if may_stand { work.pickups.first() } else { none })
+  while work.pickups.get(@served.size) is some(pickup) {
+    @do_chores(before: pickup)
+    if strategy is not :as_before { @lower_departures(pickup, work.pickups, strategy) }
+    @fetch(pickup)
+    @hand_over(pickup)
+  }
+
+  @do_chores(before: none)
+}
+
 fn Planner.height_of(self, car: CarNumber) -> Height {
-  @layout.cars.get(car)?.height_mm else panic("only a registered car has work")
+  @layout.cars.get(car)?.height_mm else fail Unplannable {}
 }
 
 // Where the car is at this point in the plan, or none if it's outside.
@@ -96,7 +102,7 @@ fn Planner.clear_entrance(edit self, now: Time, next: Pickup?) {
     @hand_over(pickup)
     @timetable.hold_until(now)
   } else {
-    to = @spot(car) else panic("a car at the entrance keeps its shelf")
+    to = @stored_spot(car)
     @timetable.hold_until(now)
     @timetable.add(:put_back(car, to.number), 0, to.elevation, not_before: now)
   }
@@ -107,9 +113,7 @@ fn Planner.may_stand_for(self, pickup: Pickup, now: Time) -> Bool {
     and not @has_chore(pickup.car)
 }
 
-fn Planner.booked_spot(self, car: CarNumber) -> Spot {
-  @spot(car) else panic("a booked car is parked before it's fetched")
-}
+fn Planner.stored_spot(self, car: CarNumber) -> Spot { @spot(car) else fail Unplannable {} }
 
 fn Planner.fetch_seconds(self, car: CarNumber, from: Spot) -> Int {
   Action.fetch(car, from.number).seconds(@timetable.lift, from.elevation, 0)
@@ -117,7 +121,7 @@ fn Planner.fetch_seconds(self, car: CarNumber, from: Spot) -> Int {
 
 // The car comes down just in time, since the lift can do nothing else while it's at the entrance.
 fn Planner.fetch(edit self, pickup: Pickup) {
-  from = @booked_spot(pickup.car)
+  from = @stored_spot(pickup.car)
   not_before = pickup.promised - @fetch_seconds(pickup.car, from)
   @timetable.add(:fetch(pickup.car, from.number), from.elevation, 0, not_before)
 }
@@ -136,10 +140,10 @@ fn Planner.has_chore(self, car: CarNumber) -> Bool { @chores.any(chore => chore.
 // next, so a pickup has to wait for all of them up to its own car's.
 fn Planner.do_chores(edit self, before: Pickup?) {
   while @chores.first() is some(chore) {
-    var move = @move_for(chore) else fail UnusableShelf {}
+    var move = @move_for(chore) else fail Unplannable {}
     if before is some(next) {
       if @has_chore(next.car) {
-        move.not_before = min(move.not_before, next.promised - lowering_lead_seconds)
+        move.not_before = min(move.not_before, lowering_time(next))
       } else if not @leaves_time_for(next, move) {
         return
       }
@@ -169,10 +173,11 @@ fn Planner.move_for(self, chore: Chore) -> Move? {
 
 // Lowering
 
+fn lowering_time(pickup: Pickup) -> Time { max(pickup.promised - lowering_lead_seconds, 0) }
+
 // Uses what's left of the gap before the next pickup to bring cars down, the earliest departure
 // first. Each takes the lowest shelf that it can, and leaves its own for the ones after it.
-fn Planner.lower_departures(edit self, pickups: [Pickup], strategy: Strategy) {
-  next = pickups[@served.size]
+fn Planner.lower_departures(edit self, next: Pickup, pickups: [Pickup], strategy: Strategy) {
   quiet_until = next.promised - quiet_seconds
   if not @chores.is_empty() or @timetable.free_at() >= quiet_until { return }
 
@@ -192,22 +197,22 @@ fn Planner.lower_departures(edit self, pickups: [Pickup], strategy: Strategy) {
 fn Planner.is_rushed(self, pickups: [Pickup], at: Size) -> Bool {
   previous = pickups.get(at - 1) else return false
   (pickup, lift) = (pickups[at], @timetable.lift)
-  from = @booked_spot(pickup.car)
+  from = @stored_spot(pickup.car)
   round_trip = Action.empty.seconds(lift, 0, from.elevation) + @fetch_seconds(pickup.car, from)
   previous.promised + lift.boarding_seconds + round_trip > pickup.promised
 }
 
 fn Planner.lowering_for(self, pickup: Pickup) -> Move? {
-  from = @booked_spot(pickup.car)
+  from = @stored_spot(pickup.car)
   usable = @vacancies.usable(@height_of(pickup.car), from)
   to = try usable.first_where(spot => spot.elevation < from.elevation)
-  Move { car: pickup.car, from, to, not_before: pickup.promised - lowering_lead_seconds }
+  Move { car: pickup.car, from, to, not_before: lowering_time(pickup) }
 }
 
 // Moves
 
 // A car's journey to a new shelf, from another or from outside.
-data Move { car: CarNumber, from: Spot?, to: Spot, not_before: Int }
+data Move { car: CarNumber, from: Spot?, to: Spot, not_before: Time }
 
 fn Move.action(self) -> Action {
   if @from is some(from) { :lower(@car, from.number, @to.number) } else { :park(@car, @to.number) }
@@ -222,7 +227,7 @@ fn Planner.end_of(self, move: Move) -> Int {
 
 // Whether the next pickup would still be on time after this move.
 fn Planner.leaves_time_for(self, next: Pickup, move: Move) -> Bool {
-  from = if move.car == next.car { move.to } else { @booked_spot(next.car) }
+  from = if move.car == next.car { move.to } else { @stored_spot(next.car) }
   empty_seconds = Action.empty.seconds(@timetable.lift, move.to.elevation, from.elevation)
   @end_of(move) + empty_seconds + @fetch_seconds(next.car, from) <= next.promised
 }

@@ -1,7 +1,7 @@
 // Corners that a Tower seldom reaches, since it can usually choose another strategy's plan.
 import ./audit
 import ./lift { Lift }
-import ./samples { sample_lift, sample_tower }
+import ./samples { sample_lift, sample_tower, sedan }
 
 fn asked(car: CarNumber, at: Time) -> Pickup { Pickup { car, wanted: at, promised: at } }
 
@@ -30,4 +30,16 @@ test "with a very slow lift, a period isn't quiet if the next fetch needs all of
   work = Work { pickups: [asked(1, 2_100)], chores: [] }
   layout = sample_tower(2, cars_on: [2]).layout
   expect plan_from_midnight(layout, slow, work, :lower_all).pickups == work.pickups
+}
+
+test "work that doesn't fit the layout has no plan" {
+  var layout = copy sample_tower(3, cars_on: [3]).layout
+  layout.add_car(2, sedan, none)
+  work = each(
+    Work { pickups: [asked(2, 600)], chores: [] },
+    Work { pickups: [asked(9, 600)], chores: [] },
+    Work { pickups: [], chores: [:park(9, 1)] },
+  )
+
+  expect plan(layout, Timetable(sample_lift), 0, work, each(Strategy.all)) is none
 }

@@ -48,28 +48,25 @@ fn Timetable.last_stop(self) -> Elevation { @movements.last()?.to else @first_st
 pub fn Timetable.free_at(self) -> Time { @movements.last()?.end else @free_from }
 
 // The earliest that the lift can be there, after all its movements.
-pub fn Timetable.arrival_at(self, elevation: Elevation) -> Time {
+pub fn Timetable.arrival_at(self, elevation: Elevation) -> Int {
   @free_at() + travel_seconds(@last_stop(), elevation, @lift.empty_mm_per_second)
 }
 
 // Adds a movement, which starts as soon as it can from `not_before` on. The lift sets off for it at
 // the last moment, so that until then it's free for something else.
 pub fn Timetable.add(edit self, action: Action, from: Elevation, to: Elevation, not_before: Int) {
-  start: Time = max(not_before, @arrival_at(from))
+  start = Time.of(max(not_before, @arrival_at(from))) else past_the_year_9999()
+  end = Time.of(start + action.seconds(@lift, from, to)) else past_the_year_9999()
   stop = @last_stop()
   if stop != from {
     leaves = start - travel_seconds(stop, from, @lift.empty_mm_per_second)
     @movements.push(Movement { action: :empty, from: stop, to: from, start: leaves, end: start })
   }
 
-  @movements.push(Movement {
-    action,
-    from,
-    to,
-    start,
-    end: start + action.seconds(@lift, from, to),
-  })
+  @movements.push(Movement { action, from, to, start, end })
 }
+
+pub fn past_the_year_9999() -> never { panic("the timetable runs past the year 9999") }
 
 // Keeps the lift from anything more until `time`, by drawing out its last movement if it has one.
 pub fn Timetable.hold_until(edit self, time: Time) {

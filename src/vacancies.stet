@@ -2,6 +2,7 @@
 // doesn't count until the driver has left, so no plan depends on a driver turning up.
 import ./layout { Height, Layout, ShelfNumber }
 import ./lift { Elevation }
+import ./work { Unplannable }
 
 pub data Spot { number: ShelfNumber, elevation: Elevation, limit: Height }
 
@@ -69,5 +70,5 @@ fn reserved_from(take limits: List<Height>, heights: [Height]) -> Height? {
 }
 
 fn remove_one(edit heights: List<Height>, height: Height) {
-  _ = heights.remove(heights.find(height) else panic("a car without a shelf is outside"))
+  _ = heights.remove(heights.find(height) else fail Unplannable {})
 }

@@ -19,6 +19,9 @@ pub fn Chore.car(self) -> CarNumber {
 // car at the entrance back to its shelf.
 pub data Work { pickups: List<Pickup>, chores: List<Chore>, puts_back: Bool = false }
 
+// The work names a car or a shelf that isn't where it needs to be.
+pub data Unplannable {}
+
 pub fn Work.new(pickups: [Pickup], planned: [Movement]) -> Work {
   chores = planned.filter_map(step => match step.action {
     :park(car, to) => Chore.park(car, to)

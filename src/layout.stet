@@ -66,6 +66,9 @@ pub fn Layout.is_taken(self, shelf: ShelfNumber) -> Bool {
   @cars.any((_, car) => car.shelf() == shelf)
 }
 
+// Whether the car has a shelf, as it still does at the entrance.
+pub fn Layout.is_stored(self, car: CarNumber) -> Bool { @cars.get(car)?.shelf() is not none }
+
 // The car that's at the entrance. It's standing on the lift.
 pub fn Layout.car_at_entrance(self) -> CarNumber? {
   for number, car in @cars {

@@ -45,6 +45,9 @@ pub fn plan(
 ) -> Plan? {
   // Reads plan too, so this has to cope with whatever was saved.
   claim never panics except [timetable.past_the_year_9999]
+  claim if strategy is :as_before and work.chores.is_empty() {
+    if work.pickups.all(pickup => layout.is_stored(pickup.car)) { result is not none }
+  }
 
   var planner = Planner { layout, timetable: start, vacancies: Vacancies(layout) }
   planner.chores = match strategy {
@@ -70,10 +73,18 @@ type Planner {
 }
 
 fn Planner.do_work(edit self, now: Time, work: Work, strategy: Strategy) {
+  spec is_plain = strategy is :as_before
+    and (old @chores).is_empty()
+    and work.pickups.all(pickup => (old @layout).is_stored(pickup.car))
+  claim if is_plain { succeeds }
+
   // A promise may depend on the chores that the last plan did once it had put the car back.
   may_stand = strategy is not :as_before or not work.puts_back
   @clear_entrance(now, if may_stand { work.pickups.first() } else { none })
   while work.pickups.get(@served.size) is some(pickup) {
+    invariant if is_plain { @chores.is_empty() }
+    invariant identical(@layout, old @layout)
+
     @do_chores(before: pickup)
     if strategy is not :as_before { @lower_departures(pickup, work.pickups, strategy) }
     @fetch(pickup)
@@ -139,6 +150,8 @@ fn Planner.has_chore(self, car: CarNumber) -> Bool { @chores.any(chore => chore.
 // Does as many chores as there's time for. They stay in order, since one may free the shelf for the
 // next, so a pickup has to wait for all of them up to its own car's.
 fn Planner.do_chores(edit self, before: Pickup?) {
+  claim if (old @chores).is_empty() { succeeds and @chores.is_empty() }
+
   while @chores.first() is some(chore) {
     var move = @move_for(chore) else fail Unplannable {}
     if before is some(next) {

@@ -166,6 +166,7 @@ fn Building.follow(edit self, stored: Tower, until: Int) {
 
     var later = copy stored
     later.advance(at)
+    expect later.plan_discarded_at is none
     if next.action is not :hand_over(_) and next.start < at { @make(seen, next) }
     expect_no_earlier(seen, later)
     seen = later
@@ -303,6 +304,7 @@ fn play_a_day(seed: u64, events: Int) {
       continue
     }
 
+    expect tower.plan_discarded_at is none
     building.note(before, event)
     building.expect_same_places(tower)
     expect_fair(before, event, tower)

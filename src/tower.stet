@@ -1,5 +1,6 @@
 // The parking tower, and everything that can happen to it. Nothing here uses a port.
 import server/store
+import ./audit
 import ./layout { CarNumber, Height, Layout, Shelf, ShelfNumber }
 import ./lift { Lift }
 import ./movement { Action, Movement, Time }
@@ -7,7 +8,7 @@ import ./pickup { Pickup }
 import ./planner { Plan, Strategy }
 import ./refusal { Refusal }
 import ./timetable { Timetable }
-import ./work { Work }
+import ./work { Unplannable, Work }
 
 const max_notice_seconds = 366 * 24 * 3_600
 
@@ -26,6 +27,9 @@ pub type Tower {
 
   // The promised time that a driver didn't come for, until they book again.
   pub readonly missed: Map<CarNumber, Time> = Map(),
+
+  // When the timetable last failed its audit and was replaced, which takes a bug.
+  pub readonly plan_discarded_at: Time? = none,
 }
 
 pub Tower is store.Row
@@ -54,17 +58,26 @@ pub fn Tower.is_waiting(self, car: CarNumber) -> Bool {
 
 // The lift follows its timetable by itself, except that a handover lasts until the driver is known
 // to have left, or is given up on. A clock that's set back undoes nothing.
+//
+// Every request begins with this, and a read saves nothing, so the store's rules don't see what it
+// works out. Each timetable is audited here instead, before it's followed or shown.
 pub fn Tower.advance(edit self, time: Time) {
+  claim never panics except [timetable.past_the_year_9999]
+
+  @audit_or_start_afresh()
   while @pickups.first() is some(next) and @last_call(next) <= time {
     @run_until(@last_call(next))
     @missed[next.car] = next.promised
-    @revise(@work().without_pickup(next.car))
+    @pickups.retain(pickup => pickup.car != next.car)
+    @revise(@work()) catch _ { @start_afresh() }
+    @audit_or_start_afresh()
   }
 
   @run_until(time)
+  @audit_or_start_afresh()
 }
 
-fn Tower.last_call(self, pickup: Pickup) -> Time {
+fn Tower.last_call(self, pickup: Pickup) -> Int {
   pickup.promised + @timetable.lift.boarding_seconds + patience_seconds
 }
 
@@ -72,11 +85,18 @@ fn Tower.run_until(edit self, time: Time) {
   @now = max(@now, time)
   while @timetable.movements.first() is some(next) and next.start < @now {
     if next.action is :hand_over(_) {
-      if next.end < @now { @postpone() }
+      if next.end < @now {
+        @postpone() catch Unplannable {} { @start_afresh() }
+      }
+
       break
     }
 
-    @carry_out(next.action)
+    if not @layout.apply(next.action) {
+      @start_afresh()
+      break
+    }
+
     @under_way = next
     @timetable.begin_first()
   }
@@ -84,8 +104,27 @@ fn Tower.run_until(edit self, time: Time) {
   if @under_way is some(last) and last.end <= @now { @under_way = none }
 }
 
-fn Tower.carry_out(edit self, action: Action) {
-  if not @layout.apply(action) { panic("the timetable has only movements that can be made") }
+fn Tower.passes_audit(self) -> Bool {
+  audit.is_possible(@layout, @timetable.movements)
+    and audit.is_up_to_date(@timetable.movements, @now)
+    and audit.keeps_promises(@timetable.movements, @pickups)
+}
+
+fn Tower.audit_or_start_afresh(edit self) {
+  if not @passes_audit() { @start_afresh() }
+}
+
+// Replaces a timetable that can't be followed. A panic would be met again by every later request,
+// and nobody could get their car. So this makes the plan that needs no choice of shelf: the stored
+// cars are fetched from where they are, and the cars that were waiting have to ask again.
+fn Tower.start_afresh(edit self) {
+  @plan_discarded_at = @now
+  for pickup in @pickups {
+    if not @layout.is_stored(pickup.car) { @missed[pickup.car] = pickup.promised }
+  }
+
+  work = Work { pickups: @pickups.filter(pickup => @layout.is_stored(pickup.car)), chores: [] }
+  @adopt(@plan(work, :as_before) else panic("a stored car can always be fetched"))
 }
 
 // What the attendant records
@@ -136,7 +175,7 @@ pub fn Tower.book(edit self, car: CarNumber, wanted: Int) {
   }
 
   if @pickup(car) is not none { fail Refusal.already_booked }
-  if @layout.cars.get(car)?.shelf() is none and not @is_waiting(car) { fail Refusal.not_parked }
+  if not @layout.is_stored(car) and not @is_waiting(car) { fail Refusal.not_parked }
   earliest = @earliest_for(wanted)
   @accept(@first_offer(@work(), car, earliest) else panic("there's time after the last pickup"))
 }
@@ -170,8 +209,7 @@ fn Tower.earliest_for(self, wanted: Int) -> Time {
 // The driver has driven out, so the lift is free.
 pub fn Tower.collect(edit self, car: CarNumber) {
   if @pickup(car) is none { fail Refusal.no_pickup }
-  if @is_moving(car) or @layout.car_at_entrance() != car { fail Refusal.not_at_entrance }
-  @carry_out(:hand_over(car))
+  if @is_moving(car) or not @layout.apply(:hand_over(car)) { fail Refusal.not_at_entrance }
   @revise(@work().without_car(car))
 }
 
@@ -226,14 +264,12 @@ fn Tower.work(self) -> Work { Work(@pickups, @timetable.movements) }
 // Plans the movements again, and moves any promise that can no longer be kept.
 fn Tower.revise(edit self, work: Work) {
   plans = @plans(work)
-  @adopt(plans.min_by(plan => plan.delay(work.pickups)) else panic("there's a shelf for every car"))
+  @adopt(plans.min_by(plan => plan.delay(work.pickups)) else fail Refusal.no_room)
 }
 
 // Pushes the movements back behind a driver who is overdue. A read does this without saving it, so
 // it chooses nothing new, or a time that one read showed could be earlier in the next.
-fn Tower.postpone(edit self) {
-  @adopt(@plan(@work(), :as_before) else panic("waiting changes no shelf"))
-}
+fn Tower.postpone(edit self) { @adopt(@plan(@work(), :as_before) else fail Unplannable {}) }
 
 fn Tower.adopt(edit self, take plan: Plan) {
   @pickups = plan.pickups

@@ -2,6 +2,7 @@ import server/saved_state
 import ./layout { Place }
 import ./samples { sample_lift, sample_shelf, sample_tower, sedan }
 import ./state { attendant_role, State }
+import ./views
 
 const minivan = 2_000
 
@@ -393,6 +394,71 @@ test "if nobody comes, every car ends up on its shelf again" {
   tower.advance(86_400)
   expect tower.layout == full_tower().layout
   expect tower.missed.size == 20 and tower.movements().is_empty()
+}
+
+// Cars 1 and 2 are booked. Car 3 is booked too, but is waiting to drive in.
+fn tower_with_a_queue() -> Tower {
+  var tower = sample_tower(4, cars_on: [1, 2])
+  tower.add_car(3, sedan, none)
+  tower.park(3)
+  for car in 1..=3 { tower.book(car, seven + 600 * car) }
+  tower
+}
+
+fn Tower.with_movement(self, action: Action, from_level: Int, to_level: Int) -> Tower {
+  var timetable = copy @timetable
+  timetable.add(action, 2_000 * from_level, 2_000 * to_level, not_before: 0)
+  Tower { ..self, timetable }
+}
+
+test "a saved timetable that can't be followed is replaced, and the stored cars still come" {
+  good = tower_with_a_queue()
+  var tower = each(
+    Tower { ..good, timetable: Timetable(sample_lift) },
+    good.with_movement(:fetch(9, 3), 3, 0),
+    good.with_movement(:park(1, 1), 0, 1),
+    Tower { ..good, pickups: good.pickups + [Pickup { car: 9, wanted: 0, promised: 2 * seven }] },
+  )
+
+  tower.advance(seven + 600)
+  expect tower.plan_discarded_at == 0 and tower.passes_audit()
+  expect views.of_schedule(tower).plan_discarded_at == "1970-01-01T09:00:00+09:00"
+  tower.collect(1)
+  expect tower.promised(2) == seven + 1_200
+  expect tower.missed.get(3) == seven + 1_800 and not tower.is_waiting(3)
+
+  tower.park(3)
+  tower.book(3, 2 * seven)
+  expect tower.passes_audit()
+}
+
+type Level = Int where 1 <= it <= 4
+
+type Mistake =
+  | fetch(Level, Level)
+  | hand_over(Level)
+  | park(Level, Level)
+  | lower(Level, Level, Level)
+
+test "whatever is added to a saved timetable, every later read passes the audit" (
+  mistakes: List<Mistake>,
+) {
+  var saved = tower_with_a_queue()
+  for mistake in mistakes {
+    saved = match mistake {
+      :fetch(car, from) => saved.with_movement(:fetch(car, from), from, 0)
+      :hand_over(car) => saved.with_movement(:hand_over(car), 0, 0)
+      :park(car, to) => saved.with_movement(:park(car, to), 0, to)
+      :lower(car, from, to) => saved.with_movement(:lower(car, from, to), from, to)
+    }
+  }
+
+  for time in seven..seven + 3_000 by 130 {
+    var tower = copy saved
+    tower.advance(time)
+    expect tower.passes_audit()
+    expect (tower.plan_discarded_at is none) == saved.passes_audit()
+  }
 }
 
 // This is here, and not in state.tests, since only this module can spoil a Tower.

@@ -76,12 +76,19 @@ fn of_movement(step: Movement) -> MovementView {
   }
 }
 
-pub data ScheduleView { now: Text, pickups: List<PickupView>, movements: List<MovementView> }
+pub data ScheduleView {
+  now: Text,
+  plan_discarded_at: Text?,
+  pickups: List<PickupView>,
+  movements: List<MovementView>,
+}
+
 pub ScheduleView is Json
 
 pub fn of_schedule(tower: Tower) -> ScheduleView {
   ScheduleView {
     now: japan_time(tower.now),
+    plan_discarded_at: tower.plan_discarded_at.map(at => japan_time(at)),
     pickups: tower.pickups.map(pickup => of_pickup(pickup)),
     movements: tower.movements().map(step => of_movement(step)),
   }

@@ -18,6 +18,14 @@ pub data Lift {
 
 pub Lift is Json
 
+// Whether anything takes longer than it does with the other lift.
+pub fn Lift.is_slower_than(self, other: Lift) -> Bool {
+  @loaded_mm_per_second < other.loaded_mm_per_second
+    or @empty_mm_per_second < other.empty_mm_per_second
+    or @transfer_seconds > other.transfer_seconds
+    or @boarding_seconds > other.boarding_seconds
+}
+
 // How long a journey takes, rounded up to a whole second.
 pub fn travel_seconds(from: Elevation, to: Elevation, speed: Speed) -> Int {
   claim result * speed >= (to - from).abs()

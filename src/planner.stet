@@ -49,6 +49,10 @@ pub fn plan(
     if work.pickups.all(pickup => layout.is_stored(pickup.car)) { result is not none }
   }
 
+  claim if result is some(made) {
+    made.pickups.size == work.pickups.size and serves_in_order(made.pickups, work.pickups)
+  }
+
   var planner = Planner { layout, timetable: start, vacancies: Vacancies(layout) }
   planner.chores = match strategy {
     :lower_all | :lower_rushed => work.chores.filter_map(chore => {
@@ -60,6 +64,15 @@ pub fn plan(
 
   planner.do_work(now, work, strategy) catch Unplannable {} { return none }
   Plan { timetable: planner.timetable, pickups: planner.served }
+}
+
+// The first of the pickups that were asked for, each at its promised time or later.
+pub spec fn serves_in_order(served: [Pickup], asked: [Pickup]) -> Bool {
+  served.size <= asked.size and every i, pickup in served {
+    pickup.car == asked[i].car
+      and pickup.wanted == asked[i].wanted
+      and pickup.promised >= asked[i].promised
+  }
 }
 
 type Planner {
@@ -77,6 +90,9 @@ fn Planner.do_work(edit self, now: Time, work: Work, strategy: Strategy) {
     and (old @chores).is_empty()
     and work.pickups.all(pickup => (old @layout).is_stored(pickup.car))
   claim if is_plain { succeeds }
+  claim if succeeds and (old @served).is_empty() {
+    @served.size == work.pickups.size and serves_in_order(@served, work.pickups)
+  }
 
   // A promise may depend on the chores that the last plan did once it had put the car back.
   may_stand = strategy is not :as_before or not work.puts_back
@@ -84,6 +100,7 @@ fn Planner.do_work(edit self, now: Time, work: Work, strategy: Strategy) {
   while work.pickups.get(@served.size) is some(pickup) {
     invariant if is_plain { @chores.is_empty() }
     invariant identical(@layout, old @layout)
+    invariant if (old @served).is_empty() { serves_in_order(@served, work.pickups) }
 
     @do_chores(before: pickup)
     if strategy is not :as_before { @lower_departures(pickup, work.pickups, strategy) }

@@ -6,6 +6,7 @@ import ./lift { Lift }
 import ./movement { Action, Movement, Time }
 import ./pickup { Pickup }
 import ./planner { Plan, Strategy }
+import ./promises { none_is_earlier, one_for_each_car, others_stand, same_bookings }
 import ./refusal { Refusal }
 import ./timetable { Timetable }
 import ./work { Unplannable, Work }
@@ -31,6 +32,23 @@ pub type Tower {
   // When the timetable last failed its audit and was replaced, which takes a bug.
   pub readonly plan_discarded_at: Time? = none,
 }
+  // A car has one pickup at most.
+  // allow(slow-guard): a tower has no more cars than shelves, which are limited.
+  claim one_for_each_car(@pickups)
+  // A promise never moves earlier.
+  claim every pub method { none_is_earlier(old @pickups, @pickups) }
+  // No promise moves or is dropped. Each of the exceptions has its own claims.
+  claim every pub method except [
+    advance,
+    set_lift,
+    remove_car,
+    report_late,
+    cancel,
+    collect,
+    cancel_parking,
+  ] {
+    every promise in old @pickups { @pickups.has(promise) }
+  }
 
 pub Tower is store.Row
 
@@ -66,10 +84,10 @@ pub fn Tower.advance(edit self, time: Time) {
 
   @audit_or_start_afresh()
   while @pickups.first() is some(next) and @last_call(next) <= time {
+    invariant only_delayed(old @pickups, @pickups)
+
     @run_until(@last_call(next))
-    @missed[next.car] = next.promised
-    @pickups.retain(pickup => pickup.car != next.car)
-    @revise(@work()) catch _ { @start_afresh() }
+    @give_up_on(next)
     @audit_or_start_afresh()
   }
 
@@ -77,11 +95,32 @@ pub fn Tower.advance(edit self, time: Time) {
   @audit_or_start_afresh()
 }
 
+// Each pickup is one of the earlier ones, at its time or later.
+spec fn only_delayed(was: [Pickup], now: [Pickup]) -> Bool {
+  every after in now {
+    any before in was {
+      before.car == after.car
+        and before.wanted == after.wanted
+        and before.promised <= after.promised
+    }
+  }
+}
+
 fn Tower.last_call(self, pickup: Pickup) -> Int {
   pickup.promised + @timetable.lift.boarding_seconds + patience_seconds
 }
 
+fn Tower.give_up_on(edit self, missed: Pickup) {
+  claim only_delayed(old @pickups, @pickups)
+
+  @missed[missed.car] = missed.promised
+  @pickups.retain(pickup => pickup.car != missed.car)
+  @revise(@work()) catch _ { @start_afresh() }
+}
+
 fn Tower.run_until(edit self, time: Time) {
+  claim only_delayed(old @pickups, @pickups)
+
   @now = max(@now, time)
   while @timetable.movements.first() is some(next) and next.start < @now {
     if next.action is :hand_over(_) {
@@ -111,6 +150,8 @@ fn Tower.passes_audit(self) -> Bool {
 }
 
 fn Tower.audit_or_start_afresh(edit self) {
+  claim only_delayed(old @pickups, @pickups)
+
   if not @passes_audit() { @start_afresh() }
 }
 
@@ -118,6 +159,8 @@ fn Tower.audit_or_start_afresh(edit self) {
 // and nobody could get their car. So this makes the plan that needs no choice of shelf: the stored
 // cars are fetched from where they are, and the cars that were waiting have to ask again.
 fn Tower.start_afresh(edit self) {
+  claim only_delayed(old @pickups, @pickups)
+
   @plan_discarded_at = @now
   for pickup in @pickups {
     if not @layout.is_stored(pickup.car) { @missed[pickup.car] = pickup.promised }
@@ -131,9 +174,12 @@ fn Tower.start_afresh(edit self) {
 
 // A slower lift is a fact, so it's accepted even if promises have to move.
 pub fn Tower.set_lift(edit self, lift: Lift) {
-  work = @work()
+  claim same_bookings(old @pickups, @pickups, except: none)
+  claim lift.is_slower_than(old @timetable.lift) or @pickups == old @pickups
+
+  (work, is_slower) = (@work(), lift.is_slower_than(@timetable.lift))
   @timetable = @timetable.cleared(lift)
-  @revise(work)
+  if is_slower { @revise(work) } else { @replan_on_time(work) }
 }
 
 pub fn Tower.set_shelf(edit self, number: ShelfNumber, shelf: Shelf) {
@@ -149,10 +195,12 @@ pub fn Tower.add_car(edit self, car: CarNumber, height: Height, shelf: ShelfNumb
 }
 
 pub fn Tower.remove_car(edit self, car: CarNumber) {
+  claim others_stand(old @pickups, @pickups, car)
+
   if @is_moving(car) or @layout.car_at_entrance() == car { fail Refusal.on_the_lift }
   @layout.remove_car(car)
   _ = @missed.swap_remove(car)
-  @revise(@work().without_car(car))
+  @replan_on_time(@work().without_car(car))
 }
 
 fn Tower.change_layout(edit self, change: fn(edit Layout) fails Refusal) {
@@ -170,6 +218,7 @@ fn Tower.change_layout(edit self, change: fn(edit Layout) fails Refusal) {
 pub fn Tower.book(edit self, car: CarNumber, wanted: Int) {
   // A new booking never breaks an existing promise, whether it's accepted or not.
   claim every promise in old @pickups { @pickups.has(promise) }
+  claim same_bookings(old @pickups, @pickups, except: car)
   claim if succeeds {
     any new in @pickups { new.car == car and new.promised >= wanted }
   }
@@ -177,12 +226,18 @@ pub fn Tower.book(edit self, car: CarNumber, wanted: Int) {
   if @pickup(car) is not none { fail Refusal.already_booked }
   if not @layout.is_stored(car) and not @is_waiting(car) { fail Refusal.not_parked }
   earliest = @earliest_for(wanted)
-  @accept(@first_offer(@work(), car, earliest) else panic("there's time after the last pickup"))
+  @accept(@first_offer(@work(), car, earliest) else fail Refusal.promise_at_risk)
 }
 
 // The driver will come at `wanted` instead. They get the first time from then on that's free. The
 // others are delayed only if the car has left its shelf, and there's no time to put it back.
 pub fn Tower.report_late(edit self, car: CarNumber, wanted: Int) {
+  claim same_bookings(old @pickups, @pickups, except: car)
+  claim (old @layout).car_at_entrance() == car or others_stand(old @pickups, @pickups, car)
+  claim if succeeds {
+    any new in @pickups { new.car == car and new.promised >= wanted }
+  }
+
   pickup = @pickup(car) else fail Refusal.no_pickup
   if wanted <= pickup.promised { fail Refusal.not_later }
   earliest = @earliest_for(wanted)
@@ -196,8 +251,13 @@ pub fn Tower.report_late(edit self, car: CarNumber, wanted: Int) {
 }
 
 pub fn Tower.cancel(edit self, car: CarNumber) {
+  claim same_bookings(old @pickups, @pickups, except: car)
+  claim (old @layout).car_at_entrance() == car or others_stand(old @pickups, @pickups, car)
+  claim if succeeds { @pickup(car) is none }
+
   if @pickup(car) is none { fail Refusal.no_pickup }
-  @revise(@work().without_pickup(car))
+  work = @work().without_pickup(car)
+  if @layout.car_at_entrance() == car { @revise(work) } else { @replan_on_time(work) }
 }
 
 fn Tower.earliest_for(self, wanted: Int) -> Time {
@@ -208,6 +268,8 @@ fn Tower.earliest_for(self, wanted: Int) -> Time {
 
 // The driver has driven out, so the lift is free.
 pub fn Tower.collect(edit self, car: CarNumber) {
+  claim same_bookings(old @pickups, @pickups, except: car)
+
   if @pickup(car) is none { fail Refusal.no_pickup }
   if @is_moving(car) or not @layout.apply(:hand_over(car)) { fail Refusal.not_at_entrance }
   @revise(@work().without_car(car))
@@ -218,13 +280,15 @@ pub fn Tower.park(edit self, car: CarNumber) {
   if @layout.cars.get(car)?.place != :outside or @is_waiting(car) { fail Refusal.not_away }
   var work = @work()
   work.chores.push(:park(car, none))
-  @timetable = @punctual_plan(work)?.timetable else panic("a chore can wait for a gap")
+  @replan_on_time(work)
 }
 
 // The car has left the queue, so any pickup that it had is canceled too.
 pub fn Tower.cancel_parking(edit self, car: CarNumber) {
+  claim others_stand(old @pickups, @pickups, car)
+
   if not @is_waiting(car) { fail Refusal.not_waiting }
-  @revise(@work().without_car(car))
+  @replan_on_time(@work().without_car(car))
 }
 
 // Planning
@@ -254,6 +318,8 @@ fn Tower.first_offer(self, work: Work, car: CarNumber, wanted: Time) -> Offer? {
 }
 
 fn Tower.accept(edit self, take offer: Offer) {
+  proved require @pickup(offer.pickup.car) is none
+
   @pickups.insert(offer.slot, offer.pickup)
   @timetable = offer.timetable
   _ = @missed.swap_remove(offer.pickup.car)
@@ -263,8 +329,24 @@ fn Tower.work(self) -> Work { Work(@pickups, @timetable.movements) }
 
 // Plans the movements again, and moves any promise that can no longer be kept.
 fn Tower.revise(edit self, work: Work) {
+  proved require one_for_each_car(work.pickups)
+  claim if succeeds {
+    @pickups.size == work.pickups.size and planner.serves_in_order(@pickups, work.pickups)
+  }
+
+  claim if fails { identical(self, old self) }
+
   plans = @plans(work)
   @adopt(plans.min_by(plan => plan.delay(work.pickups)) else fail Refusal.no_room)
+}
+
+// Plans the movements again, for a change that's no excuse for moving a promise. The last plan's
+// shelves should always do, and the random days expect that no fair request is refused here.
+fn Tower.replan_on_time(edit self, work: Work) {
+  proved require one_for_each_car(work.pickups)
+
+  @timetable = @punctual_plan(work)?.timetable else fail Refusal.promise_at_risk
+  @pickups = work.pickups
 }
 
 // Pushes the movements back behind a driver who is overdue. A read does this without saving it, so
@@ -272,6 +354,8 @@ fn Tower.revise(edit self, work: Work) {
 fn Tower.postpone(edit self) { @adopt(@plan(@work(), :as_before) else fail Unplannable {}) }
 
 fn Tower.adopt(edit self, take plan: Plan) {
+  proved require one_for_each_car(plan.pickups)
+
   @pickups = plan.pickups
   @timetable = plan.timetable
 }
@@ -281,6 +365,10 @@ fn Tower.punctual_plan(self, work: Work) -> Plan? {
 }
 
 fn Tower.plans(self, work: Work) -> List<Plan> {
+  claim every made in result {
+    made.pickups.size == work.pickups.size and planner.serves_in_order(made.pickups, work.pickups)
+  }
+
   Strategy.all.filter_map(strategy => @plan(work, strategy))
 }
 

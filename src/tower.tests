@@ -88,6 +88,20 @@ test "a slower lift moves only the promises that it can't keep, and a faster one
   expect [1, 2, 3].map(car => tower.promised(car) - seven) == [0, 102, 600]
 }
 
+test "a lift that's slower in any one way is accepted, though a promise has to move" {
+  var tower = full_tower()
+  for car in [1, 20] { tower.book(car, seven) }
+  tower.set_lift(
+    each(
+      Lift { ..sample_lift, loaded_mm_per_second: 499 },
+      Lift { ..sample_lift, empty_mm_per_second: 999 },
+      Lift { ..sample_lift, transfer_seconds: 11 },
+      Lift { ..sample_lift, boarding_seconds: 61 },
+    )
+  )
+  expect tower.promised(20) == seven + 191
+}
+
 fn Tower.place(self, car: CarNumber) -> Place? { @layout.cars.get(car)?.place }
 
 test "a car can be collected from its promised time, and is then outside" {

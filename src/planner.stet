@@ -49,8 +49,9 @@ pub fn plan(
     if work.pickups.all(pickup => layout.is_stored(pickup.car)) { result is not none }
   }
 
+  claim if result is some(made) { made.serves(work.pickups) }
   claim if result is some(made) {
-    made.pickups.size == work.pickups.size and serves_in_order(made.pickups, work.pickups)
+    made.timetable.begins_like(old start) and made.timetable.lift == old start.lift
   }
 
   var planner = Planner { layout, timetable: start, vacancies: Vacancies(layout) }
@@ -64,6 +65,10 @@ pub fn plan(
 
   planner.do_work(now, work, strategy) catch Unplannable {} { return none }
   Plan { timetable: planner.timetable, pickups: planner.served }
+}
+
+pub spec fn Plan.serves(self, asked: [Pickup]) -> Bool {
+  @pickups.size == asked.size and serves_in_order(@pickups, asked)
 }
 
 // The first of the pickups that were asked for, each at its promised time or later.
@@ -84,6 +89,9 @@ type Planner {
   served: List<Pickup> = [],
   next_to_lower: Size = 0,  // an index into the pickups
 }
+  claim every method {
+    @timetable.begins_like(old @timetable) and @timetable.lift == old @timetable.lift
+  }
 
 fn Planner.do_work(edit self, now: Time, work: Work, strategy: Strategy) {
   spec is_plain = strategy is :as_before

@@ -8,8 +8,8 @@ pub type Timetable {
   pub readonly lift: Lift,
 
   // Where and when the lift is free, before the first of the movements.
-  first_stop: Elevation = 0,
-  free_from: Time = 0,
+  pub readonly first_stop: Elevation = 0,
+  pub readonly free_from: Time = 0,
   pub readonly movements: List<Movement> = [],
 }
   // The lift does one thing at a time, and sets off from where it stopped.
@@ -30,6 +30,11 @@ pub type Timetable {
 
 pub Timetable is store.Row
 pub Timetable is Equal
+
+// Whether this sets off from the same place as the other, and no sooner.
+pub spec fn Timetable.begins_like(self, other: Timetable) -> Bool {
+  @first_stop == other.first_stop and @free_from >= other.free_from
+}
 
 fn top_speed(lift: Lift, action: Action) -> Int {
   if action is :empty { lift.empty_mm_per_second } else { lift.loaded_mm_per_second }

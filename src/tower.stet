@@ -35,6 +35,16 @@ pub type Tower {
   // A car has one pickup at most.
   // allow(slow-guard): a tower has no more cars than shelves, which are limited.
   claim one_for_each_car(@pickups)
+  // The timetable sets off from where the movement under way ends, once it has ended.
+  claim if @under_way is some(step) {
+    @timetable.first_stop == step.to and @timetable.free_from >= step.end
+  }
+  // A movement that has begun is never changed.
+  claim every pub method { @carries_on_from(old self) }
+  // Only time passing moves the lift.
+  claim every pub method except [advance] {
+    @now == old @now and @under_way == old @under_way and @timetable.begins_like(old @timetable)
+  }
   // A promise never moves earlier.
   claim every pub method { none_is_earlier(old @pickups, @pickups) }
   // No promise moves or is dropped. Each of the exceptions has its own claims.
@@ -52,6 +62,15 @@ pub type Tower {
 
 pub Tower is store.Row
 
+// The movement that was under way hasn't been changed or cut short, and the next began after it.
+spec fn Tower.carries_on_from(self, was: Tower) -> Bool {
+  @now >= was.now
+    and @timetable.free_from >= was.timetable.free_from
+    and (@under_way == was.under_way
+      or ((was.under_way?.end else 0) <= @now
+        and if @under_way is some(step) { step.start >= was.timetable.free_from }))
+}
+
 pub fn Tower.new(lift: Lift) -> Tower { Tower { layout: Layout(), timetable: Timetable(lift) } }
 
 pub fn Tower.pickup(self, car: CarNumber) -> Pickup? {
@@ -60,6 +79,10 @@ pub fn Tower.pickup(self, car: CarNumber) -> Pickup? {
 
 // Every movement that hasn't ended, in order.
 pub fn Tower.movements(self) -> List<Movement> {
+  claim every i in 1..result.size {
+    result[i].from == result[i - 1].to and result[i].start >= result[i - 1].end
+  }
+
   var all = copy @timetable.movements
   if @under_way is some(step) { all.insert(0, step) }
   all
@@ -81,10 +104,12 @@ pub fn Tower.is_waiting(self, car: CarNumber) -> Bool {
 // works out. Each timetable is audited here instead, before it's followed or shown.
 pub fn Tower.advance(edit self, time: Time) {
   claim never panics except [timetable.past_the_year_9999]
+  claim @now == max(old @now, time)
 
   @audit_or_start_afresh()
   while @pickups.first() is some(next) and @last_call(next) <= time {
     invariant only_delayed(old @pickups, @pickups)
+    invariant @carries_on_from(old self)
 
     @run_until(@last_call(next))
     @give_up_on(next)
@@ -112,6 +137,7 @@ fn Tower.last_call(self, pickup: Pickup) -> Int {
 
 fn Tower.give_up_on(edit self, missed: Pickup) {
   claim only_delayed(old @pickups, @pickups)
+  claim (old self).may_follow(@timetable)
 
   @missed[missed.car] = missed.promised
   @pickups.retain(pickup => pickup.car != missed.car)
@@ -119,10 +145,13 @@ fn Tower.give_up_on(edit self, missed: Pickup) {
 }
 
 fn Tower.run_until(edit self, time: Time) {
+  claim @now == max(old @now, time) and @carries_on_from(old self)
   claim only_delayed(old @pickups, @pickups)
 
   @now = max(@now, time)
   while @timetable.movements.first() is some(next) and next.start < @now {
+    invariant @carries_on_from(old self)
+
     if next.action is :hand_over(_) {
       if next.end < @now {
         @postpone() catch Unplannable {} { @start_afresh() }
@@ -151,6 +180,7 @@ fn Tower.passes_audit(self) -> Bool {
 
 fn Tower.audit_or_start_afresh(edit self) {
   claim only_delayed(old @pickups, @pickups)
+  claim (old self).may_follow(@timetable)
 
   if not @passes_audit() { @start_afresh() }
 }
@@ -160,6 +190,7 @@ fn Tower.audit_or_start_afresh(edit self) {
 // cars are fetched from where they are, and the cars that were waiting have to ask again.
 fn Tower.start_afresh(edit self) {
   claim only_delayed(old @pickups, @pickups)
+  claim (old self).may_follow(@timetable)
 
   @plan_discarded_at = @now
   for pickup in @pickups {
@@ -298,6 +329,7 @@ data Offer { slot: Size, pickup: Pickup, timetable: Timetable }
 
 fn Tower.first_offer(self, work: Work, car: CarNumber, wanted: Time) -> Offer? {
   claim if result is some(offer) { offer.pickup.car == car and offer.pickup.wanted == wanted }
+  claim if result is some(offer) { @may_follow(offer.timetable) }
 
   first_slot = work.pickups.count(pickup => pickup.promised <= wanted)
   for slot in first_slot..=work.pickups.size {
@@ -318,11 +350,16 @@ fn Tower.first_offer(self, work: Work, car: CarNumber, wanted: Time) -> Offer? {
 }
 
 fn Tower.accept(edit self, take offer: Offer) {
-  proved require @pickup(offer.pickup.car) is none
+  proved require @pickup(offer.pickup.car) is none and @may_follow(offer.timetable)
 
   @pickups.insert(offer.slot, offer.pickup)
   @timetable = offer.timetable
   _ = @missed.swap_remove(offer.pickup.car)
+}
+
+// Whether a new timetable could take the place of this one.
+spec fn Tower.may_follow(self, timetable: Timetable) -> Bool {
+  timetable.begins_like(@timetable) and timetable.lift == @timetable.lift
 }
 
 fn Tower.work(self) -> Work { Work(@pickups, @timetable.movements) }
@@ -335,6 +372,7 @@ fn Tower.revise(edit self, work: Work) {
   }
 
   claim if fails { identical(self, old self) }
+  claim (old self).may_follow(@timetable)
 
   plans = @plans(work)
   @adopt(plans.min_by(plan => plan.delay(work.pickups)) else fail Refusal.no_room)
@@ -354,7 +392,7 @@ fn Tower.replan_on_time(edit self, work: Work) {
 fn Tower.postpone(edit self) { @adopt(@plan(@work(), :as_before) else fail Unplannable {}) }
 
 fn Tower.adopt(edit self, take plan: Plan) {
-  proved require one_for_each_car(plan.pickups)
+  proved require one_for_each_car(plan.pickups) and @may_follow(plan.timetable)
 
   @pickups = plan.pickups
   @timetable = plan.timetable
@@ -365,9 +403,7 @@ fn Tower.punctual_plan(self, work: Work) -> Plan? {
 }
 
 fn Tower.plans(self, work: Work) -> List<Plan> {
-  claim every made in result {
-    made.pickups.size == work.pickups.size and planner.serves_in_order(made.pickups, work.pickups)
-  }
+  claim every made in result { made.serves(work.pickups) and @may_follow(made.timetable) }
 
   Strategy.all.filter_map(strategy => @plan(work, strategy))
 }

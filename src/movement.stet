@@ -37,3 +37,16 @@ pub fn Action.seconds(self, lift: Lift, from: Elevation, to: Elevation) -> Int {
 }
 
 pub data Movement { action: Action, from: Elevation, to: Elevation, start: Time, end: Time }
+
+// The car that an action puts on a new shelf, and that shelf.
+pub spec fn Action.shelving(self) -> List<(CarNumber, ShelfNumber?)> {
+  match self {
+    :park(car, to) | :lower(car, _, to) => [(car, to)]
+    :empty | :fetch(_, _) | :hand_over(_) | :put_back(_, _) => []
+  }
+}
+
+// The new shelves that these movements give to cars, in order.
+pub spec fn shelvings(movements: [Movement]) -> List<(CarNumber, ShelfNumber?)> {
+  movements.flat_map(step => step.action.shelving())
+}

@@ -1,8 +1,8 @@
 // Chooses the lift's movements for pickups that are already in order, and fits the chores into the
 // gaps between them. audit.stet checks whatever is chosen here before it's saved.
-import ./layout { CarNumber, Height, Layout }
+import ./layout { CarNumber, Height, Layout, ShelfNumber }
 import ./lift { Elevation }
-import ./movement { Action, Time }
+import ./movement { Action, Time, shelvings }
 import ./pickup { Pickup }
 import ./timetable { Timetable }
 import ./vacancies { Spot, Vacancies, spot_of }
@@ -54,6 +54,11 @@ pub fn plan(
     made.timetable.begins_like(old start) and made.timetable.lift == old start.lift
   }
 
+  claim if strategy is :as_before and work.has_shelves() and result is some(made) {
+    shelvings(made.timetable.movements)
+      == shelvings((old start).movements) + work.chores.map(chore => chore.shelving())
+  }
+
   var planner = Planner { layout, timetable: start, vacancies: Vacancies(layout) }
   planner.chores = match strategy {
     :lower_all | :lower_rushed => work.chores.filter_map(chore => {
@@ -93,11 +98,25 @@ type Planner {
     @timetable.begins_like(old @timetable) and @timetable.lift == old @timetable.lift
   }
 
+// The shelves that the plan has given to cars, and then those that the chores still have to.
+spec fn Planner.all_shelvings(self) -> List<(CarNumber, ShelfNumber?)> {
+  shelvings(@timetable.movements) + @chores.map(chore => chore.shelving())
+}
+
+spec fn Planner.has_shelves(self) -> Bool {
+  every chore in @chores { chore is not :park(_, none) }
+}
+
 fn Planner.do_work(edit self, now: Time, work: Work, strategy: Strategy) {
   spec is_plain = strategy is :as_before
     and (old @chores).is_empty()
     and work.pickups.all(pickup => (old @layout).is_stored(pickup.car))
+  spec keeps_shelves = strategy is :as_before and (old self).has_shelves()
   claim if is_plain { succeeds }
+  claim if succeeds and keeps_shelves {
+    shelvings(@timetable.movements) == (old self).all_shelvings()
+  }
+
   claim if succeeds and (old @served).is_empty() {
     @served.size == work.pickups.size and serves_in_order(@served, work.pickups)
   }
@@ -108,6 +127,10 @@ fn Planner.do_work(edit self, now: Time, work: Work, strategy: Strategy) {
   while work.pickups.get(@served.size) is some(pickup) {
     invariant if is_plain { @chores.is_empty() }
     invariant identical(@layout, old @layout)
+    invariant if keeps_shelves {
+      @has_shelves() and @all_shelvings() == (old self).all_shelvings()
+    }
+
     invariant if (old @served).is_empty() { serves_in_order(@served, work.pickups) }
 
     @do_chores(before: pickup)
@@ -176,8 +199,16 @@ fn Planner.has_chore(self, car: CarNumber) -> Bool { @chores.any(chore => chore.
 // next, so a pickup has to wait for all of them up to its own car's.
 fn Planner.do_chores(edit self, before: Pickup?) {
   claim if (old @chores).is_empty() { succeeds and @chores.is_empty() }
+  claim if succeeds and before is none { @chores.is_empty() }
+  claim if (old self).has_shelves() and succeeds {
+    @has_shelves() and @all_shelvings() == (old self).all_shelvings()
+  }
 
   while @chores.first() is some(chore) {
+    invariant if (old self).has_shelves() {
+      @has_shelves() and @all_shelvings() == (old self).all_shelvings()
+    }
+
     var move = @move_for(chore) else fail Unplannable {}
     if before is some(next) {
       if @has_chore(next.car) {
@@ -193,6 +224,10 @@ fn Planner.do_chores(edit self, before: Pickup?) {
 }
 
 fn Planner.move_for(self, chore: Chore) -> Move? {
+  claim if succeeds and result is some(move) and chore is not :park(_, none) {
+    move.action().shelving() == [chore.shelving()]
+  }
+
   from = @spot(chore.car())
   usable = @vacancies.usable(@height_of(chore.car()), from)
   match chore {

@@ -2,7 +2,7 @@
 // this module adds the empty journeys and works out the times.
 import server/store
 import ./lift { Elevation, Lift, travel_seconds }
-import ./movement { Action, Movement, Time }
+import ./movement { Action, Movement, Time, shelvings }
 
 pub type Timetable {
   pub readonly lift: Lift,
@@ -60,6 +60,8 @@ pub fn Timetable.arrival_at(self, elevation: Elevation) -> Int {
 // Adds a movement, which starts as soon as it can from `not_before` on. The lift sets off for it at
 // the last moment, so that until then it's free for something else.
 pub fn Timetable.add(edit self, action: Action, from: Elevation, to: Elevation, not_before: Int) {
+  claim shelvings(@movements) == shelvings(old @movements) + action.shelving()
+
   start = Time.of(max(not_before, @arrival_at(from))) else past_the_year_9999()
   end = Time.of(start + action.seconds(@lift, from, to)) else past_the_year_9999()
   stop = @last_stop()
@@ -75,6 +77,8 @@ pub fn past_the_year_9999() -> never { panic("the timetable runs past the year 9
 
 // Keeps the lift from anything more until `time`, by drawing out its last movement if it has one.
 pub fn Timetable.hold_until(edit self, time: Time) {
+  claim shelvings(@movements) == shelvings(old @movements)
+
   if time <= @free_at() { return }
   if @movements.is_empty() { @free_from = time } else { @movements[@movements.size - 1].end = time }
 }
@@ -82,6 +86,7 @@ pub fn Timetable.hold_until(edit self, time: Time) {
 // Takes off the first movement, which the lift has begun. It can't be changed from now on.
 pub fn Timetable.begin_first(edit self) {
   require not @movements.is_empty()
+  claim shelvings(old @movements) == (old @movements)[0].action.shelving() + shelvings(@movements)
 
   first = @movements.remove(0)
   @first_stop = first.to

@@ -3,7 +3,7 @@ import server/store
 import ./audit
 import ./layout { CarNumber, Height, Layout, Shelf, ShelfNumber }
 import ./lift { Lift }
-import ./movement { Action, Movement, Time }
+import ./movement { Action, Movement, Time, shelvings }
 import ./pickup { Pickup }
 import ./planner { Plan, Strategy }
 import ./promises { none_is_earlier, one_for_each_car, others_stand, same_bookings }
@@ -145,31 +145,40 @@ fn Tower.give_up_on(edit self, missed: Pickup) {
 }
 
 fn Tower.run_until(edit self, time: Time) {
+  // Between one missed pickup and the next, the clock chooses no shelves.
+  claim @plan_discarded_at == @now or @has_shelves_of(old self)
   claim @now == max(old @now, time) and @carries_on_from(old self)
   claim only_delayed(old @pickups, @pickups)
 
   @now = max(@now, time)
+  @begin_due_movements()
+  if @timetable.movements.first() is some(next)
+      and next.action is :hand_over(_)
+      and next.end < @now {
+    @postpone() catch Unplannable {} { @start_afresh() }
+  }
+}
+
+fn Tower.begin_due_movements(edit self) {
+  claim @now == old @now and @pickups == old @pickups
+  claim @carries_on_from(old self) and @has_shelves_of(old self)
+
   while @timetable.movements.first() is some(next) and next.start < @now {
-    invariant @carries_on_from(old self)
+    invariant @carries_on_from(old self) and @has_shelves_of(old self)
 
-    if next.action is :hand_over(_) {
-      if next.end < @now {
-        @postpone() catch Unplannable {} { @start_afresh() }
-      }
-
-      break
-    }
-
-    if not @layout.apply(next.action) {
-      @start_afresh()
-      break
-    }
-
+    // A movement that can't be made is left overdue, for the audit to find.
+    if next.action is :hand_over(_) or not @layout.apply(next.action) { break }
     @under_way = next
     @timetable.begin_first()
   }
 
   if @under_way is some(last) and last.end <= @now { @under_way = none }
+}
+
+// The shelves that cars have yet to be put on are the last of those that were planned.
+spec fn Tower.has_shelves_of(self, was: Tower) -> Bool {
+  (left, planned) = (shelvings(@timetable.movements), shelvings(was.timetable.movements))
+  left.size <= planned.size and left == planned[planned.size - left.size..]
 }
 
 fn Tower.passes_audit(self) -> Bool {
@@ -191,6 +200,7 @@ fn Tower.audit_or_start_afresh(edit self) {
 fn Tower.start_afresh(edit self) {
   claim only_delayed(old @pickups, @pickups)
   claim (old self).may_follow(@timetable)
+  claim @plan_discarded_at == @now
 
   @plan_discarded_at = @now
   for pickup in @pickups {
@@ -389,7 +399,14 @@ fn Tower.replan_on_time(edit self, work: Work) {
 
 // Pushes the movements back behind a driver who is overdue. A read does this without saving it, so
 // it chooses nothing new, or a time that one read showed could be earlier in the next.
-fn Tower.postpone(edit self) { @adopt(@plan(@work(), :as_before) else fail Unplannable {}) }
+fn Tower.postpone(edit self) {
+  // The same cars go to the same shelves, in the same order.
+  claim shelvings(@timetable.movements) == shelvings(old @timetable.movements)
+  claim only_delayed(old @pickups, @pickups)
+  claim (old self).may_follow(@timetable)
+
+  @adopt(@plan(@work(), :as_before) else fail Unplannable {})
+}
 
 fn Tower.adopt(edit self, take plan: Plan) {
   proved require one_for_each_car(plan.pickups) and @may_follow(plan.timetable)

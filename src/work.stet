@@ -1,7 +1,8 @@
 // What the lift has to get done, before any of it is timed.
 import ./layout { CarNumber, ShelfNumber }
-import ./movement { Movement, Time }
+import ./movement { Movement, Time, shelvings }
 import ./pickup { Pickup }
+import ./promises { one_for_each_car }
 
 // Putting a car on a shelf, which has no promised time and waits for a gap between pickups. The
 // shelf and the start are those of the last plan. A car that has just come home has no shelf yet.
@@ -15,24 +16,46 @@ pub fn Chore.car(self) -> CarNumber {
   }
 }
 
+pub spec fn Chore.shelving(self) -> (CarNumber, ShelfNumber?) {
+  match self {
+    :park(car, shelf) => (car, shelf)
+    :lower(car, shelf, _) => (car, shelf)
+  }
+}
+
 // Each list is in the order that it's to be done. `puts_back` says whether the last plan sent the
 // car at the entrance back to its shelf.
 pub data Work { pickups: List<Pickup>, chores: List<Chore>, puts_back: Bool = false }
+
+// Whether every chore's shelf has been chosen.
+pub spec fn Work.has_shelves(self) -> Bool {
+  every chore in @chores { chore is not :park(_, none) }
+}
 
 // The work names a car or a shelf that isn't where it needs to be.
 pub data Unplannable {}
 
 pub fn Work.new(pickups: [Pickup], planned: [Movement]) -> Work {
-  chores = planned.filter_map(step => match step.action {
-    :park(car, to) => Chore.park(car, to)
-    :lower(car, _, to) => Chore.lower(car, to, step.start)
-    :empty | :fetch(_, _) | :hand_over(_) | :put_back(_, _) => none
-  })
+  claim result.chores.map(chore => chore.shelving()) == shelvings(planned)
+  claim result.has_shelves() and result.pickups == pickups
+
+  var chores = List<Chore>()
+  for at, step in planned {
+    invariant chores.map(chore => chore.shelving()) == shelvings(planned[..at])
+
+    match step.action {
+      :park(car, to) => chores.push(:park(car, to))
+      :lower(car, _, to) => chores.push(:lower(car, to, step.start))
+      :empty | :fetch(_, _) | :hand_over(_) | :put_back(_, _) => {}
+    }
+  }
 
   Work { pickups, chores, puts_back: planned.any(step => step.action is :put_back(_, _)) }
 }
 
 pub fn Work.without_pickup(self, car: CarNumber) -> Work {
+  claim if one_for_each_car(@pickups) { one_for_each_car(result.pickups) }
+
   Work { ..self, pickups: @pickups.filter(pickup => pickup.car != car) }
 }
 

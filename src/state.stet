@@ -3,8 +3,10 @@ import server/members { Members }
 import server/saved_state { Tx }
 import server/store
 import ./audit
+import ./fairness
 import ./layout { CarNumber }
 import ./movement { whole_seconds }
+import ./promises { none_is_earlier }
 import ./refusal { Refusal }
 import ./tower { Tower }
 
@@ -55,9 +57,13 @@ pub State is saved_state.Stored {
       tx.role >= attendant_role or is_same_tower,
     )
 
+    tx.guard_rule("the tower is never removed", tower is not none or before.tower is none)
     some(current) = tower else return
     is_owned = owners.all().keys() == current.layout.cars.keys().sorted()
     tx.guard_rule("each registered car has an owner, and no other does", is_owned)
+
+    // So a sign-up works even if the saved timetable is one that the next request will replace.
+    if before.tower == current { return }
 
     movements = current.timetable.movements
     is_possible = audit.is_possible(current.layout, movements)
@@ -70,5 +76,26 @@ pub State is saved_state.Stored {
       "the movements keep every promise",
       audit.keeps_promises(movements, current.pickups),
     )
+
+    var was = before.tower else return
+    was.advance(whole_seconds(tx.now))
+
+    kept_lift = tx.keeps_rule(
+      "only time passing moves the lift",
+      fairness.leaves_the_lift_alone(was, current),
+    )
+    proved require kept_lift
+
+    kept_not_earlier =
+      tx.keeps_rule("no promise moves earlier", none_is_earlier(was.pickups, current.pickups))
+    proved require kept_not_earlier
+
+    kept_not_later = tx.keeps_rule(
+      "a promise moves later only with cause",
+      fairness.delays_only_with_cause(was, current),
+    )
+    proved require kept_not_later
+
+    tx.guard_rule("a change does one thing", fairness.does_one_thing(was, current))
   }
 }

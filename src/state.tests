@@ -27,6 +27,10 @@ test "only the attendant changes the tower" {
   expect broken_rule(role, state => state.owners.put(1, "bo")) == rule
 }
 
+test "the tower is never removed" {
+  expect broken_rule(attendant_role, state => state.tower = none) == "the tower is never removed"
+}
+
 test "each registered car has an owner, and no other does" {
   rule = "each registered car has an owner, and no other does"
   expect broken_rule(attendant_role, state => state.owners.insert(2, "bo")) == rule

@@ -310,6 +310,8 @@ fn Tower.earliest_for(self, wanted: Int) -> Time {
 // The driver has driven out, so the lift is free.
 pub fn Tower.collect(edit self, car: CarNumber) {
   claim same_bookings(old @pickups, @pickups, except: car)
+  claim if succeeds { (old @layout).car_at_entrance() == car }
+  claim if succeeds { (old self).pickup(car) is not none and @pickup(car) is none }
 
   if @pickup(car) is none { fail Refusal.no_pickup }
   if @is_moving(car) or not @layout.apply(:hand_over(car)) { fail Refusal.not_at_entrance }

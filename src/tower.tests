@@ -475,20 +475,106 @@ test "whatever is added to a saved timetable, every later read passes the audit"
   }
 }
 
-// This is here, and not in state.tests, since only this module can spoil a Tower.
+// These are here, and not in state.tests, since only this module can spoil a Tower.
+
+// Returns the rule that's broken by this change. Each car is Ann's, but for car 2, which is Bo's.
+fn rule_broken_by(before: Tower?, after: Tower, role: Int = attendant_role) -> Text? {
+  now = Moment.from_seconds(before?.now else 0)
+  var tx = saved_state.fake_tx("ann", now, role)
+  saved_state.run_rules(state_with(before), state_with(after), edit tx)
+  tx.broken_rule.map(broken => "{broken.text()}")
+}
+
+fn state_with(tower: Tower?) -> State {
+  var state = State { tower }
+  for car in tower?.layout.cars.keys() else [] {
+    state.owners.insert(car, if car == 2 { "bo" } else { "ann" })
+  }
+
+  state
+}
+
+fn Tower.changed(self, change: fn(edit Tower) fails Refusal) -> Tower {
+  var tower = copy self
+  change(edit tower)
+  tower
+}
+
+// Moves a promise and its movements, as a faulty route might.
+fn Tower.move_promise(edit self, car: CarNumber, by: Int) {
+  var work = @work()
+  for edit pickup in work.pickups {
+    if pickup.car == car { pickup = Pickup { ..pickup, promised: pickup.promised + by } }
+  }
+
+  @revise(work)
+}
+
 test "the store refuses movements that are impossible, overdue, or miss a promise" {
   var tower = sample_tower(1, cars_on: [1])
   tower.book(1, seven)
-  expect rule_broken_by(tower) is none
-  expect rule_broken_by(Tower { ..tower, pickups: [] }) == "the movements keep every promise"
-  expect rule_broken_by(Tower { ..tower, layout: sample_tower(2, cars_on: [2]).layout })
+  expect rule_broken_by(none, tower) is none
+  expect rule_broken_by(none, Tower { ..tower, pickups: [] }) == "the movements keep every promise"
+  expect rule_broken_by(none, Tower { ..tower, layout: sample_tower(2, cars_on: [2]).layout })
     == "the lift can make its movements, and there's a shelf for every car"
-  expect rule_broken_by(Tower { ..tower, now: seven }) == "no movement is planned for the past"
+  expect rule_broken_by(none, Tower { ..tower, now: seven })
+    == "no movement is planned for the past"
 }
 
-fn rule_broken_by(tower: Tower) -> Text? {
-  var after = State { tower }, tx = saved_state.fake_tx("sato", Moment.epoch(), attendant_role)
-  after.owners.insert(1, "ann")
-  saved_state.run_rules(State {}, after, edit tx)
-  tx.broken_rule.map(broken => "{broken.text()}")
+// Cars 1 and 2 are booked, and car 2 is promised later than it was wanted. Car 3 is on its shelf,
+// and car 4 is out. Car 1 is on its way down.
+fn busy_tower() -> Tower {
+  var tower = sample_tower(6, cars_on: [1, 2, 3])
+  tower.add_car(4, sedan, none)
+  tower.book(1, seven)
+  tower.book(2, seven + 1)
+  tower.move_promise(2, by: 100)
+  tower.advance(seven - 5)
+  tower
+}
+
+// Changes that give no excuse for touching car 2's promise.
+type Errand = book | park | add_car | add_shelf | faster_lift
+
+fn Tower.run(edit self, errand: Errand) {
+  match errand {
+    :book => @book(3, 2 * seven)
+    :park => @park(4)
+    :add_car => @add_car(5, sedan, none)
+    :add_shelf => @set_shelf(7, sample_shelf(7))
+    :faster_lift => @set_lift(Lift { ..sample_lift, transfer_seconds: 9 })
+  }
+}
+
+test "the store refuses a change that moves or drops someone else's promise" {
+  (before, errand) = (busy_tower(), each(Errand.all))
+  fair = before.changed(tower => tower.run(errand))
+  expect rule_broken_by(before, fair) is none
+  expect rule_broken_by(before, fair.changed(tower => tower.move_promise(2, by: 1)))
+    == "a promise moves later only with cause"
+  expect rule_broken_by(before, fair.changed(tower => tower.move_promise(2, by: -1)))
+    == "no promise moves earlier"
+  expect rule_broken_by(before, fair.changed(tower => tower.cancel(2))) == "a change does one thing"
+}
+
+test "the store lets a late driver delay another only once their car has left its shelf" {
+  var before = sample_tower(2, cars_on: [1, 2])
+  for car in [1, 2] { before.book(car, seven) }
+  has_left = each(false, true)
+  before.advance(if has_left { seven - 13 } else { seven - 14 })
+  after = before.changed(tower => {
+    if each(true, false) { tower.cancel(1) } else { tower.report_late(1, 2 * seven) }
+    tower.move_promise(2, by: 1)
+  })
+
+  expect rule_broken_by(before, after)
+    == if has_left { none } else { some("a promise moves later only with cause") }
+}
+
+test "the store refuses a change to the movement under way, or to the clock" {
+  before = busy_tower()
+  after =
+    each(Tower { ..before, under_way: none }, before.changed(tower => tower.advance(seven - 4)))
+
+  expect rule_broken_by(before, after) == "only time passing moves the lift"
 }

@@ -5,7 +5,7 @@ import server/http { Request, Response, SignedIn, Staff }
 import server/verbs { Verbs }
 import ./access
 import ./layout { CarNumber, Height, ShelfNumber }
-import ./state { database }
+import ./state { database, State }
 import ./views { CarView }
 
 pub fn add_routes(edit router: http.Router<Text>) {
@@ -20,19 +20,24 @@ data CarList is Json { cars: List<CarView> }
 fn list_cars(caller: SignedIn<Text>, request: Request) -> CarList {
   (now, accounts) = (Clock.now(), database.members())
   database.read(request, state => {
-    cars =
-      state.owners.all().keys().filter(car => access.may_use(state, caller.id, caller.role, car))
-    if cars.is_empty() { return CarList { cars: [] } }
+    permits = access.all_permits(state, caller)
+    if permits.is_empty() { return CarList { cars: [] } }
     tower = state.tower_at(now)
-    CarList { cars: cars.map(car => views.of_car(tower, car, state.resident_name(accounts, car))) }
+    CarList {
+      cars: permits.map(
+        permit => views.of_car(tower, permit, state.resident_name(accounts, permit.car))
+      ),
+    }
   })
 }
 
 fn show_car(caller: SignedIn<Text>, request: Request, car: CarNumber) -> CarView {
+  claim before State.tower_at(_, _) { access.permit_to_see(car: car) returned _ }
+
   (now, accounts) = (Clock.now(), database.members())
   database.read(request, state => {
-    access.permit(state, caller.id, caller.role, car)
-    views.of_car(state.tower_at(now), car, state.resident_name(accounts, car))
+    permit = access.permit_to_see(state, caller, car)
+    views.of_car(state.tower_at(now), permit, state.resident_name(accounts, car))
   })
 }
 
@@ -44,7 +49,8 @@ fn register(caller: Staff<Text>, request: Request, new: NewCar) -> Response {
     changed =
       state.change_tower(tx.now, tower => tower.add_car(new.number, new.height_mm, new.shelf))
     state.owners.insert(new.number, resident.id)
-    http.json_of(201, views.of_car(changed, new.number, resident.name))
+    permit = access.permit_to_change(state, tx, new.number)
+    http.json_of(201, views.of_car(changed, permit, resident.name))
   })
 }
 

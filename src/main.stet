@@ -13,6 +13,11 @@ import ./car_routes
 import ./pickup_routes
 import ./state { attendant_role, database }
 import ./tower_routes
+import ./views
+
+// These show every car, so only the attendant's routes may send them.
+claim never uses views.of_schedule except [tower_routes.show_schedule]
+claim never uses views.of_tower except [tower_routes.show_tower]
 
 fn add_routes(edit router: http.Router<Text>) {
   accounts.add_routes(edit router)

@@ -7,6 +7,7 @@ import server/request_search
 import server/scenarios {
   Reply, TestClient, anonymous, as_user, day, kill, move_clock, start, wait,
 }
+import server/two_worlds
 import ./samples { sample_lift, sample_shelf, sedan }
 
 fn with_server(scene: fn()) {
@@ -259,6 +260,31 @@ test "whatever fails, a promise that was sent is kept, and a booking can be retr
       if reply.end is :status(201) { expect reply.text_at("pickup.promised") == promise }
     }
   })
+}
+
+// If Bo books his own car for Ann's time, his promise has to tell him that the lift is busy then.
+// So that route is left out for her booking, and the scene has him try it on her car.
+test "Bo can't tell that Ann has a car, or that she has booked it" with scenarios {
+  set_time_limit(5m)
+  secret_is_a_booking = each(false, true)
+  except: List<Str> = if secret_is_a_booking { ["POST /cars/:car/pickup"] } else { [] }
+  two_worlds.run(with_server, worlds => {
+    sato = build_tower(levels: 3)
+    (ann, bo) = (sign_up("ann"), move_in(sato, "bo", 1))
+    if secret_is_a_booking { expect register(sato, "ann", 2, shelf: 2).status() == 201 }
+    _ = worlds.secretly(owner: ann, outsiders: [bo, anonymous()], () => {
+      if secret_is_a_booking {
+        ann.post("/cars/2/pickup", `{"at":"2027-04-01T07:00:00+09:00"}`)
+      } else {
+        register(sato, "ann", 2, shelf: 2)
+      }
+    })
+
+    worlds.also_get(["/cars/2"])
+    for action in ["pickup", "pickup/late"] { _ = bo.post("/cars/2/{action}", at("07:00:00")) }
+    for action in ["pickup/collected", "parking"] { _ = bo.post("/cars/2/{action}", "") }
+    for action in ["pickup", "parking"] { _ = bo.delete("/cars/2/{action}") }
+  }, except)
 }
 
 // The next two tests find every route by themselves, given one request that works for each.

@@ -7,7 +7,7 @@ import ./access
 import ./layout { CarNumber }
 import ./movement { whole_seconds }
 import ./refusal { Refusal }
-import ./state { database }
+import ./state { database, State }
 import ./tower { Tower }
 import ./views
 
@@ -63,9 +63,12 @@ fn as_driver(
   status: u16,
   change: fn(edit Tower) fails Refusal,
 ) -> Response {
+  // The tower isn't asked about a neighbour's car, so its refusals can't tell anything of one.
+  claim before State.tower_at(_, _) { access.permit_to_change(car: car) returned _ }
+
   database.write(request, caller, (state, tx) => {
-    access.permit(state, tx.user_id, tx.role, car)
+    permit = access.permit_to_change(state, tx, car)
     changed = state.change_tower(tx.now, change)
-    http.json_of(status, views.of_car(changed, car, state.resident_name(tx.members, car)))
+    http.json_of(status, views.of_car(changed, permit, state.resident_name(tx.members, car)))
   })
 }

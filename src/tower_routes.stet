@@ -8,6 +8,8 @@ import ./tower { Tower }
 import ./views { ScheduleView, TowerView }
 
 pub fn add_routes(edit router: http.Router<Text>) {
+  claim before http.Router.adds(_, route, _) { route.entry is :staff }
+
   router.read("GET /tower", show_tower)
   router.read("GET /schedule", show_schedule)
   router.write("PUT /lift", set_lift)

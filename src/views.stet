@@ -2,6 +2,7 @@
 // accident.
 import json { Json }
 import time
+import ./access { Permit }
 import ./layout { CarNumber, ShelfNumber }
 import ./lift { Lift }
 import ./movement { Movement, Time }
@@ -110,7 +111,12 @@ pub data CarView {
 
 pub CarView is Json
 
-pub fn of_car(tower: Tower, number: CarNumber, take resident: Text?) -> CarView {
+pub fn of_car(tower: Tower, permit: Permit, take resident: Text?) -> CarView {
+  claim result.number == permit.car
+  claim if result.pickup is some(pickup) { pickup.car == permit.car }
+  claim every step in result.movements { step.car == permit.car }
+
+  number = permit.car
   car = tower.layout.cars.get(number) else panic("a car that has an owner is registered")
   place: Whereabouts = match car.place {
     _ if tower.is_moving(number) => :lift

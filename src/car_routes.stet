@@ -56,7 +56,8 @@ fn register(caller: Staff<Text>, request: Request, new: NewCar) -> Response {
 
 fn unregister(caller: Staff<Text>, request: Request, car: CarNumber) -> Response {
   database.write(request, caller, (state, tx) => {
-    _ = state.change_tower(tx.now, tower => tower.remove_car(car))
+    permit = access.permit_to_change(state, tx, car)
+    _ = state.change_tower(tx.now, tower => tower.remove_car(permit.car))
     state.owners.remove(car)
     http.empty(204)
   })

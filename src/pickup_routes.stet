@@ -24,13 +24,13 @@ pub fn add_routes(edit router: http.Router<Text>) {
 data Booking is Json { at: Moment? }
 
 fn book(caller: SignedIn<Text>, request: Request, car: CarNumber, booking: Booking) -> Response {
-  as_driver(caller, request, car, 201, tower => {
-    tower.book(car, booking.at.map(at => whole_seconds(at)) else tower.now)
+  as_driver(caller, request, car, 201, (tower, own) => {
+    tower.book(own, booking.at.map(at => whole_seconds(at)) else tower.now)
   })
 }
 
 fn cancel(caller: SignedIn<Text>, request: Request, car: CarNumber) -> Response {
-  as_driver(caller, request, car, 200, tower => tower.cancel(car))
+  as_driver(caller, request, car, 200, (tower, own) => tower.cancel(own))
 }
 
 data Lateness is Json { at: Moment }
@@ -41,34 +41,41 @@ fn report_late(
   car: CarNumber,
   late: Lateness,
 ) -> Response {
-  as_driver(caller, request, car, 200, tower => tower.report_late(car, whole_seconds(late.at)))
+  as_driver(
+    caller,
+    request,
+    car,
+    200,
+    (tower, own) => tower.report_late(own, whole_seconds(late.at)),
+  )
 }
 
 fn collect(caller: SignedIn<Text>, request: Request, car: CarNumber) -> Response {
-  as_driver(caller, request, car, 200, tower => tower.collect(car))
+  as_driver(caller, request, car, 200, (tower, own) => tower.collect(own))
 }
 
 fn park(caller: SignedIn<Text>, request: Request, car: CarNumber) -> Response {
-  as_driver(caller, request, car, 201, tower => tower.park(car))
+  as_driver(caller, request, car, 201, (tower, own) => tower.park(own))
 }
 
 fn cancel_parking(caller: SignedIn<Text>, request: Request, car: CarNumber) -> Response {
-  as_driver(caller, request, car, 200, tower => tower.cancel_parking(car))
+  as_driver(caller, request, car, 200, (tower, own) => tower.cancel_parking(own))
 }
 
+// `change` is handed the car that was permitted, which is how the store's rules know whose it is.
 fn as_driver(
   caller: SignedIn<Text>,
   request: Request,
   car: CarNumber,
   status: u16,
-  change: fn(edit Tower) fails Refusal,
+  change: fn(edit Tower, CarNumber) fails Refusal,
 ) -> Response {
   // The tower isn't asked about a neighbour's car, so its refusals can't tell anything of one.
   claim before State.tower_at(_, _) { access.permit_to_change(car: car) returned _ }
 
   database.write(request, caller, (state, tx) => {
     permit = access.permit_to_change(state, tx, car)
-    changed = state.change_tower(tx.now, change)
+    changed = state.change_tower(tx.now, tower => change(edit tower, permit.car))
     http.json_of(status, views.of_car(changed, permit, state.resident_name(tx.members, car)))
   })
 }

@@ -2,6 +2,7 @@
 // they're published, and works out for itself where each car is and how long each journey takes.
 import random
 import ./audit
+import ./fairness
 import ./layout { CarNumber, Shelf }
 import ./lift { Lift }
 import ./movement { Movement }
@@ -258,6 +259,17 @@ fn expect_fair(before: Tower, event: Event, after: Tower) {
   }
 }
 
+// The store's rules that are only checked mustn't turn a fair change away.
+fn expect_allowed(before: Tower, event: Event, after: Tower) {
+  subject: Int? = match event {
+    :park(car) | :add_car(car, _, _) => car
+    else => excuse(before, event).0
+  }
+
+  expect fairness.does_one_thing(before, after)
+  expect fairness.cars_acted_on(before, after).all(car => subject == car)
+}
+
 // The refusals
 
 // Whether the tower has a reason to refuse this. It has none for a driver's fair request.
@@ -308,6 +320,7 @@ fn play_a_day(seed: u64, events: Int) {
     building.note(before, event)
     building.expect_same_places(tower)
     expect_fair(before, event, tower)
+    if event is not :wait(_) { expect_allowed(before, event, tower) }
     expect audit.is_possible(tower.layout, tower.timetable.movements)
     expect audit.is_up_to_date(tower.timetable.movements, tower.now)
     expect audit.keeps_promises(tower.timetable.movements, tower.pickups)

@@ -6,7 +6,8 @@ import ./audit
 import ./fairness
 import ./layout { CarNumber }
 import ./movement { whole_seconds }
-import ./promises { none_is_earlier }
+import ./pickup { Pickup }
+import ./promises { has_booking, none_is_earlier }
 import ./refusal { Refusal }
 import ./tower { Tower }
 
@@ -41,6 +42,16 @@ pub fn State.change_tower(edit self, now: Moment, change: fn(edit Tower) fails R
   change(edit tower) catch refusal { fail refusal.to_error() }
   @tower = tower
   tower
+}
+
+// The rules don't ask access.stet, or a mistake there would be in them too.
+fn State.is_resident_of(self, member: Str, car: CarNumber) -> Bool {
+  @owners.get(car) is some(owner) and owner == member
+}
+
+// Whether each of these bookings that the other list lacks is for one of the member's cars.
+fn State.owns_all_missing(self, member: Str, bookings: [Pickup], other: [Pickup]) -> Bool {
+  bookings.all(booking => has_booking(other, booking) or @is_resident_of(member, booking.car))
 }
 
 pub State is saved_state.Stored {
@@ -96,6 +107,17 @@ pub State is saved_state.Stored {
     )
     proved require kept_not_later
 
+    is_attendant = tx.role >= attendant_role
+    is_own_booking = before.owns_all_missing(tx.user_id, was.pickups, current.pickups)
+      and before.owns_all_missing(tx.user_id, current.pickups, was.pickups)
+    kept_own_booking =
+      tx.keeps_rule("a resident books only their own car", is_attendant or is_own_booking)
+    proved require kept_own_booking
+
+    // This also covers parking, which isn't proved.
+    is_own_car =
+      fairness.cars_acted_on(was, current).all(car => before.is_resident_of(tx.user_id, car))
+    tx.guard_rule("a resident acts only for their own car", is_attendant or is_own_car)
     tx.guard_rule("a change does one thing", fairness.does_one_thing(was, current))
   }
 }

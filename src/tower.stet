@@ -236,6 +236,7 @@ pub fn Tower.add_car(edit self, car: CarNumber, height: Height, shelf: ShelfNumb
 }
 
 pub fn Tower.remove_car(edit self, car: CarNumber) {
+  claim same_bookings(old @pickups, @pickups, except: car)
   claim others_stand(old @pickups, @pickups, car)
 
   if @is_moving(car) or @layout.car_at_entrance() == car { fail Refusal.on_the_lift }
@@ -328,6 +329,7 @@ pub fn Tower.park(edit self, car: CarNumber) {
 
 // The car has left the queue, so any pickup that it had is canceled too.
 pub fn Tower.cancel_parking(edit self, car: CarNumber) {
+  claim same_bookings(old @pickups, @pickups, except: car)
   claim others_stand(old @pickups, @pickups, car)
 
   if not @is_waiting(car) { fail Refusal.not_waiting }

@@ -578,3 +578,22 @@ test "the store refuses a change to the movement under way, or to the clock" {
 
   expect rule_broken_by(before, after) == "only time passing moves the lift"
 }
+
+test "the store lets a resident book, cancel and park only their own car" {
+  var idle = sample_tower(2, cars_on: [])
+  for car in [1, 2] { idle.add_car(car, sedan, none) }
+  car = each(1, 2)
+  waiting = idle.changed(tower => tower.park(car))
+  booked = waiting.changed(tower => tower.book(car, seven))
+  late = booked.changed(tower => tower.report_late(car, 2 * seven))
+  (before, after, rule) = each(
+    (waiting, booked, "a resident books only their own car"),
+    (booked, late, "a resident books only their own car"),
+    (booked, waiting, "a resident books only their own car"),
+    (idle, waiting, "a resident acts only for their own car"),
+    (waiting, idle, "a resident acts only for their own car"),
+  )
+
+  expect rule_broken_by(before, after, role: attendant_role) is none
+  expect rule_broken_by(before, after, role: 0) == if car == 1 { none } else { some(rule) }
+}

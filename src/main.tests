@@ -203,6 +203,24 @@ test "a driver can see that they missed their pickup" with scenarios {
   })
 }
 
+test "a neighbour's change is accepted though the clock has moved and dropped promises since the last"
+    with scenarios {
+  with_server(() => {
+    sato = build_tower(levels: 3)
+    residents = [move_in(sato, "ann", 1), move_in(sato, "bo", 2), move_in(sato, "cy", 3)]
+    for car in [1, 2] {
+      _ = residents[car - 1].post("/cars/{car}/pickup", at("07:00:00"))
+    }
+
+    set_clock(each("07:03:00", "07:06:05"))
+    promise = residents[1].get("/cars/2").text_at("pickup.promised")
+    expect promise > tomorrow("07:03:00")
+    expect residents[2].post("/cars/3/pickup", `{}`).status() == 201
+    expect residents[1].get("/cars/2").text_at("pickup.promised") == promise
+    expect not sato.get("/schedule").contains("plan_discarded_at")
+  })
+}
+
 test "a car stays in the attendant's care after its resident deletes their account" with scenarios {
   with_server(() => {
     sato = build_tower(levels: 1)

@@ -597,3 +597,14 @@ test "the store lets a resident book, cancel and park only their own car" {
   expect rule_broken_by(before, after, role: attendant_role) is none
   expect rule_broken_by(before, after, role: 0) == if car == 1 { none } else { some(rule) }
 }
+
+test "the store accepts the first change after a saved timetable has gone bad" {
+  bad = Tower { ..tower_with_a_queue(), timetable: Timetable(sample_lift) }
+  expect rule_broken_by(bad, bad, role: 0) is none
+  after = bad.changed(tower => {
+    tower.advance(0)
+    tower.cancel(1)
+  })
+
+  expect rule_broken_by(bad, after, role: 0) is none
+}

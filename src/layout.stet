@@ -71,6 +71,9 @@ pub fn Layout.is_stored(self, car: CarNumber) -> Bool { @cars.get(car)?.shelf() 
 
 // The car that's at the entrance. It's standing on the lift.
 pub fn Layout.car_at_entrance(self) -> CarNumber? {
+  claim every number, car in @cars { (result == number) == (car.place is :entrance(_)) }
+  claim if result is some(number) { @cars.has(number) }
+
   for number, car in @cars {
     if car.place is :entrance(_) { return number }
   }

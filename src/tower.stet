@@ -105,11 +105,12 @@ pub fn Tower.is_waiting(self, car: CarNumber) -> Bool {
 pub fn Tower.advance(edit self, time: Time) {
   claim never panics except [timetable.past_the_year_9999]
   claim @now == max(old @now, time)
+  claim @passes_audit() or @plan_discarded_at == @now
 
   @audit_or_start_afresh()
   while @pickups.first() is some(next) and @last_call(next) <= time {
-    invariant only_delayed(old @pickups, @pickups)
-    invariant @carries_on_from(old self)
+    // However many drivers are given up on, promises only slip, and what has begun stays as it is.
+    invariant only_delayed(old @pickups, @pickups) and @carries_on_from(old self)
 
     @run_until(@last_call(next))
     @give_up_on(next)
@@ -190,6 +191,7 @@ fn Tower.passes_audit(self) -> Bool {
 fn Tower.audit_or_start_afresh(edit self) {
   claim only_delayed(old @pickups, @pickups)
   claim (old self).may_follow(@timetable)
+  claim @passes_audit() or @plan_discarded_at == @now
 
   if not @passes_audit() { @start_afresh() }
 }

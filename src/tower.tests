@@ -346,6 +346,21 @@ test "putting a car back delays the next driver only if there's no time for it" 
   expect tower.promised(1) == seven + 76 + delay
 }
 
+test "a driver who has delayed a neighbour can't keep the lift by asking for a new time" {
+  var tower = full_tower()
+  for car in [20, 1] { tower.book(car, seven) }
+  tower.advance(seven + 300)
+  if each(true, false) {
+    tower.report_late(20, tower.now)
+  } else {
+    tower.cancel(20)
+    tower.book(20, tower.now)
+  }
+
+  expect tower.start_of(:put_back(20, 20)) == seven + 300
+  expect [1, 20].map(car => tower.promised(car) - seven) == [442, 442 + 190]
+}
+
 // Car 1 is on its way down and has to be put back, which leaves time to park car 3 before car 2's
 // pickup. Without that pickup, car 1 could stand at the entrance, but then car 3 would be late.
 test "giving up the pickup of a car that's on its shelf delays nobody, even as another is put back" {

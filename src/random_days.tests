@@ -231,6 +231,10 @@ fn excuse(before: Tower, event: Event) -> (Int?, Bool) {
   }
 }
 
+fn puts_back_next(tower: Tower) -> Bool {
+  tower.timetable.movements.first()?.action is some(:put_back(_, _))
+}
+
 fn expect_fair(before: Tower, event: Event, after: Tower) {
   (subject, may_delay) = excuse(before, event)
   for was in before.pickups.filter(pickup => subject != pickup.car) {
@@ -239,6 +243,13 @@ fn expect_fair(before: Tower, event: Event, after: Tower) {
     } else {
       expect event is :wait(_) and after.missed.has(was.car)
     }
+  }
+
+  // A driver delays the others only to have their car put back, and can't then call that off.
+  has_delayed = event is :late(_, _) | :cancel(_)
+    and before.pickups.any(was => subject != was.car and not after.pickups.has(was))
+  if has_delayed or (puts_back_next(before) and event is not :wait(_) | :collect(_)) {
+    expect puts_back_next(after)
   }
 
   if event is :book(car, at) | :late(car, at) {

@@ -361,6 +361,35 @@ test "a driver who has delayed a neighbour can't keep the lift by asking for a n
   expect [1, 20].map(car => tower.promised(car) - seven) == [442, 442 + 190]
 }
 
+type Seconds = Int where 0 <= it <= 400
+type Ploy = report_late(Seconds) | book_again(Seconds) | cancel
+
+test "whatever a late driver asks for, the next one waits no longer than for a no-show" (
+  ploys: List<(Seconds, Ploy)>,
+) {
+  var tower = full_tower()
+  for car in [20, 1] { tower.book(car, seven) }
+  tower.advance(seven - 89)
+  for (pause, ploy) in ploys {
+    tower.advance(min(tower.now + pause, tower.promised(1)))
+    tower.attempt(20, ploy) catch refusal { expect refusal is :no_pickup | :not_later }
+
+    // The lift waits for 360 s, puts the car back in 90 s, and brings the next in 52 s.
+    expect tower.promised(1) <= seven + 360 + 90 + 52
+  }
+}
+
+fn Tower.attempt(edit self, car: CarNumber, ploy: Ploy) {
+  match ploy {
+    :report_late(seconds) => @report_late(car, @now + seconds)
+    :book_again(seconds) => {
+      if @pickup(car) is not none { @cancel(car) }
+      @book(car, @now + seconds)
+    }
+    :cancel => @cancel(car)
+  }
+}
+
 // Car 1 is on its way down and has to be put back, which leaves time to park car 3 before car 2's
 // pickup. Without that pickup, car 1 could stand at the entrance, but then car 3 would be late.
 test "giving up the pickup of a car that's on its shelf delays nobody, even as another is put back" {

@@ -23,7 +23,8 @@ SPEC.md is a short brief. These are the answers that the service gives until the
 ## Other rules
 - A promise never moves earlier. It moves later only if its own driver is late, if another driver holds the lift or has their car put back, or if the attendant records a slower lift. Nobody is notified, so drivers have to look.
 - The lift waits for a driver for the boarding time and 5 minutes more. Then the pickup is missed, the car goes back to its shelf, and the driver has to book again.
-- A driver who reports being late gives up their time, and gets the first free one from their new time on. If their car is down already, it stays there only if they're due within 5 minutes and nobody is delayed.
+- A driver who reports being late gives up their time, and gets the first free one from their new time on. If their car is down already, it stays there only if they're due within 5 minutes and no other promise moves.
+- Once a car is to be put back, booking it again doesn't keep it at the entrance. It goes up, and is fetched again.
 - A booking may be up to 366 days ahead. A time in the last minute means now. Times are rounded up to whole seconds.
 - A car is lowered in the 6 hours before its pickup, by a move that ends at least 10 minutes before any pickup is due. Once a promise depends on the move, it's made even if its period is no longer quiet.
 - Earlier departures get the lower shelves, unless a promise needs them for cars that closely follow another. A car is never raised to free a shelf.

@@ -121,9 +121,9 @@ fn Planner.do_work(edit self, now: Time, work: Work, strategy: Strategy) {
     @served.size == work.pickups.size and serves_in_order(@served, work.pickups)
   }
 
-  // A promise may depend on the chores that the last plan did once it had put the car back.
-  may_stand = strategy is not :as_before or not work.puts_back
-  @clear_entrance(now, if may_stand { work.pickups.first() } else { none })
+  // A put-back is never called off. Promises may have moved to make time for it, and a driver who
+  // could then book that time would never have to leave.
+  @clear_entrance(now, if work.puts_back { none } else { work.pickups.first() })
   while work.pickups.get(@served.size) is some(pickup) {
     invariant if is_plain { @chores.is_empty() }
     invariant identical(@layout, old @layout)

@@ -314,6 +314,23 @@ test "if a car comes home to the low shelf that a promise needs, the lowering is
   expect tower.start_of(:park(3, 3)) == 36
 }
 
+// Only shelf 1 is vacant, and car 20 is out. Each other car is on the level above its number.
+fn tower_with_one_car_out() -> Tower {
+  var tower = sample_tower(20, cars_on: List.filled_by(19, i => i + 2))
+  tower.add_car(20, sedan, none)
+  tower
+}
+
+test "a car that comes home waits only for the lowerings that a promise needs" {
+  var tower = tower_with_one_car_out()
+  tower.book(1, seven)
+  tower.book(2, seven + 82)
+  for car in 3..=19 { tower.book(car, seven + car * 86_400) }
+  tower.park(20)
+  expect tower.lowerings() == [:lower(1, 2, 1), :lower(2, 3, 2)]
+  expect tower.start_of(:park(20, 3)) == 60
+}
+
 test "a driver who gives notice of being late takes the next free time, and delays nobody" {
   var tower = full_tower()
   for car in 1..=3 { tower.book(car, seven) }

@@ -331,6 +331,33 @@ test "a car that comes home waits only for the lowerings that a promise needs" {
   expect tower.start_of(:park(20, 3)) == 60
 }
 
+type Seconds = Int where 0 <= it <= 400
+type StoredCar = Int where 1 <= it <= 19
+
+// When the car would drive in, if it came home now.
+fn Tower.turn_for(self, car: CarNumber) -> Int {
+  movements = @changed(tower => tower.park(car)).movements()
+  movements.first_where(step => step.action.car() == car)?.start else panic("it's waiting")
+}
+
+test "whatever the rush, lone pickups on other days keep no car waiting to drive in" (
+  rush: List<(StoredCar, Seconds)>,
+) {
+  var tower = tower_with_one_car_out()
+  for (car, gap) in rush {
+    if tower.pickup(car) is none {
+      tower.book(car, (tower.pickups.last()?.promised else seven) + gap)
+    }
+  }
+
+  turn = tower.turn_for(20)
+  for car in 1..=19 {
+    if tower.pickup(car) is none { tower.book(car, seven + car * 86_400) }
+  }
+
+  expect tower.turn_for(20) <= turn
+}
+
 test "a driver who gives notice of being late takes the next free time, and delays nobody" {
   var tower = full_tower()
   for car in 1..=3 { tower.book(car, seven) }
@@ -378,7 +405,6 @@ test "a driver who has delayed a neighbour can't keep the lift by asking for a n
   expect [1, 20].map(car => tower.promised(car) - seven) == [442, 442 + 190]
 }
 
-type Seconds = Int where 0 <= it <= 400
 type Ploy = report_late(Seconds) | book_again(Seconds) | cancel
 
 test "whatever a late driver asks for, the next one waits no longer than for a no-show" (

@@ -9,7 +9,7 @@ import ./planner { Plan, Strategy }
 import ./promises { none_is_earlier, one_for_each_car, others_stand, same_bookings }
 import ./refusal { Refusal }
 import ./timetable { Timetable }
-import ./work { Unplannable, Work }
+import ./work { Chore, Unplannable, Work }
 
 const max_notice_seconds = 366 * 24 * 3_600
 
@@ -422,7 +422,21 @@ fn Tower.adopt(edit self, take plan: Plan) {
 }
 
 fn Tower.punctual_plan(self, work: Work) -> Plan? {
-  @plans(work).first_where(plan => plan.delay(work.pickups) == 0)
+  needed = Work { ..work, chores: @needed_chores(work) }
+  @plans(needed).first_where(plan => plan.delay(work.pickups) == 0)
+}
+
+// The chores, less each lowering that the promises can do without. The last is tried first, since
+// an earlier one may only be there to free its shelf.
+fn Tower.needed_chores(self, work: Work) -> List<Chore> {
+  var needed = copy work
+  for at, chore in reverse work.chores {
+    if chore is :park(_, _) { continue }
+    _ = needed.chores.remove(at)
+    if @plan(needed, :as_before)?.delay(work.pickups) != 0 { needed.chores.insert(at, chore) }
+  }
+
+  needed.chores
 }
 
 fn Tower.plans(self, work: Work) -> List<Plan> {

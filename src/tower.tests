@@ -304,6 +304,17 @@ test "a booking for next week leaves the low shelf for tomorrow" {
   expect tower.lowerings() == [:lower(2, 3, 1)]
 }
 
+test "a later promise that needs one low shelf doesn't stop the rush from using the others" {
+  var tower = sample_tower(20, cars_on: [16, 17, 18, 19, 20])
+  later = seven + each(3_600, 7 * 86_400)
+  for car in [1, 2] { tower.book(car, later) }
+  for car in 3..=5 { tower.book(car, seven) }
+  expect tower.promised(2) == later + 76
+  expect [3, 4, 5].map(car => tower.promised(car) - seven) == [0, 82, 170]
+  tower.advance(seven - 600)
+  expect [3, 4, 5].map(car => tower.place(car)) == [:shelf(4), :shelf(2), :shelf(3)]
+}
+
 test "if a car comes home to the low shelf that a promise needs, the lowering is done first" {
   var tower = sample_tower(3, cars_on: [2, 3])
   tower.add_car(3, sedan, none)

@@ -7,6 +7,7 @@ import ./layout { CarNumber, Shelf }
 import ./lift { Lift }
 import ./movement { Movement }
 import ./refusal { Refusal }
+import ./samples { sample_lift }
 import ./tower { Tower }
 
 type Event =
@@ -347,4 +348,40 @@ test "whatever happens, a real lift could follow the plan, and promises move onl
 ) {
   set_time_limit(120s)
   for day in 0..20 { play_a_day(seed +% u64(day), events: 300) }
+}
+
+// Lowering
+
+// Whether a car is to be fetched from above a shelf that would fit it, and that no car has or gets.
+fn wastes_a_low_shelf(tower: Tower) -> Bool {
+  (layout, actions) = (tower.layout, tower.movements().map(step => step.action))
+  unused = layout.shelves.filter_map((number, shelf) => {
+    is_planned = actions.any(action => action is :lower(_, _, to) and to == number)
+    if layout.is_taken(number) or is_planned { none } else { shelf }
+  })
+
+  tower.movements().any(step => {
+    :fetch(car, _) = step.action else return false
+    height = layout.cars.get(car)?.height_mm else panic("there's no such car")
+    unused.any(shelf => shelf.elevation_mm < step.from and height <= shelf.max_height_mm)
+  })
+}
+
+test "given a quiet night, no low shelf is wasted, whatever order the bookings come in" (
+  seed: u64,
+) {
+  var rng = random.new(seed), tower = Tower(sample_lift)
+  for number in 1..=20 {
+    shelf = random_shelf(edit rng)
+    tower.set_shelf(number, shelf)
+    if number <= 12 {
+      tower.add_car(number, min(random_height(edit rng), shelf.max_height_mm), number)
+    }
+  }
+
+  for car in 1..=12 {
+    morning = 7 * 3_600 + pick(edit rng, [0, 0, 7 * 86_400])
+    tower.book(car, morning + pick(edit rng, [0, 0, 100, 300, 3_600]))
+    expect not wastes_a_low_shelf(tower)
+  }
 }

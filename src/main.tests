@@ -185,7 +185,8 @@ test "when a driver is late, the promises and the movements are revised" with sc
     late = ann.post("/cars/19/pickup/late", at("07:30:00"))
     expect late.text_at("pickup.promised") == tomorrow("07:30:00")
     expect late.text_at("movements.0.action") == "put_back"
-    expect bo.get("/cars/20").text_at("pickup.promised") == tomorrow("07:03:46")
+    expect late.int_at("movements.0.to_shelf") == 2
+    expect bo.get("/cars/20").text_at("pickup.promised") == tomorrow("07:02:04")
 
     expect ann.delete("/cars/19/pickup").status() == 200
     expect sato.get("/schedule").int_at("pickups.size") == 1

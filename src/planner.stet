@@ -19,10 +19,18 @@ const quiet_seconds = 10 * 60
 const max_standing_seconds = 5 * 60
 
 // How to choose shelves, from the most preferred way to the least.
-// - `lower_all` lowers every departure that it can.
-// - `lower_rushed` saves the low shelves for cars that would be late from where they are.
-// - `as_before` keeps to the last plan's shelves, since choosing again may miss a promise it kept.
-pub type Strategy = lower_all | lower_rushed | as_before
+// - `lowers_all` says to lower every departure that it can. Otherwise the low shelves are saved for
+//   cars that would be late from where they are.
+// - `keeps_lowerings` says to leave each car the low shelf that the last plan gave it, since
+//   choosing again may miss a promise. Other departures can have the shelves that are left.
+// - `as_before` chooses nothing, so it uses neither. It does the last plan's chores, in order.
+pub table Strategy      | lowers_all: Bool | keeps_lowerings: Bool {
+  lower_all             | true             | false
+  keep_and_lower_all    | true             | true
+  lower_rushed          | false            | false
+  keep_and_lower_rushed | false            | true
+  as_before             | false            | false
+}
 
 // The pickups are the ones that were asked for, in the same order. A promise that couldn't be kept
 // has been moved to the earliest time that can.
@@ -35,7 +43,7 @@ pub fn Plan.delay(self, promises: [Pickup]) -> i128 {
 
 // `start` is an empty timetable, which says where and when the lift is free. Returns none if the
 // work doesn't fit the layout, as when the strategy is `as_before`, and the attendant has since
-// made one of its shelves unusable.
+// made one of its shelves unusable, or if the strategy keeps lowerings and there are none.
 pub fn plan(
   layout: Layout,
   take start: Timetable,
@@ -61,11 +69,16 @@ pub fn plan(
 
   var planner = Planner { layout, timetable: start, vacancies: Vacancies(layout) }
   planner.chores = match strategy {
-    :lower_all | :lower_rushed => work.chores.filter_map(chore => {
+    :as_before => work.chores
+    else => work.chores.filter_map(chore => {
       :park(car, _) = chore else return none
       Chore.park(car, none)
     })
-    :as_before => work.chores
+  }
+
+  if strategy.keeps_lowerings {
+    planner.kept = work.lowerings()
+    if planner.kept.is_empty() { return none }  // It would only repeat another strategy's plan.
   }
 
   planner.do_work(now, work, strategy) catch Unplannable {} { return none }
@@ -89,8 +102,9 @@ type Planner {
   layout: read Layout,
   timetable: Timetable,
   vacancies: Vacancies,
-  moved_to: Map<CarNumber, Spot> = Map(),  // the cars that this plan has put on a new shelf
-  chores: List<Chore> = [],                // those that are still to do
+  moved_to: Map<CarNumber, Spot> = Map(),     // the cars that this plan has put on a new shelf
+  chores: List<Chore> = [],                   // those that are still to do
+  kept: Map<CarNumber, ShelfNumber> = Map(),  // the low shelves that are spoken for
   served: List<Pickup> = [],
   next_to_lower: Size = 0,  // an index into the pickups
 }
@@ -256,7 +270,7 @@ fn Planner.lower_departures(edit self, next: Pickup, pickups: [Pickup], strategy
 
   @next_to_lower = max(@next_to_lower, @served.size)
   while pickups.get(@next_to_lower) is some(pickup) {
-    is_chosen = strategy is :lower_all or @is_rushed(pickups, @next_to_lower)
+    is_chosen = strategy.lowers_all or @kept.has(pickup.car) or @is_rushed(pickups, @next_to_lower)
     if is_chosen and @lowering_for(pickup) is some(move) {
       if @end_of(move) > quiet_until or not @leaves_time_for(next, move) { return }
       @make(move)
@@ -278,7 +292,9 @@ fn Planner.is_rushed(self, pickups: [Pickup], at: Size) -> Bool {
 fn Planner.lowering_for(self, pickup: Pickup) -> Move? {
   from = @stored_spot(pickup.car)
   usable = @vacancies.usable(@height_of(pickup.car), from)
-  to = try usable.first_where(spot => spot.elevation < from.elevation)
+  below = usable.filter(spot => spot.elevation < from.elevation)
+  own = below.first_where(spot => @kept.get(pickup.car) == spot.number)
+  to = own else try below.first_where(spot => not @kept.any((_, shelf) => shelf == spot.number))
   Move { car: pickup.car, from, to, not_before: lowering_time(pickup) }
 }
 

@@ -347,9 +347,10 @@ fn Tower.first_offer(self, work: Work, car: CarNumber, wanted: Time) -> Offer? {
   claim if result is some(offer) { offer.pickup.car == car and offer.pickup.wanted == wanted }
   claim if result is some(offer) { @may_follow(offer.timetable) }
 
+  chores = @needed_chores(work)
   first_slot = work.pickups.count(pickup => pickup.promised <= wanted)
   for slot in first_slot..=work.pickups.size {
-    var asked = copy work
+    var asked = Work { ..work, chores }
     asked.pickups.insert(slot, Pickup { car, wanted, promised: wanted })
 
     // In these, all of the delay is the new pickup's own.
@@ -359,7 +360,10 @@ fn Tower.first_offer(self, work: Work, car: CarNumber, wanted: Time) -> Offer? {
 
     best = fair.min_by(plan => plan.pickups[slot].promised) else continue
     pickup = Pickup { car, wanted, promised: best.pickups[slot].promised }
-    return Offer { slot, pickup, timetable: best.timetable }
+
+    // Now that the time is settled, the other departures can have any low shelves that are left.
+    filled = @punctual_plan(Work(best.pickups, best.timetable.movements)) else best
+    return Offer { slot, pickup, timetable: filled.timetable }
   }
 
   none

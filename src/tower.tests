@@ -460,16 +460,18 @@ test "giving up the pickup of a car that's on its shelf delays nobody, even as a
   expect [1, 3].map(car => tower.promised(car)) == promises
 }
 
-// Car 4's booking leaves no quiet period, so car 3's promise needs the last plan's lowerings.
+// Car 4's booking leaves no quiet period, so car 3's promise needs the last plan's lowerings. Car
+// 1's is among them, since it's to follow car 5.
 test "a car that's collected after all is no longer lowered, or brought back in" {
-  var tower = sample_tower(20, cars_on: [20, 19, 18, 17])
+  var tower = sample_tower(20, cars_on: [20, 19, 18, 17, 3])
   tower.book(1, 0)
+  tower.book(5, 7_200)
   tower.advance(130)
   tower.report_late(1, 7_200)
   tower.book(2, 1_300)
   tower.book(3, 1_382)
   tower.book(4, 700)
-  expect tower.lowerings().has(:lower(1, 20, 3))
+  expect tower.lowerings().has(:lower(1, 20, 1))
 
   tower.collect(1)
   expect tower.movements().all(step => step.action.car() != 1)

@@ -53,6 +53,18 @@ pub fn Work.new(pickups: [Pickup], planned: [Movement]) -> Work {
   Work { pickups, chores, puts_back: planned.any(step => step.action is :put_back(_, _)) }
 }
 
+// The shelf that each booked car is to be lowered to.
+pub fn Work.lowerings(self) -> Map<CarNumber, ShelfNumber> {
+  var shelves = Map<CarNumber, ShelfNumber>()
+  for chore in @chores {
+    if chore is :lower(car, shelf, _) and @pickups.any(pickup => pickup.car == car) {
+      shelves[car] = shelf
+    }
+  }
+
+  shelves
+}
+
 pub fn Work.without_pickup(self, car: CarNumber) -> Work {
   claim if one_for_each_car(@pickups) { one_for_each_car(result.pickups) }
 

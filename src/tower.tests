@@ -342,6 +342,15 @@ test "a car that comes home waits only for the lowerings that a promise needs" {
   expect tower.start_of(:park(20, 3)) == 60
 }
 
+test "a car that comes home drives in as soon as a lowering has freed a shelf for it" {
+  var tower = sample_tower(8, cars_on: [4, 5, 6, 7, 8])
+  tower.add_car(6, sedan, none)
+  for car in 1..=4 { tower.book(car, seven) }
+  tower.park(6)
+  expect tower.start_of(:park(6, 5)) == 48
+  expect tower.start_of(:lower(3, 6, 2)) == 3_600 + 158
+}
+
 type Seconds = Int where 0 <= it <= 400
 type StoredCar = Int where 1 <= it <= 19
 

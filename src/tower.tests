@@ -354,6 +354,13 @@ test "a car that comes home drives in as soon as a lowering has freed a shelf fo
 type Seconds = Int where 0 <= it <= 400
 type StoredCar = Int where 1 <= it <= 19
 
+// Books each car for so many seconds after the last promise.
+fn Tower.book_in_turn(edit self, rush: [(StoredCar, Seconds)]) {
+  for (car, gap) in rush {
+    if @pickup(car) is none { @book(car, (@pickups.last()?.promised else seven) + gap) }
+  }
+}
+
 // When the car would drive in, if it came home now.
 fn Tower.turn_for(self, car: CarNumber) -> Int {
   movements = @changed(tower => tower.park(car)).movements()
@@ -364,18 +371,32 @@ test "whatever the rush, lone pickups on other days keep no car waiting to drive
   rush: List<(StoredCar, Seconds)>,
 ) {
   var tower = tower_with_one_car_out()
-  for (car, gap) in rush {
-    if tower.pickup(car) is none {
-      tower.book(car, (tower.pickups.last()?.promised else seven) + gap)
-    }
-  }
-
+  tower.book_in_turn(rush)
   turn = tower.turn_for(20)
   for car in 1..=19 {
     if tower.pickup(car) is none { tower.book(car, seven + car * 86_400) }
   }
 
   expect tower.turn_for(20) <= turn
+}
+
+test "whatever the rush, no car waits for a lowering while a shelf is going spare" (
+  vacant: Level,
+  rush: List<(StoredCar, Seconds)>,
+) {
+  var tower = sample_tower(19 + vacant, cars_on: List.filled_by(19, i => vacant + i + 1))
+  tower.add_car(20, sedan, none)
+  tower.book_in_turn(rush)
+  tower.park(20)
+  while tower.timetable.movements.first_where(step => step.action is not :empty) is some(next)
+      and next.action is :lower(_, _, _) {
+    expect tower.layout.shelves.all((shelf, _) => {
+      tower.layout.is_taken(shelf)
+        or tower.lowerings().any(action => action is :lower(_, _, to) and to == shelf)
+    })
+
+    tower.advance(next.end)
+  }
 }
 
 test "a driver who gives notice of being late takes the next free time, and delays nobody" {

@@ -324,9 +324,21 @@ pub fn Tower.collect(edit self, car: CarNumber) {
 // The car has come home, and joins the queue to drive in.
 pub fn Tower.park(edit self, car: CarNumber) {
   if @layout.cars.get(car)?.place != :outside or @is_waiting(car) { fail Refusal.not_away }
+  @replan_on_time(Work { ..@work(), chores: @chores_with_parking(car) })
+}
+
+// The car is behind those that are waiting, and ahead of as many lowerings as the promises allow.
+fn Tower.chores_with_parking(self, car: CarNumber) -> List<Chore> {
   var work = @work()
-  work.chores.push(:park(car, none))
-  @replan_on_time(work)
+  work.chores = @needed_chores(work)
+  last_waiting = work.chores.find_last_where(chore => chore is :park(_, _)) else -1
+  for turn in last_waiting + 1..work.chores.size {
+    work.chores.insert(turn, :park(car, none))
+    if @is_on_time_as_listed(work) { return work.chores }
+    _ = work.chores.remove(turn)
+  }
+
+  work.chores + [:park(car, none)]
 }
 
 // The car has left the queue, so any pickup that it had is canceled too.
@@ -437,10 +449,14 @@ fn Tower.needed_chores(self, work: Work) -> List<Chore> {
   for at, chore in reverse work.chores {
     if chore is :park(_, _) { continue }
     _ = needed.chores.remove(at)
-    if @plan(needed, :as_before)?.delay(work.pickups) != 0 { needed.chores.insert(at, chore) }
+    if not @is_on_time_as_listed(needed) { needed.chores.insert(at, chore) }
   }
 
   needed.chores
+}
+
+fn Tower.is_on_time_as_listed(self, work: Work) -> Bool {
+  @plan(work, :as_before)?.delay(work.pickups) == 0
 }
 
 fn Tower.plans(self, work: Work) -> List<Plan> {

@@ -532,6 +532,15 @@ test "a driver who doesn't come holds the lift for five minutes, and then loses 
   expect tower.missed.is_empty()
 }
 
+test "a shorter boarding time applies at once, even to the driver at the entrance" {
+  var tower = full_tower()
+  tower.book(1, seven)
+  tower.advance(seven + 330)
+  tower.set_lift(Lift { ..sample_lift, boarding_seconds: 30 })
+  tower.advance(tower.now)
+  expect tower.missed.get(1) == seven
+}
+
 test "if nobody comes, every car ends up on its shelf again" {
   var tower = full_tower()
   for car in 1..=20 { tower.book(car, seven) }

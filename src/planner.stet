@@ -23,13 +23,13 @@ const max_standing_seconds = 5 * 60
 //   cars that would be late from where they are.
 // - `keeps_lowerings` says to leave each car the low shelf that the last plan gave it, since
 //   choosing again may miss a promise. Other departures can have the shelves that are left.
-// - `as_before` chooses nothing, so it uses neither. It does the last plan's chores, in order.
+// - `as_before` lowers no other car, and does the last plan's chores in their order.
 pub table Strategy      | lowers_all: Bool | keeps_lowerings: Bool {
   lower_all             | true             | false
   keep_and_lower_all    | true             | true
   lower_rushed          | false            | false
   keep_and_lower_rushed | false            | true
-  as_before             | false            | false
+  as_before             | false            | true
 }
 
 // The pickups are the ones that were asked for, in the same order. A promise that couldn't be kept
@@ -43,7 +43,7 @@ pub fn Plan.delay(self, promises: [Pickup]) -> i128 {
 
 // `start` is an empty timetable, which says where and when the lift is free. Returns none if the
 // work doesn't fit the layout, as when the strategy is `as_before`, and the attendant has since
-// made one of its shelves unusable, or if the strategy keeps lowerings and there are none.
+// made one of its shelves unusable, or if it would only repeat another strategy's plan.
 pub fn plan(
   layout: Layout,
   take start: Timetable,
@@ -78,7 +78,7 @@ pub fn plan(
 
   if strategy.keeps_lowerings {
     planner.kept = work.lowerings()
-    if planner.kept.is_empty() { return none }  // It would only repeat another strategy's plan.
+    if planner.kept.is_empty() and strategy is not :as_before { return none }
   }
 
   planner.do_work(now, work, strategy) catch Unplannable {} { return none }
@@ -165,6 +165,8 @@ fn Planner.spot(self, car: CarNumber) -> Spot? {
   @moved_to.get(car) else spot_of(@layout, try @layout.cars.get(car)?.shelf())
 }
 
+fn Planner.is_kept(self, spot: Spot) -> Bool { @kept.any((_, shelf) => shelf == spot.number) }
+
 // Pickups
 
 // A car that's at the entrance, or on its way down, has to be off the lift before anything else. If
@@ -247,7 +249,12 @@ fn Planner.move_for(self, chore: Chore) -> Move? {
   match chore {
     // A car that comes home goes as high as it can, which leaves the low shelves for departures.
     :park(car, shelf) => {
-      to = try usable.last_where(spot => shelf is none or shelf == spot.number)
+      to = try usable.last_where(spot => if shelf is none {
+        not @is_kept(spot)
+      } else {
+        shelf == spot.number
+      })
+
       Move { car, from, to, not_before: 0 }
     }
     :lower(car, shelf, start) => {
@@ -294,7 +301,7 @@ fn Planner.lowering_for(self, pickup: Pickup) -> Move? {
   usable = @vacancies.usable(@height_of(pickup.car), from)
   below = usable.filter(spot => spot.elevation < from.elevation)
   own = below.first_where(spot => @kept.get(pickup.car) == spot.number)
-  to = own else try below.first_where(spot => not @kept.any((_, shelf) => shelf == spot.number))
+  to = own else try below.first_where(spot => not @is_kept(spot))
   Move { car: pickup.car, from, to, not_before: lowering_time(pickup) }
 }
 

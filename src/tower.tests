@@ -380,10 +380,8 @@ test "whatever the rush, lone pickups on other days keep no car waiting to drive
   expect tower.turn_for(20) <= turn
 }
 
-test "whatever the rush, no car waits for a lowering while a shelf is going spare" (
-  vacant: Level,
-  rush: List<(StoredCar, Seconds)>,
-) {
+// Books the rush in a tower whose lowest shelves are vacant, and then has a car come home.
+fn expect_no_needless_wait(vacant: Level, rush: [(StoredCar, Seconds)]) {
   var tower = sample_tower(19 + vacant, cars_on: List.filled_by(19, i => vacant + i + 1))
   tower.add_car(20, sedan, none)
   tower.book_in_turn(rush)
@@ -397,6 +395,17 @@ test "whatever the rush, no car waits for a lowering while a shelf is going spar
 
     tower.advance(next.end)
   }
+}
+
+test "whatever the rush, no car waits for a lowering while a shelf is going spare" (
+  vacant: Level,
+  rush: List<(StoredCar, Seconds)>,
+) {
+  expect_no_needless_wait(vacant, rush)
+}
+
+test "a car that comes home takes a spare shelf, though a higher one is kept for a lowering" {
+  expect_no_needless_wait(3, [(1, 0), (3, 0), (2, 0), (5, 0), (4, 112), (6, 106)])
 }
 
 test "a driver who gives notice of being late takes the next free time, and delays nobody" {

@@ -204,6 +204,37 @@ test "a driver can see that they missed their pickup" with scenarios {
   })
 }
 
+// The shelves are 1, 2 and 20. Ann's car 7 is on the first, and is promised 07:00. Bob's car 8 is
+// on the second. Returns Sato, Ann and Bob.
+fn book_ann_for_seven() -> (TestClient, TestClient, TestClient) {
+  (sato, ann, bob) = (build_tower(levels: 2), sign_up("ann"), sign_up("bob"))
+  expect sato.put("/shelves/20", json.encode(sample_shelf(20))).status() == 200
+  expect register(sato, "ann", 7, shelf: 1).status() == 201
+  expect register(sato, "bob", 8, shelf: 2).status() == 201
+  expect ann.post("/cars/7/pickup", at("07:00:00")).status() == 201
+  (sato, ann, bob)
+}
+
+fn expect_only_movement(car: Reply, action: Str, from: Str, until: Str) {
+  expect car.int_at("movements.size") == 1 and car.text_at("movements.0.action") == action
+  expect car.text_at("movements.0.start") == tomorrow(from)
+  expect car.text_at("movements.0.end") == tomorrow(until)
+}
+
+test "a driver who left without reporting it is given a turn to drive in" with scenarios {
+  with_server(() => {
+    (sato, ann, _) = book_ann_for_seven()
+    set_clock("18:00:00")
+    caller = if each(true, false) { ann } else { sato }
+    car = caller.post("/cars/7/parking", "")
+    expect car.status() == 201
+    expect car.text_at("place") == "waiting" and not car.contains("missed_pickup")
+    expect_only_movement(car, "park", from: "18:00:02", until: "18:02:32")
+    expect car.int_at("movements.0.to_shelf") == 20
+    expect not sato.get("/tower").json_at("shelves.0").contains("car")
+  })
+}
+
 test "a neighbour's change is accepted though the clock has moved and dropped promises since the last"
     with scenarios {
   with_server(() => {

@@ -57,8 +57,9 @@ fn random_event(edit rng: random.Rng, tower: Tower) -> Event {
   (car, shelf) = (1 + rng.below(8), 1 + rng.below(9))
   next_car = tower.pickups.first()?.car else car
   either_car = pick(edit rng, [car, next_car])
+  missed_car = rng.choice(tower.missed.keys()) else car
   until_next = max((tower.timetable.movements.first()?.start else 0) - tower.now, 0)
-  match rng.below(40) {
+  match rng.below(42) {
     0..=9 => :book(car, random_time(edit rng, tower))
     10..=12 => :late(either_car, random_time(edit rng, tower))
     13 => :cancel(either_car)
@@ -71,6 +72,8 @@ fn random_event(edit rng: random.Rng, tower: Tower) -> Event {
     36 => :remove_car(car)
     37 => :set_shelf(shelf, random_shelf(edit rng))
     38 => :remove_shelf(shelf)
+    39 => :collect(missed_car)
+    40 => :park(missed_car)
     else => :set_lift(random_lift(edit rng))
   }
 }
@@ -178,6 +181,8 @@ fn Building.follow(edit self, stored: Tower, until: Int) {
 fn Building.note(edit self, before: Tower, event: Event) {
   match event {
     :wait(seconds) => @follow(before, before.now + seconds)
+    :collect(car) | :park(car) if may_have_left(before, car) =>
+      @on_shelf.retain((_, each) => each != car)
     :collect(car) => {
       expect @on_lift == car and @lift_at == 0 and @busy_until <= before.now
       @on_lift = none
@@ -271,6 +276,15 @@ fn expect_fair(before: Tower, event: Event, after: Tower) {
   }
 }
 
+// A driver who says that they've left is away, and one who comes home has a turn to drive in.
+fn expect_believed(before: Tower, event: Event, after: Tower) {
+  if event is :collect(car) { expect is_away(after, car) }
+  if event is :park(car) { expect after.is_waiting(car) }
+  if event is :collect(car) | :park(car) and may_have_left(before, car) {
+    expect not after.missed.has(car) and after.pickups == before.pickups
+  }
+}
+
 // The store's rules that are only checked mustn't turn a fair change away.
 fn expect_allowed(before: Tower, event: Event, after: Tower) {
   subject: Int? = match event {
@@ -287,6 +301,9 @@ fn expect_allowed(before: Tower, event: Event, after: Tower) {
 // Whether the tower has a reason to refuse this. It has none for a driver's fair request.
 fn may_refuse(tower: Tower, event: Event, refusal: Refusal) -> Bool {
   match (event, refusal) {
+    (:collect(car), _) | (:park(car), _) if may_have_left(tower, car) => false
+    (:collect(car), _) | (:park(car), _) if is_going_back_unclaimed(tower, car) =>
+      refusal is :on_the_lift
     (:book(car, _), :already_booked) => tower.pickup(car) is not none
     (:book(car, _), :not_parked) => is_away(tower, car) or not tower.layout.cars.has(car)
     (:book(_, at), :in_the_past) | (:late(_, at), :in_the_past) => at < tower.now - 60
@@ -332,6 +349,7 @@ fn play_a_day(seed: u64, events: Int) {
     building.note(before, event)
     building.expect_same_places(tower)
     expect_fair(before, event, tower)
+    expect_believed(before, event, tower)
     if event is not :wait(_) { expect_allowed(before, event, tower) }
     expect audit.is_possible(tower.layout, tower.timetable.movements)
     expect audit.is_up_to_date(tower.timetable.movements, tower.now)
@@ -341,6 +359,19 @@ fn play_a_day(seed: u64, events: Int) {
 
 fn is_away(tower: Tower, car: CarNumber) -> Bool {
   tower.layout.cars.get(car)?.place == :outside and not tower.is_waiting(car)
+}
+
+// Whether the car is shown on its shelf with a missed pickup, as it is if its driver left unseen.
+fn may_have_left(tower: Tower, car: CarNumber) -> Bool {
+  tower.missed.has(car)
+    and tower.layout.cars.get(car)?.place is some(:shelf(_))
+    and not tower.is_moving(car)
+}
+
+// Whether the put-back after the car's missed pickup has yet to end.
+fn is_going_back_unclaimed(tower: Tower, car: CarNumber) -> Bool {
+  tower.missed.has(car)
+    and tower.movements().any(step => step.action is :put_back(carried, _) and carried == car)
 }
 
 test "whatever happens, a real lift could follow the plan, and promises move only with cause" (

@@ -4,7 +4,6 @@
 SPEC.md is a short brief. These are the answers that the service gives until the owner chooses others.
 
 - **Does the lift report what it has done?** No. The service takes it to follow the list of movements, by the clock. Only a driver's leaving is reported, so there's no way to record a breakdown.
-- **What if a driver leaves without reporting it?** Their car is recorded as put back, and its parking is refused when it comes home, until the attendant registers it again. Likewise, a car that leaves the queue without saying so is recorded as parked. The other choice is to accept the report afterward, on the driver's word.
 - **What if the machine's clock jumps ahead?** The service believes it. Once a change is saved, the pickups up to then are missed, and even with the clock put right, nothing can be booked for before that time. The way back is a backup. The other choice is a route by which the attendant resets the tower's time.
 - **May a late driver delay the others?** Only by being in the way. If their car has already left its shelf, the lift has to wait for them or put it back, and the promises behind it move later. Keeping time free for that at every pickup would fit fewer cars into the rush.
 - **May next week's promise hold a low shelf through tomorrow's rush?** Yes, since no plan counts on tomorrow's driver leaving, and no car is raised. The other choice is to promise distant pickups from the shelves that their cars are on.
@@ -18,11 +17,11 @@ SPEC.md is a short brief. These are the answers that the service gives until the
 - **Who may open an account?** Anyone who can reach the service. It can do nothing until the attendant registers a car to its name, so they should ask the resident for that name. There's no password reset, and no limit on accounts but 600 an hour from each address. The attendant can delete their own, like anyone else.
 
 ## Rules that must always hold
-1. Someone else's booking or parking never changes the time that I was promised, or drops it. Nor does their canceling or being late while their car is on its shelf, or a new car or shelf.
+1. Someone else's booking or parking never changes the time that I was promised, or drops it. Nor does their canceling or being late while their car is on its shelf, their report of having left after a missed pickup, or a new car or shelf.
 2. My car is at the entrance at the time that I'm promised, which is never before the time that I asked for.
 3. My car is in exactly one place. When it's stored, it has a shelf to itself, and fits on it.
 4. The lift is never asked for the impossible. It carries one car at a time, sets off from where it stopped, and is given time for every journey, even an empty one.
-5. When I come home, there's a shelf for my car.
+5. When I come home, there's a shelf for my car, even if I forgot to say that I'd left.
 6. Only I and the attendant can see my car or book it, and only the attendant can change the tower.
 
 ## Other rules

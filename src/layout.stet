@@ -133,6 +133,17 @@ pub fn Layout.remove_car(edit self, number: CarNumber) {
   if @cars.swap_remove(number) is none { fail Refusal.no_such_car }
 }
 
+// For a car that turns out to have been driven away. The lift has no part in it.
+pub fn Layout.mark_outside(edit self, number: CarNumber) {
+  claim if succeeds { @cars.get(number)?.place == :outside }
+  claim every other: CarNumber {
+    other == number or @cars.get(other) == (old @cars).get(other)
+  }
+
+  car = @cars.get(number) else fail Refusal.no_such_car
+  @cars[number] = Car { ..car, place: :outside }
+}
+
 // Moves a car as the action says. Returns false, and changes nothing, if that can't be done.
 pub fn Layout.apply(edit self, action: Action) -> Bool {
   // No car appears, vanishes or changes its height, and only the one that's carried moves.

@@ -26,7 +26,7 @@ pub type Tower {
   pub readonly timetable: Timetable,
   pub readonly pickups: List<Pickup> = [],  // in the order of their promised times
 
-  // The promised time that a driver didn't come for, until they book again.
+  // The promised time that a driver wasn't seen at, until they book again or say that they left.
   pub readonly missed: Map<CarNumber, Time> = Map(),
 
   // When the timetable last failed its audit and was replaced, which takes a bug.
@@ -89,6 +89,10 @@ pub fn Tower.movements(self) -> List<Movement> {
 }
 
 pub fn Tower.is_moving(self, car: CarNumber) -> Bool { @under_way?.action.car() == car }
+
+fn Tower.is_on_the_lift(self, car: CarNumber) -> Bool {
+  @is_moving(car) or @layout.car_at_entrance() == car
+}
 
 // Whether the car is outside, waiting for its turn to drive in.
 pub fn Tower.is_waiting(self, car: CarNumber) -> Bool {
@@ -241,7 +245,7 @@ pub fn Tower.remove_car(edit self, car: CarNumber) {
   claim same_bookings(old @pickups, @pickups, except: car)
   claim others_stand(old @pickups, @pickups, car)
 
-  if @is_moving(car) or @layout.car_at_entrance() == car { fail Refusal.on_the_lift }
+  if @is_on_the_lift(car) { fail Refusal.on_the_lift }
   @layout.remove_car(car)
   _ = @missed.swap_remove(car)
   @replan_on_time(@work().without_car(car))
@@ -310,19 +314,46 @@ fn Tower.earliest_for(self, wanted: Int) -> Time {
   max(wanted, @now)
 }
 
-// The driver has driven out, so the lift is free.
+// The driver has driven out, so the lift is free. They may also say so after a missed pickup.
 pub fn Tower.collect(edit self, car: CarNumber) {
   claim same_bookings(old @pickups, @pickups, except: car)
-  claim if succeeds { (old @layout).car_at_entrance() == car }
-  claim if succeeds { (old self).pickup(car) is not none and @pickup(car) is none }
+  claim if (old @missed).has(car) { @pickups == old @pickups }
+  claim if succeeds and not (old @missed).has(car) {
+    (old @layout).car_at_entrance() == car
+      and (old self).pickup(car) is not none
+      and @pickup(car) is none
+  }
+
+  claim if succeeds {
+    @layout.cars.get(car)?.place == :outside and not @missed.has(car)
+  }
+
+  if @may_have_left(car) {
+    @record_as_left(car)
+    return @replan_on_time(@work())
+  }
 
   if @pickup(car) is none { fail Refusal.no_pickup }
   if @is_moving(car) or not @layout.apply(:hand_over(car)) { fail Refusal.not_at_entrance }
   @revise(@work().without_car(car))
 }
 
+// A driver who leaves without reporting it looks just like one who never came.
+fn Tower.may_have_left(self, car: CarNumber) -> Bool { @missed.has(car) and @layout.is_stored(car) }
+
+// Takes the driver's word that they drove off. The caller plans the movements again.
+fn Tower.record_as_left(edit self, car: CarNumber) {
+  if @is_on_the_lift(car) { fail Refusal.on_the_lift }
+  @layout.mark_outside(car)
+  _ = @missed.swap_remove(car)
+}
+
 // The car has come home, and joins the queue to drive in.
 pub fn Tower.park(edit self, car: CarNumber) {
+  // A stored car loses its shelf only if its pickup was missed.
+  claim (old @missed).has(car) or @layout == old @layout
+
+  if @may_have_left(car) { @record_as_left(car) }
   if @layout.cars.get(car)?.place != :outside or @is_waiting(car) { fail Refusal.not_away }
   @replan_on_time(Work { ..@work(), chores: @chores_with_parking(car) })
 }

@@ -558,6 +558,50 @@ test "if nobody comes, every car ends up on its shelf again" {
   expect tower.missed.size == 20 and tower.movements().is_empty()
 }
 
+test "a driver's word that they left is taken once the put-back has ended, however long ago" {
+  var tower = full_tower()
+  tower.book(1, seven)
+  (late, is_home) = (each(360, 361, 373, 374, 400 * 86_400), each(false, true))
+  tower.advance(seven + late)
+  before = copy tower
+  if late < 374 {
+    expect tower.collect(1) fails :on_the_lift
+    expect tower.park(1) fails :on_the_lift
+    expect tower == before
+  } else {
+    if is_home { tower.park(1) } else { tower.collect(1) }
+    expect tower.place(1) == :outside and tower.is_waiting(1) == is_home
+  }
+}
+
+test "a driver's word that they left is taken while an overdue neighbour holds the lift" {
+  var tower = full_tower()
+  for car in 1..=3 { tower.book(car, seven) }
+  tower.advance(seven + 600)
+  before = copy tower
+  if each(true, false) { tower.park(1) } else { tower.collect(1) }
+  expect tower.place(1) == :outside and tower.place(2) == :entrance(2)
+  expect tower.pickups == before.pickups
+  expect rule_broken_by(before, tower, role: 0) is none
+}
+
+test "the shelf of a car that left unreported is lent only if the car could do without it" {
+  var tower = sample_tower(2, cars_on: [2])
+  height = each(sedan, minivan)
+  tower.set_shelf(1, sample_shelf(1, minivan))
+  tower.add_car(2, height, 1)
+  tower.book(2, seven)
+  tower.book(1, 2 * seven)
+  tower.advance(seven + 600)
+  tower.collect(2)
+  expect tower.lowerings().has(:lower(1, 2, 1)) == (height == sedan)
+
+  tower.advance(2 * seven - 1_200)
+  tower.park(2)
+  tower.advance(2 * seven)
+  expect tower.place(2) == :shelf(if height == sedan { 2 } else { 1 })
+}
+
 // Cars 1 and 2 are booked. Car 3 is booked too, but is waiting to drive in.
 fn tower_with_a_queue() -> Tower {
   var tower = sample_tower(4, cars_on: [1, 2])

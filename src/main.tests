@@ -368,6 +368,20 @@ test "an old session needs the password to delete the account" with scenarios {
   })
 }
 
+test "the only attendant can't delete their account, though a resident can" with scenarios {
+  with_server(() => {
+    (sato, ann, _) = book_ann_for_seven()
+    refused = sato.delete("/me")
+    expect refused.status() == 409 and refused.text_at("error") == "last_attendant"
+    expect sato.get("/tower").status() == 200
+    expect ann.delete("/me").status() == 204
+
+    kill()
+    start([])
+    expect log_in("sato").get("/tower").status() == 200
+  })
+}
+
 // `simulate` runs this many times, with the server's tasks in a different order in each.
 test "residents who book the same time at once each get their own, and keep it" with scenarios {
   with_server(() => {

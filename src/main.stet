@@ -19,6 +19,11 @@ import ./views
 claim never uses views.of_schedule except [tower_routes.show_schedule]
 claim never uses views.of_tower except [tower_routes.show_tower]
 
+// Each of these could get past the store's rule that the last attendant stays. The first skips the
+// rules, and the second would let a resident's request remove or demote an attendant.
+claim never uses members.delete_account
+claim never uses members.allowed_by_app
+
 fn add_routes(edit router: http.Router<Text>) {
   accounts.add_routes(edit router)
 

@@ -382,6 +382,24 @@ test "the only attendant can't delete their account, though a resident can" with
   })
 }
 
+fn appoint(name: Str) -> TestClient {
+  kill()
+  start(["ATTENDANT_NAME={name}", "ATTENDANT_PASSWORD={name} password"])
+  log_in(name)
+}
+
+test "if everyone deletes their account at once, just one attendant is left" with scenarios {
+  set_time_limit(120s)
+  with_server(() => {
+    var people: List<TestClient> = [build_tower(levels: 0), sign_up("ann")]
+    for name in ["ito", "kato"].first_items(each(0..=2)) { people.push(appoint(name)) }
+    replies = simulate(only: [], () => tasks.map_index(people.size, i => people[i].delete("/me")))
+    expect people.count(person => person.get("/tower").status() == 200) == 1
+    expect replies.count(reply => reply.status() == 204) == people.size - 1
+    expect replies.count(reply => reply.status() == 409) == 1
+  })
+}
+
 // `simulate` runs this many times, with the server's tasks in a different order in each.
 test "residents who book the same time at once each get their own, and keep it" with scenarios {
   with_server(() => {

@@ -1,6 +1,9 @@
 // A sample tower for the tests.
+import server/members
+import server/saved_state { Tx }
 import ./layout { Height, Shelf }
 import ./lift { Lift }
+import ./state { attendant_role, database }
 import ./tower { Tower }
 
 pub const sample_lift = Lift {
@@ -23,4 +26,12 @@ pub fn sample_tower(levels: Int, cars_on: [Int]) -> Tower {
   for level in 1..=levels { tower.set_shelf(level, sample_shelf(level)) }
   for i, shelf in cars_on { tower.add_car(i + 1, sedan, shelf) }
   tower
+}
+
+// A change that Ann makes, with this role, while Sato has an attendant's account.
+pub fn sample_tx(now: Moment, role: Int) -> Tx {
+  var tx = saved_state.fake_tx("ann", now, role)
+  sato = members.add_account(edit tx, "sato", members.no_password(), database)
+  members.set_role(edit tx, sato.id, attendant_role, members.allowed_by_app(), database)
+  tx
 }

@@ -1,5 +1,5 @@
 // The stored data, and the rules that every change to it has to pass.
-import server/members { Members }
+import server/members { Member, Members }
 import server/saved_state { Tx }
 import server/store
 import ./audit
@@ -13,6 +13,15 @@ import ./tower { Tower }
 
 // The role of the account that ATTENDANT_NAME creates. Residents have role 0.
 pub const attendant_role = 1
+
+// Whether someone besides the caller could run the tower.
+pub fn has_other_attendant(tx: Tx) -> Bool {
+  tx.members.list().items.any(member => member.id != tx.user_id and is_working_attendant(member))
+}
+
+fn is_working_attendant(member: Member) -> Bool {
+  member.role >= attendant_role and not member.disabled
+}
 
 pub type State {
   pub tower: Tower? = none,  // There's none until the attendant has recorded its lift.
@@ -67,6 +76,11 @@ pub State is saved_state.Stored {
       "only the attendant changes the tower",
       tx.role >= attendant_role or is_same_tower,
     )
+
+    // This asks nothing of a resident's change, so they're served even if there's no attendant.
+    has_stepped_down = tx.role >= attendant_role
+      and not (tx.members.get(tx.user_id) is some(caller) and is_working_attendant(caller))
+    tx.guard_rule("the last attendant stays", not has_stepped_down or has_other_attendant(tx))
 
     tx.guard_rule("the tower is never removed", tower is not none or before.tower is none)
     some(current) = tower else return

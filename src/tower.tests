@@ -1,6 +1,6 @@
 import server/saved_state
 import ./layout { Place }
-import ./samples { sample_lift, sample_shelf, sample_tower, sedan }
+import ./samples { sample_lift, sample_shelf, sample_tower, sample_tx, sedan }
 import ./state { attendant_role, State }
 import ./views
 
@@ -672,7 +672,7 @@ test "whatever is added to a saved timetable, every later read passes the audit"
 // Returns the rule that's broken by this change. Each car is Ann's, but for car 2, which is Bo's.
 fn rule_broken_by(before: Tower?, after: Tower, role: Int = attendant_role) -> Text? {
   now = Moment.from_seconds(before?.now else 0)
-  var tx = saved_state.fake_tx("ann", now, role)
+  var tx = sample_tx(now, role)
   saved_state.run_rules(state_with(before), state_with(after), edit tx)
   tx.broken_rule.map(broken => "{broken.text()}")
 }

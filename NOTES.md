@@ -14,7 +14,7 @@ SPEC.md is a short brief. These are the answers that the service gives until the
 - **May a resident learn when the lift is busy?** Yes. Their own promise or shelf can show that some other car is in the way, but not whose.
 - **May there be more cars than shelves?** No. A car is registered only if the tower has room for it, so a driver who comes home is never turned away.
 - **May a car that's out be booked, or a car be booked twice?** No. Nothing says when it would be back, or on which shelf, so no time could be promised.
-- **Who may open an account?** Anyone who can reach the service. It can do nothing until the attendant registers a car to its name, so they should ask the resident for that name. There's no password reset, and no limit on accounts but 600 an hour from each address. The attendant can delete their own, like anyone else.
+- **Who may open an account?** Anyone who can reach the service. It can do nothing until the attendant registers a car to its name, so they should ask the resident for that name. There's no password reset, and no limit on accounts but 600 an hour from each address.
 
 ## Rules that must always hold
 1. Someone else's booking or parking never changes the time that I was promised, or drops it. Nor does their canceling or being late while their car is on its shelf, their report of having left after a missed pickup, or a new car or shelf.
@@ -23,6 +23,7 @@ SPEC.md is a short brief. These are the answers that the service gives until the
 4. The lift is never asked for the impossible. It carries one car at a time, sets off from where it stopped, and is given time for every journey, even an empty one.
 5. When I come home, there's a shelf for my car, even if I forgot to say that I'd left.
 6. Only I and the attendant can see my car or book it, and only the attendant can change the tower.
+7. No request leaves the tower without an attendant.
 
 ## Other rules
 - A promise never moves earlier. It moves later only if its own driver is late, if another driver holds the lift or has their car put back, or if the attendant records a slower lift. Nobody is notified, so drivers have to look.
@@ -38,4 +39,5 @@ SPEC.md is a short brief. These are the answers that the service gives until the
 - A shelf that has a car can't be changed or removed. A change to the shelves, or a new car, is refused if it would break a promise or leave a car that's out without a shelf.
 - To correct a car's place, height or resident, the attendant removes it and registers it again, which cancels its pickup. That's refused while it's on the lift or at the entrance.
 - When a resident deletes their account, their car stays registered, and only the attendant can book it.
+- Ten minutes after logging in, deleting an account takes its password. That's checked before whether it's the last attendant's.
 - A tower has at most 200 shelves, from the level of the entrance to 200 m above it. The lift starts at the entrance, and can't be slower empty than loaded.

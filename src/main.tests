@@ -371,8 +371,7 @@ test "an old session needs the password to delete the account" with scenarios {
 test "the only attendant can't delete their account, though a resident can" with scenarios {
   with_server(() => {
     (sato, ann, _) = book_ann_for_seven()
-    refused = sato.delete("/me")
-    expect refused.status() == 409 and refused.text_at("error") == "last_attendant"
+    expect refusal_in(sato.delete("/me")) == "409 last_attendant"
     expect sato.get("/tower").status() == 200
     expect ann.delete("/me").status() == 204
 
@@ -386,6 +385,22 @@ fn appoint(name: Str) -> TestClient {
   kill()
   start(["ATTENDANT_NAME={name}", "ATTENDANT_PASSWORD={name} password"])
   log_in(name)
+}
+
+test "an attendant may leave once they've handed over to another" with scenarios {
+  with_server(() => {
+    (sato, ito) = (log_in("sato"), appoint("ito"))
+    expect sato.delete("/me").status() == 204
+    expect refusal_in(ito.delete("/me")) == "409 last_attendant"
+  })
+}
+
+test "naming a resident as the attendant hands nothing over" with scenarios {
+  with_server(() => {
+    (sato, _) = (log_in("sato"), sign_up("ann"))
+    expect appoint("ann").get("/tower").status() == 403
+    expect refusal_in(sato.delete("/me")) == "409 last_attendant"
+  })
 }
 
 test "if everyone deletes their account at once, just one attendant is left" with scenarios {

@@ -21,6 +21,7 @@ pub table Refusal  | status: u16 | message: Literal {
   not_waiting      | 409         | "the car isn't waiting to go in"
   promise_at_risk  | 409         | "that would break a promised pickup time"
   not_later        | 400         | "the new time has to be later than the promised one"
+  last_attendant   | 409         | "the tower would be left without an attendant"
 }
 
 pub fn Refusal.to_error(self) -> error.Error { error.new(@status, "{@message}", code: "{self}") }

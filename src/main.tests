@@ -347,6 +347,29 @@ test "a neighbour's change is accepted though the clock has moved and dropped pr
   })
 }
 
+test "a clock that jumps ahead is believed for good once a change to the tower is saved"
+    with scenarios {
+  with_server(() => {
+    (sato, ann, bob) = book_ann_for_seven()
+    is_saved = each(false, true)
+    move_clock(day * 7)
+    expect log_in("ann").get("/cars/7").contains("missed_pickup")
+    if is_saved { expect sato.delete("/shelves/20").status() == 204 }
+
+    move_clock(day * -7)
+    kill()
+    start([])
+    expect ann.get("/cars/7").contains("missed_pickup") == is_saved
+    expect sato.get("/schedule").text_at("now").starts_with("2027-03-08") == is_saved
+    booked = bob.post("/cars/8/pickup", at("08:00:00"))
+    if is_saved {
+      expect refusal_in(booked) == "400 in_the_past"
+    } else {
+      expect booked.status() == 201
+    }
+  })
+}
+
 test "a car stays in the attendant's care after its resident deletes their account" with scenarios {
   with_server(() => {
     sato = build_tower(levels: 1)

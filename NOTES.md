@@ -9,12 +9,15 @@ None.
 3. My car is in exactly one place. When it's stored, it has a shelf to itself, and fits on it.
 4. The lift is never asked for the impossible. It carries one car at a time, sets off from where it stopped, and is given time for every journey, even an empty one.
 5. When I come home, there's a shelf for my car, even if I forgot to say that I'd left.
-6. Only I and the attendant can see my car or book it, and only the attendant can change the tower.
+6. Only I and the attendant can see my car, book it or set its routine, and only the attendant can change the tower.
 7. No request leaves the tower without an attendant.
+8. My routine books only times that I gave it, never on a date that I've skipped, and never in place of a booking that I made by hand.
+9. Setting or removing a neighbour's routine never changes or drops my promise. Nor does any booking that it makes, or that replaces one.
+10. If I forget to say that I've left, my routine never keeps me from coming home.
 
 ## Other rules
 - The lift reports nothing, and is taken to follow the list of movements by the clock. There's no way to record a breakdown.
-- A promise never moves earlier. It moves later only if its own driver is late, if another driver holds the lift or has their car put back, or if the attendant records a slower lift. Nobody is notified, so drivers have to look.
+- A promise never moves earlier, but a new booking may be earlier than the routine pickup that it replaces, and a routine pickup than the booking that was just canceled. A promise moves later only if its own driver is late, if another driver holds the lift or has their car put back, or if the attendant records a slower lift. Nobody is notified, so drivers have to look.
 - The lift waits for a driver for the boarding time and 5 minutes more. Then the pickup is missed, the car goes back to its shelf, and the driver has to book again.
 - A shorter boarding time applies to the driver who's at the entrance, so their pickup may be missed at once.
 - A late driver delays the others only by being in the way. If their car has left its shelf, the lift waits for them or puts it back, and no time is kept free for that.
@@ -22,6 +25,11 @@ None.
 - Once a car is to be put back, booking it again doesn't keep it at the entrance. It goes up, and is fetched again.
 - A car that's away can't be booked, and a car has one booking at a time.
 - A booking may be up to 366 days ahead. A time in the last minute means now. Times are rounded up to whole seconds.
+- A routine books its first time that's from 30 minutes to 366 days away and not on a skipped date. It does so only when it's set, when the car asks to park and when a pickup is canceled, and only if the car isn't away and has no pickup or missed pickup. If it has no such time then, it waits for the next of those requests.
+- Canceling a routine pickup, or reporting late for it, skips its date. Nothing else does, and a new routine replaces those dates with its own.
+- A booking by hand replaces a routine pickup on the same date or a later one. A new routine replaces its pickup unless it still gives that time and has no earlier one to book, and removing it cancels the pickup. None of these can once the fetch has begun.
+- A pickup's date is that of its wanted time in Japan, even if it's promised after midnight. Its fetch has begun once the lift is loading the car for it, and not while the lift goes up empty or lowers the car.
+- A missed pickup pauses the routine until the driver asks to park or books by hand.
 - A car is lowered in the 6 hours before its pickup, by a move that ends at least 10 minutes before any pickup is due. Once a promise depends on the move, it's made even if its period is no longer quiet.
 - Earlier departures get the lower shelves, unless a promise needs them for cars that closely follow another. A car is never raised to free a shelf.
 - A distant promise that needs a low shelf holds it, even through tomorrow's rush.
@@ -31,7 +39,7 @@ None.
 - A movement that has begun is never changed, but a handover lasts until its driver leaves or gives up their time. Any other may be, at any change.
 - A read saves nothing, so it isn't final. If the clock is set back, or a change is being saved as a second ends, a read may show a delay or a begun movement that the next one doesn't. What was saved is never undone.
 - A clock that jumps ahead is believed. Once a change to the tower is saved, its time never goes back, and no route resets it.
-- If a bug spoils the saved timetable, the service replaces it and carries on. It fetches the stored cars from where they are, as near to their promises as it can. Cars that were waiting to drive in lose their turn, and their pickups are shown as missed, even after they've parked.
+- If a bug spoils the saved timetable, the service replaces it and carries on. It fetches the stored cars from where they are, as near to their promises as it can. Cars that were waiting to drive in lose their turn, and their pickups are shown as missed, even after they've parked, unless they have a routine.
 - A car is registered only if the tower has room for it, so there are never more cars than shelves.
 - A shelf that has a car can't be changed or removed. A change to the shelves, or a new car, is refused if it would break a promise or leave a car that's out without a shelf.
 - To correct a car's place, height or resident, the attendant removes it and registers it again, which cancels its pickup. That's refused while it's on the lift or at the entrance.

@@ -8,10 +8,11 @@ import ./pickup { Pickup }
 import ./planner { Plan, Strategy }
 import ./promises { none_is_earlier, one_for_each_car, others_stand, same_bookings }
 import ./refusal { Refusal }
+import ./routine { max_notice_days }
 import ./timetable { Timetable }
 import ./work { Chore, Unplannable, Work }
 
-const max_notice_seconds = 366 * 24 * 3_600
+const max_notice_seconds = max_notice_days * 24 * 3_600
 
 // A client's clock may be a little behind ours.
 const clock_skew_seconds = 60

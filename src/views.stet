@@ -3,13 +3,12 @@
 import json { Json }
 import time
 import ./access { Permit }
+import ./calendar { japan_offset_minutes }
 import ./layout { CarNumber, ShelfNumber }
 import ./lift { Lift }
 import ./movement { Movement, Time }
 import ./pickup { Pickup }
 import ./tower { Tower }
-
-const japan_offset_minutes = 9 * 60
 
 fn japan_time(at: Time) -> Text {
   time.Timestamp.of(Moment.from_seconds(at)).format_with_offset(japan_offset_minutes)

@@ -1,0 +1,50 @@
+// The times at which a commuter wants their car each week.
+import json { Json }
+import ./calendar { ClockTime, Day, day_of }
+import ./movement { Time }
+
+const min_notice_seconds = 30 * 60
+
+// How far ahead a pickup may be booked, or a day skipped.
+pub const max_notice_days = 366
+
+pub data Week {
+  mon: ClockTime? = none,
+  tue: ClockTime? = none,
+  wed: ClockTime? = none,
+  thu: ClockTime? = none,
+  fri: ClockTime? = none,
+  sat: ClockTime? = none,
+  sun: ClockTime? = none,
+} where [mon, tue, wed, thu, fri, sat, sun].any(clock => clock is not none), "must have a day"
+
+pub Week is Json { null_is_none = false }
+
+fn Week.on(self, day: Day) -> ClockTime? {
+  [@thu, @fri, @sat, @sun, @mon, @tue, @wed][day.floor_mod(7)]  // 1970 began on a Thursday.
+}
+
+pub data Routine { times: Week, skip: List<Day> = [] }
+
+fn Routine.time_on(self, day: Day) -> Int? {
+  if @skip.has(day) { none } else { @times.on(day)?.on(day) }
+}
+
+// Whether this is one of its times, on a day that isn't skipped.
+pub fn Routine.gives(self, at: Time) -> Bool { @time_on(day_of(at)) == at }
+
+pub fn Routine.next_time(self, now: Time) -> Time? {
+  (first, last) = (now + min_notice_seconds, now + max_notice_days * 86_400)
+  for day in day_of(first)..day_of(last) + 1 {
+    if @time_on(day) is some(at) and first <= at <= last { return Time.of(at) }
+  }
+
+  none
+}
+
+// The same routine, with its days off in order, and none repeated or past.
+pub fn Routine.tidied(self, now: Time) -> Routine {
+  var skip = @skip.filter(day => day >= day_of(now)).sorted()
+  skip.dedup()
+  Routine { ..self, skip }
+}

@@ -22,7 +22,8 @@ pub fn delays_only_with_cause(was: Tower, now: Tower) -> Bool {
     or was.pickups.all(pickup => now.pickups.has(pickup) or not has_booking(now.pickups, pickup))
 }
 
-// The cars that were added, removed, moved, booked, canceled, or put in or out of the queue.
+// The cars that were added, removed, moved, booked, canceled, or put in or out of the queue, or
+// whose routine has changed.
 pub fn cars_acted_on(was: Tower, now: Tower) -> Set<CarNumber> {
   cars = Set.of(was.layout.cars.keys()).union(Set.of(now.layout.cars.keys()))
   cars.filter(car => {
@@ -30,6 +31,7 @@ pub fn cars_acted_on(was: Tower, now: Tower) -> Set<CarNumber> {
       or was.pickup(car)?.wanted != now.pickup(car)?.wanted
       or was.missed.get(car) != now.missed.get(car)
       or was.is_waiting(car) != now.is_waiting(car)
+      or was.routines.get(car) != now.routines.get(car)
   })
 }
 

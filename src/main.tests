@@ -8,7 +8,7 @@ import server/scenarios {
   Reply, TestClient, anonymous, as_user, day, kill, move_clock, start, wait,
 }
 import server/two_worlds
-import ./samples { sample_lift, sample_shelf, sedan }
+import ./samples { daily_at, sample_lift, sample_shelf, sedan }
 
 fn with_server(scene: fn()) {
   attendant = ["ATTENDANT_NAME=sato", "ATTENDANT_PASSWORD=sato password"]
@@ -52,8 +52,10 @@ fn tomorrow(clock: Str) -> Text { "2027-03-02T{clock}+09:00" }
 
 fn at(clock: Str) -> Text { json.object().put("at", tomorrow(clock)).finish() }
 
-fn set_clock(clock: Str) {
-  target = time.parse(tomorrow(clock)) else panic("that isn't a time")
+fn set_clock(clock: Str) { move_clock_to(tomorrow(clock)) }
+
+fn move_clock_to(moment: Str) {
+  target = time.parse(moment) else panic("that isn't a time")
   move_clock(target - Moment.from_ms(scenarios.checkpoint().at) - 900ms)
 }
 
@@ -497,7 +499,8 @@ test "Bo can't tell that Ann has a car, or that she has booked it" with scenario
     worlds.also_get(["/cars/2"])
     for action in ["pickup", "pickup/late"] { _ = bo.post("/cars/2/{action}", at("07:00:00")) }
     for action in ["pickup/collected", "parking"] { _ = bo.post("/cars/2/{action}", "") }
-    for action in ["pickup", "parking"] { _ = bo.delete("/cars/2/{action}") }
+    for action in ["pickup", "parking", "routine"] { _ = bo.delete("/cars/2/{action}") }
+    _ = bo.put("/cars/2/routine", weekdays)
   }, except)
 }
 
@@ -527,6 +530,8 @@ fn set_up_resident(name: Str) -> Customer {
   expect resident.post("/cars/{car}/parking", "").status() == 201
   expect resident.post("/cars/{car}/pickup", at("07:00:00")).status() == 201
   expect resident.post("/cars/{car}/pickup/late", at("08:00:00")).status() == 200
+  routine = json.object().put("times", daily_at(7).times).put("skip", ["2027-03-03"]).finish()
+  expect resident.put("/cars/{car}/routine", routine).status() == 200
   wait(2m)
   Customer {
     people: [resident],
@@ -544,4 +549,77 @@ test "each route keeps residents apart" with scenarios {
 test "no sequence of requests breaks a rule" (seed: request_search.Seed) with scenarios {
   set_time_limit(5m)
   request_search.run(with_tower, seed, set_up_resident)
+}
+
+// Routines
+
+const weekdays = `{"times":{"mon":"07:00","tue":"07:00","wed":"07:00","thu":"07:00","fri":"07:00"}}`
+
+fn weekdays_but(dates: List<Text>) -> Text {
+  weekdays.replace(`}}`, `},"skip":` + json.encode(dates) + `}`)
+}
+
+fn january(date: Int, clock: Str) -> Text { "2027-01-{date.zero_pad(2)}T{clock}+09:00" }
+
+// It's 20:00 on Friday 8 January. Ann's car 7 is on shelf 1, and Bob's car 8 is on shelf 2. Returns
+// Sato, Ann and Bob.
+fn friday_evening() -> (TestClient, TestClient, TestClient) {
+  move_clock_to(january(8, "20:00:00"))
+  (sato, ann, bob) = (build_tower(levels: 2), sign_up("ann"), sign_up("bob"))
+  expect register(sato, "ann", 7, shelf: 1).status() == 201
+  expect register(sato, "bob", 8, shelf: 2).status() == 201
+  (sato, ann, bob)
+}
+
+test "a routine survives a crash, and goes when it or its car is removed" with scenarios {
+  with_server(() => {
+    (sato, ann, _) = friday_evening()
+    expect sato.put("/cars/7/routine", weekdays).status() == 200
+    kill()
+    start([])
+    expect ann.get("/cars").json_at("cars.0.routine") == weekdays_but([])
+
+    if each(true, false) {
+      expect ann.delete("/cars/7/routine").status() == 200
+    } else {
+      expect sato.delete("/cars/7").status() == 204
+      expect register(sato, "ann", 7, shelf: 1).status() == 201
+    }
+
+    expect not ann.get("/cars/7").contains("routine")
+    expect refusal_in(ann.delete("/cars/7/routine")) == "404 no_routine"
+  })
+}
+
+test "a routine that's malformed, or is sent by a neighbour, changes nothing" with scenarios {
+  with_server(() => {
+    (_, ann, bob) = friday_evening()
+    car = ann.put("/cars/7/routine", weekdays)
+    malformed: List<Text> = [
+      `{}`,
+      `{"times":{}}`,
+      `{"times":{"monday":"07:00"}}`,
+      `{"times":{"mon":"07:00","monday":"07:00"}}`,
+      `{"times":{"mon":"07:00","mon":"08:00"}}`,
+      `{"times":{"mon":"07:00","tue":null}}`,
+      `{"times":{"mon":"24:00"}}`,
+      `{"times":{"mon":"7:00"}}`,
+      `{"times":{"mon":"07:00:00"}}`,
+      `{"times":{"mon":{"hour":7,"minute":0}}}`,
+      `{"times":{"mon":"07:00"},"skip":null}`,
+      `{"times":{"mon":"07:00"},"skip":[20829]}`,
+      `{"times":{"mon":"07:00"},"skips":[]}`,
+    ]
+
+    for body in malformed { expect ann.put("/cars/7/routine", body).status() == 400 }
+    for date in ["2027-02-30", "2028-01-10", "2027-1-11", "20270111", "2027-01-11T00:00:00Z"] {
+      expect ann.put("/cars/7/routine", weekdays_but([date])).status() == 400
+    }
+
+    expect refusal_in(bob.put("/cars/7/routine", weekdays)) == "404 no_such_car"
+    expect refusal_in(bob.delete("/cars/7/routine")) == "404 no_such_car"
+    expect ann.get("/cars/7").body == car.body
+    expect ann.put("/cars/7/routine", weekdays_but(["2028-01-09", "0001-01-01"])).json_at("routine")
+      == weekdays_but(["2028-01-09"])
+  })
 }

@@ -1,12 +1,14 @@
 // What a driver tells the tower. The attendant may do any of it for them. Each route replies with
 // the car as it then stands.
 import json { Json }
+import time
 import server/http { Request, Response, SignedIn }
 import server/verbs { Verbs }
 import ./access
 import ./layout { CarNumber }
 import ./movement { whole_seconds }
 import ./refusal { Refusal }
+import ./routine { Routine, Week }
 import ./state { database, State }
 import ./tower { Tower }
 import ./views
@@ -18,6 +20,8 @@ pub fn add_routes(edit router: http.Router<Text>) {
   router.write("POST /cars/:car/pickup/collected", collect)
   router.write("POST /cars/:car/parking", park)
   router.write("DELETE /cars/:car/parking", cancel_parking)
+  router.write("PUT /cars/:car/routine", set_routine)
+  router.write("DELETE /cars/:car/routine", remove_routine)
 }
 
 // With no time, it's for as soon as possible.
@@ -60,6 +64,22 @@ fn park(caller: SignedIn<Text>, request: Request, car: CarNumber) -> Response {
 
 fn cancel_parking(caller: SignedIn<Text>, request: Request, car: CarNumber) -> Response {
   as_driver(caller, request, car, 200, (tower, own) => tower.cancel_parking(own))
+}
+
+data NewRoutine is Json { times: Week, skip: List<time.Date> = [] }
+
+fn set_routine(
+  caller: SignedIn<Text>,
+  request: Request,
+  car: CarNumber,
+  new: NewRoutine,
+) -> Response {
+  routine = Routine { times: new.times, skip: new.skip.map(date => Int(date.day_number())) }
+  as_driver(caller, request, car, 200, (tower, own) => tower.set_routine(own, routine))
+}
+
+fn remove_routine(caller: SignedIn<Text>, request: Request, car: CarNumber) -> Response {
+  as_driver(caller, request, car, 200, (tower, own) => tower.remove_routine(own))
 }
 
 // `change` is handed the car that was permitted, which is how the store's rules know whose it is.

@@ -21,6 +21,8 @@ pub table Refusal  | status: u16 | message: Literal {
   not_waiting      | 409         | "the car isn't waiting to go in"
   promise_at_risk  | 409         | "that would break a promised pickup time"
   not_later        | 400         | "the new time has to be later than the promised one"
+  no_routine       | 404         | "the car has no routine"
+  skip_too_far     | 400         | "a day can be skipped at most 366 days ahead"
   last_attendant   | 409         | "the tower would be left without an attendant"
 }
 

@@ -1,8 +1,10 @@
 // A sample tower for the tests.
 import server/members
 import server/saved_state { Tx }
+import ./calendar { ClockTime }
 import ./layout { Height, Shelf }
 import ./lift { Lift }
+import ./routine { Routine, Week }
 import ./state { attendant_role, database }
 import ./tower { Tower }
 
@@ -26,6 +28,11 @@ pub fn sample_tower(levels: Int, cars_on: [Int]) -> Tower {
   for level in 1..=levels { tower.set_shelf(level, sample_shelf(level)) }
   for i, shelf in cars_on { tower.add_car(i + 1, sedan, shelf) }
   tower
+}
+
+pub fn daily_at(hour: Int, minute: Int = 0) -> Routine {
+  at = ClockTime { hour, minute }
+  Routine { times: Week { mon: at, tue: at, wed: at, thu: at, fri: at, sat: at, sun: at } }
 }
 
 // A change that Ann makes, with this role, while Sato has an attendant's account.

@@ -86,6 +86,10 @@ pub State is saved_state.Stored {
     some(current) = tower else return
     is_owned = owners.all().keys() == current.layout.cars.keys().sorted()
     tx.guard_rule("each registered car has an owner, and no other does", is_owned)
+    tx.guard_rule(
+      "only a registered car has a routine",
+      current.routines.all((car, _) => current.layout.cars.has(car)),
+    )
 
     // So a sign-up works even if the saved timetable is one that the next request will replace.
     if before.tower == current { return }

@@ -1,6 +1,7 @@
 // The parking tower, and everything that can happen to it. Nothing here uses a port.
 import server/store
 import ./audit
+import ./calendar { day_of }
 import ./layout { CarNumber, Height, Layout, Shelf, ShelfNumber }
 import ./lift { Lift }
 import ./movement { Action, Movement, Time, shelvings }
@@ -8,7 +9,7 @@ import ./pickup { Pickup }
 import ./planner { Plan, Strategy }
 import ./promises { none_is_earlier, one_for_each_car, others_stand, same_bookings }
 import ./refusal { Refusal }
-import ./routine { max_notice_days }
+import ./routine { Routine, max_notice_days }
 import ./timetable { Timetable }
 import ./work { Chore, Unplannable, Work }
 
@@ -32,6 +33,8 @@ pub type Tower {
 
   // When the timetable last failed its audit and was replaced, which takes a bug.
   pub readonly plan_discarded_at: Time? = none,
+
+  pub readonly routines: Map<CarNumber, Routine> = Map(),
 }
   // A car has one pickup at most.
   // allow(slow-guard): a tower has no more cars than shelves, which are limited.
@@ -248,6 +251,7 @@ pub fn Tower.remove_car(edit self, car: CarNumber) {
 
   if @is_on_the_lift(car) { fail Refusal.on_the_lift }
   @layout.remove_car(car)
+  _ = @routines.swap_remove(car)
   _ = @missed.swap_remove(car)
   @replan_on_time(@work().without_car(car))
 }
@@ -380,6 +384,18 @@ pub fn Tower.cancel_parking(edit self, car: CarNumber) {
 
   if not @is_waiting(car) { fail Refusal.not_waiting }
   @replan_on_time(@work().without_car(car))
+}
+
+// Routines
+
+pub fn Tower.set_routine(edit self, car: CarNumber, routine: Routine) {
+  if routine.skip.any(day => day > day_of(@now) + max_notice_days) { fail Refusal.skip_too_far }
+  @routines[car] = routine.tidied(@now)
+}
+
+pub fn Tower.remove_routine(edit self, car: CarNumber) {
+  if not @routines.has(car) { fail Refusal.no_routine }
+  _ = @routines.swap_remove(car)
 }
 
 // Planning

@@ -1,6 +1,6 @@
 import server/saved_state
 import ./layout { Place }
-import ./samples { sample_lift, sample_shelf, sample_tower, sample_tx, sedan }
+import ./samples { daily_at, sample_lift, sample_shelf, sample_tower, sample_tx, sedan }
 import ./state { attendant_role, State }
 import ./views
 
@@ -799,4 +799,16 @@ test "the store accepts the first change after a saved timetable has gone bad" {
   })
 
   expect rule_broken_by(bad, after, role: 0) is none
+}
+
+test "the store refuses a routine for a neighbour's car, or for one that isn't registered" {
+  before = sample_tower(2, cars_on: [1, 2])
+  (car, rule): (CarNumber, Text?) = each(
+    (1, none),
+    (2, some("a resident acts only for their own car")),
+    (3, some("only a registered car has a routine")),
+  )
+
+  after = before.changed(tower => tower.routines[car] = daily_at(7))
+  expect rule_broken_by(before, after, role: 0) == rule
 }

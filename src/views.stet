@@ -8,6 +8,7 @@ import ./layout { CarNumber, ShelfNumber }
 import ./lift { Lift }
 import ./movement { Movement, Time }
 import ./pickup { Pickup }
+import ./routine { Routine, Week }
 import ./tower { Tower }
 
 fn japan_time(at: Time) -> Text {
@@ -94,6 +95,15 @@ pub fn of_schedule(tower: Tower) -> ScheduleView {
   }
 }
 
+data RoutineView { times: Week, skip: List<time.Date> }
+
+fn of_routine(routine: Routine, now: Time) -> RoutineView {
+  RoutineView {
+    times: routine.times,
+    skip: routine.tidied(now).skip.map(day => time.Date.from_day_number(day)),
+  }
+}
+
 type Whereabouts = away | waiting | shelf | lift | entrance
 
 // A resident sees this, so it has nothing about any other car.
@@ -105,6 +115,7 @@ pub data CarView {
   shelf: ShelfNumber?,
   pickup: PickupView?,
   missed_pickup: Text?,
+  routine: RoutineView?,
   movements: List<MovementView>,
 }
 
@@ -132,6 +143,7 @@ pub fn of_car(tower: Tower, permit: Permit, take resident: Text?) -> CarView {
     shelf: if place is :shelf { car.shelf() } else { none },
     pickup: tower.pickup(number).map(pickup => of_pickup(pickup)),
     missed_pickup: tower.missed.get(number).map(at => japan_time(at)),
+    routine: tower.routines.get(number).map(routine => of_routine(routine, tower.now)),
     movements: tower.movements()
       .filter(step => step.action.car() == number)
       .map(step => of_movement(step)),

@@ -29,6 +29,7 @@ pub fn cars_acted_on(was: Tower, now: Tower) -> Set<CarNumber> {
   cars.filter(car => {
     was.layout.cars.get(car) != now.layout.cars.get(car)
       or was.pickup(car)?.wanted != now.pickup(car)?.wanted
+      or was.pickup(car)?.from_routine != now.pickup(car)?.from_routine
       or was.missed.get(car) != now.missed.get(car)
       or was.is_waiting(car) != now.is_waiting(car)
       or was.routines.get(car) != now.routines.get(car)

@@ -530,7 +530,8 @@ fn set_up_resident(name: Str) -> Customer {
   expect resident.post("/cars/{car}/parking", "").status() == 201
   expect resident.post("/cars/{car}/pickup", at("07:00:00")).status() == 201
   expect resident.post("/cars/{car}/pickup/late", at("08:00:00")).status() == 200
-  routine = json.object().put("times", daily_at(7).times).put("skip", ["2027-03-03"]).finish()
+  routine =
+    json.object().put("times", daily_at(7).times).put("skip", ["2027-03-03", "2027-03-04"]).finish()
   expect resident.put("/cars/{car}/routine", routine).status() == 200
   wait(2m)
   Customer {
@@ -621,5 +622,87 @@ test "a routine that's malformed, or is sent by a neighbour, changes nothing" wi
     expect ann.get("/cars/7").body == car.body
     expect ann.put("/cars/7/routine", weekdays_but(["2028-01-09", "0001-01-01"])).json_at("routine")
       == weekdays_but(["2028-01-09"])
+  })
+}
+
+fn expect_routine_pickup(car: Reply, date: Int, promised: Str = "07:00:00", status: Int = 200) {
+  expect car.status() == status and car.json_at("pickup.from_routine") == "true"
+  expect car.text_at("pickup.promised") == january(date, promised)
+}
+
+fn expect_no_pickup(car: Reply) { expect car.status() == 200 and not car.contains("promised") }
+
+fn booking(date: Int, clock: Str) -> Text { json.object().put("at", january(date, clock)).finish() }
+
+test "a routine books when it's set, and again when the car comes home" with scenarios {
+  with_server(() => {
+    (sato, ann, _) = friday_evening()
+    car = ann.put("/cars/7/routine", weekdays)
+    expect car.json_at("routine") == weekdays_but([])
+    expect_routine_pickup(car, 11)
+    expect sato.get("/schedule").json_at("pickups.0") == car.json_at("pickup")
+
+    move_clock_to(january(11, "07:00:30"))
+    gone = ann.post("/cars/7/pickup/collected", "")
+    expect gone.text_at("place") == "away"
+    expect_no_pickup(gone)
+    expect_no_pickup(ann.put("/cars/7/routine", weekdays))
+
+    kill()
+    start([])
+    move_clock_to(january(11, "18:00:00"))
+    home = ann.post("/cars/7/parking", "")
+    expect home.text_at("place") == "waiting"
+    expect_routine_pickup(home, 12, status: 201)
+
+    out_again = ann.delete("/cars/7/parking")
+    expect_no_pickup(out_again)
+    expect out_again.json_at("routine.skip") == "[]"
+  })
+}
+
+test "a routine has no priority, and keeps its promise through a change that spares it"
+    with scenarios {
+  with_server(() => {
+    (_, ann, bob) = friday_evening()
+    promise = bob.post("/cars/8/pickup", booking(11, "07:00:00")).json_at("pickup")
+    expect_routine_pickup(ann.put("/cars/7/routine", weekdays), 11, "07:01:16")
+    expect bob.get("/cars/8").json_at("pickup") == promise and not promise.contains("from_routine")
+
+    expect bob.delete("/cars/8/pickup").status() == 200
+    late_fridays = weekdays.replace(`"fri":"07:00"`, `"fri":"07:30"`)
+    expect_routine_pickup(ann.put("/cars/7/routine", late_fridays), 11, "07:01:16")
+
+    days_off = weekdays_but(["2027-02-11", "2027-01-11", "2027-01-01", "2027-01-11"])
+    car = ann.put("/cars/7/routine", days_off)
+    expect car.json_at("routine.skip") == `["2027-01-11","2027-02-11"]`
+    expect_routine_pickup(car, 12)
+    expect_routine_pickup(ann.put("/cars/7/routine", weekdays), 11)
+  })
+}
+
+test "a missed pickup pauses the routine until the car comes home" with scenarios {
+  with_server(() => {
+    (sato, ann, _) = friday_evening()
+    _ = ann.put("/cars/7/routine", weekdays)
+    move_clock_to(january(11, "12:00:00"))
+    var replies: List<Reply> = [ann.get("/cars/7")]
+    if each(false, true) { replies.push(ann.delete("/cars/7/routine")) }
+    replies.push(ann.put("/cars/7/routine", weekdays))
+    for date in [12, 13] {
+      move_clock_to(january(date, "07:00:00"))
+      expect sato.get("/schedule").int_at("movements.size") == 0
+      replies.push(ann.get("/cars/7"))
+    }
+
+    for car in replies {
+      expect_no_pickup(car)
+      expect car.text_at("missed_pickup") == january(11, "07:00:00")
+    }
+
+    move_clock_to(january(13, "18:00:00"))
+    home = ann.post("/cars/7/parking", "")
+    expect not home.contains("missed_pickup")
+    expect_routine_pickup(home, 14, status: 201)
   })
 }

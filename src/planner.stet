@@ -4,6 +4,7 @@ import ./layout { CarNumber, Height, Layout, ShelfNumber }
 import ./lift { Elevation }
 import ./movement { Action, Time, shelvings }
 import ./pickup { Pickup }
+import ./promises { is_same_booking }
 import ./timetable { Timetable }
 import ./vacancies { Spot, Vacancies, spot_of }
 import ./work { Chore, Unplannable, Work }
@@ -92,9 +93,7 @@ pub spec fn Plan.serves(self, asked: [Pickup]) -> Bool {
 // The first of the pickups that were asked for, each at its promised time or later.
 pub spec fn serves_in_order(served: [Pickup], asked: [Pickup]) -> Bool {
   served.size <= asked.size and every i, pickup in served {
-    pickup.car == asked[i].car
-      and pickup.wanted == asked[i].wanted
-      and pickup.promised >= asked[i].promised
+    is_same_booking(pickup, asked[i]) and pickup.promised >= asked[i].promised
   }
 }
 

@@ -42,6 +42,11 @@ pub fn Routine.next_time(self, now: Time) -> Time? {
   none
 }
 
+// Whether a pickup that an earlier routine booked still suits this one.
+pub fn Routine.keeps(self, wanted: Time, now: Time) -> Bool {
+  @gives(wanted) and not (@next_time(now) is some(next) and next < wanted)
+}
+
 // The same routine, with its days off in order, and none repeated or past.
 pub fn Routine.tidied(self, now: Time) -> Routine {
   var skip = @skip.filter(day => day >= day_of(now)).sorted()

@@ -7,7 +7,7 @@ import ./fairness
 import ./layout { CarNumber }
 import ./movement { whole_seconds }
 import ./pickup { Pickup }
-import ./promises { has_booking, none_is_earlier }
+import ./promises { has_booking, only_replacements_are_earlier }
 import ./refusal { Refusal }
 import ./tower { Tower }
 
@@ -115,8 +115,10 @@ pub State is saved_state.Stored {
     )
     proved require kept_lift
 
-    kept_not_earlier =
-      tx.keeps_rule("no promise moves earlier", none_is_earlier(was.pickups, current.pickups))
+    kept_not_earlier = tx.keeps_rule(
+      "no promise moves earlier",
+      only_replacements_are_earlier(was.pickups, current.pickups),
+    )
     proved require kept_not_earlier
 
     kept_not_later = tx.keeps_rule(

@@ -7,7 +7,10 @@ import ./lift { Lift }
 import ./movement { Action, Movement, Time, shelvings }
 import ./pickup { Pickup }
 import ./planner { Plan, Strategy }
-import ./promises { none_is_earlier, one_for_each_car, others_stand, same_bookings }
+import ./promises {
+  is_same_booking, none_is_earlier, one_for_each_car, only_replacements_are_earlier, others_stand,
+  same_bookings,
+}
 import ./refusal { Refusal }
 import ./routine { Routine, max_notice_days }
 import ./timetable { Timetable }
@@ -49,8 +52,9 @@ pub type Tower {
   claim every pub method except [advance] {
     @now == old @now and @under_way == old @under_way and @timetable.begins_like(old @timetable)
   }
-  // A promise never moves earlier.
-  claim every pub method { none_is_earlier(old @pickups, @pickups) }
+  // A promise never moves earlier. Only the exceptions replace one with an earlier booking.
+  claim every pub method { only_replacements_are_earlier(old @pickups, @pickups) }
+  claim every pub method except [set_routine] { none_is_earlier(old @pickups, @pickups) }
   // No promise moves or is dropped. Each of the exceptions has its own claims.
   claim every pub method except [
     advance,
@@ -60,6 +64,8 @@ pub type Tower {
     cancel,
     collect,
     cancel_parking,
+    set_routine,
+    remove_routine,
   ] {
     every promise in old @pickups { @pickups.has(promise) }
   }
@@ -103,6 +109,10 @@ pub fn Tower.is_waiting(self, car: CarNumber) -> Bool {
   @timetable.movements.any(step => step.action is :park(parked, _) and parked == car)
 }
 
+fn Tower.is_away(self, car: CarNumber) -> Bool {
+  not @layout.is_stored(car) and not @is_waiting(car)
+}
+
 // Time passing
 
 // The lift follows its timetable by itself, except that a handover lasts until the driver is known
@@ -133,9 +143,7 @@ pub fn Tower.advance(edit self, time: Time) {
 spec fn only_delayed(was: [Pickup], now: [Pickup]) -> Bool {
   every after in now {
     any before in was {
-      before.car == after.car
-        and before.wanted == after.wanted
-        and before.promised <= after.promised
+      is_same_booking(before, after) and before.promised <= after.promised
     }
   }
 }
@@ -277,7 +285,7 @@ pub fn Tower.book(edit self, car: CarNumber, wanted: Int) {
   }
 
   if @pickup(car) is not none { fail Refusal.already_booked }
-  if not @layout.is_stored(car) and not @is_waiting(car) { fail Refusal.not_parked }
+  if @is_away(car) { fail Refusal.not_parked }
   earliest = @earliest_for(wanted)
   @accept(@first_offer(@work(), car, earliest) else fail Refusal.promise_at_risk)
 }
@@ -361,6 +369,11 @@ pub fn Tower.park(edit self, car: CarNumber) {
   if @may_have_left(car) { @record_as_left(car) }
   if @layout.cars.get(car)?.place != :outside or @is_waiting(car) { fail Refusal.not_away }
   @replan_on_time(Work { ..@work(), chores: @chores_with_parking(car) })
+
+  // A car that lost its turn to a discarded timetable still has a missed pickup here, which
+  // would keep its routine paused.
+  if @routines.has(car) { _ = @missed.swap_remove(car) }
+  @book_from_routine(car)
 }
 
 // The car is behind those that are waiting, and ahead of as many lowerings as the promises allow.
@@ -390,12 +403,33 @@ pub fn Tower.cancel_parking(edit self, car: CarNumber) {
 
 pub fn Tower.set_routine(edit self, car: CarNumber, routine: Routine) {
   if routine.skip.any(day => day > day_of(@now) + max_notice_days) { fail Refusal.skip_too_far }
+  if @replaceable_pickup(car) is some(pickup) and not routine.keeps(pickup.wanted, @now) {
+    @replan_on_time(@work().without_pickup(car))
+  }
+
   @routines[car] = routine.tidied(@now)
+  @book_from_routine(car)
 }
 
 pub fn Tower.remove_routine(edit self, car: CarNumber) {
   if not @routines.has(car) { fail Refusal.no_routine }
+  if @replaceable_pickup(car) is not none { @replan_on_time(@work().without_pickup(car)) }
   _ = @routines.swap_remove(car)
+}
+
+// The car's routine pickup, until its fetch has begun. Where the car is doesn't tell us that, since
+// it may have come down for an earlier pickup that was then canceled.
+fn Tower.replaceable_pickup(self, car: CarNumber) -> Pickup? {
+  pickup = try @pickup(car)
+  awaits_fetch = @timetable.movements.any(step => step.action is :fetch(each, _) and each == car)
+  if pickup.from_routine and awaits_fetch { pickup } else { none }
+}
+
+// Books the routine's next time, if it can. It never refuses the request that it's a part of.
+fn Tower.book_from_routine(edit self, car: CarNumber) {
+  if @is_away(car) or @pickup(car) is not none or @missed.has(car) { return }
+  wanted = @routines.get(car)?.next_time(@now) else return
+  @accept(@first_offer(@work(), car, wanted, from_routine: true) else return)
 }
 
 // Planning
@@ -403,15 +437,22 @@ pub fn Tower.remove_routine(edit self, car: CarNumber) {
 // A place for a new pickup among the others, which keep their promised times.
 data Offer { slot: Size, pickup: Pickup, timetable: Timetable }
 
-fn Tower.first_offer(self, work: Work, car: CarNumber, wanted: Time) -> Offer? {
+fn Tower.first_offer(
+  self,
+  work: Work,
+  car: CarNumber,
+  wanted: Time,
+  from_routine: Bool = false,
+) -> Offer? {
   claim if result is some(offer) { offer.pickup.car == car and offer.pickup.wanted == wanted }
+  claim if result is some(offer) { offer.pickup.from_routine == from_routine }
   claim if result is some(offer) { @may_follow(offer.timetable) }
 
   chores = @needed_chores(work)
   first_slot = work.pickups.count(pickup => pickup.promised <= wanted)
   for slot in first_slot..=work.pickups.size {
     var asked = Work { ..work, chores }
-    asked.pickups.insert(slot, Pickup { car, wanted, promised: wanted })
+    asked.pickups.insert(slot, Pickup { car, wanted, promised: wanted, from_routine })
 
     // In these, all of the delay is the new pickup's own.
     fair = @plans(asked).filter(plan => {
@@ -419,7 +460,7 @@ fn Tower.first_offer(self, work: Work, car: CarNumber, wanted: Time) -> Offer? {
     })
 
     best = fair.min_by(plan => plan.pickups[slot].promised) else continue
-    pickup = Pickup { car, wanted, promised: best.pickups[slot].promised }
+    pickup = Pickup { car, wanted, promised: best.pickups[slot].promised, from_routine }
 
     // Now that the time is settled, the other departures can have any low shelves that are left.
     filled = @punctual_plan(Work(best.pickups, best.timetable.movements)) else best

@@ -812,3 +812,46 @@ test "the store refuses a routine for a neighbour's car, or for one that isn't r
   after = before.changed(tower => tower.routines[car] = daily_at(7))
   expect rule_broken_by(before, after, role: 0) == rule
 }
+
+// Routines
+
+// 07:00 in Japan, on the day after a sample tower's first.
+const next_morning = 22 * 3_600
+
+test "a new routine keeps a pickup that it's too late to book again" {
+  var tower = full_tower()
+  tower.set_routine(1, daily_at(7))
+  tower.advance(next_morning - 600)
+  tower.set_routine(1, Routine { ..daily_at(7), skip: [2] })
+  expect tower.promised(1) == next_morning
+}
+
+test "a routine pickup stands once its fetch has begun, and no sooner" {
+  var tower = full_tower()
+  tower.set_routine(20, daily_at(7))
+  has_begun = each(false, true)
+  tower.advance(next_morning - if has_begun { 89 } else { 90 })
+  if each(true, false) { tower.set_routine(20, daily_at(8)) } else { tower.remove_routine(20) }
+  expect (tower.pickup(20)?.promised == next_morning) == has_begun
+}
+
+test "a routine that has no time to book is accepted, and its car can still come home" {
+  var tower = sample_tower(2, cars_on: [1])
+  tower.add_car(2, sedan, none)
+  tower.set_routine(1, daily_at(7))
+  year_off = Routine { ..daily_at(7), skip: List.filled_by(367, day => day) }
+  for car in [1, 2] { tower.set_routine(car, year_off) }
+  tower.park(2)
+  expect tower.is_waiting(2)
+  tower.advance(30 * 86_400)
+  expect tower.pickups.is_empty()
+}
+
+test "a routine carries on when a car that lost its turn to a bad timetable asks to park again" {
+  var tower = Tower { ..tower_with_a_queue(), timetable: Timetable(sample_lift) }
+  tower.advance(0)
+  tower.set_routine(3, daily_at(7))
+  expect tower.missed.has(3)
+  tower.park(3)
+  expect not tower.missed.has(3) and tower.promised(3) == next_morning
+}

@@ -34,13 +34,14 @@ pub fn of_tower(tower: Tower) -> TowerView {
   TowerView { lift: tower.timetable.lift, shelves: shelves.sorted_by(shelf => shelf.number) }
 }
 
-data PickupView { car: CarNumber, wanted: Text, promised: Text }
+data PickupView { car: CarNumber, wanted: Text, promised: Text, from_routine: Bool? }
 
 fn of_pickup(pickup: Pickup) -> PickupView {
   PickupView {
     car: pickup.car,
     wanted: japan_time(pickup.wanted),
     promised: japan_time(pickup.promised),
+    from_routine: if pickup.from_routine { true } else { none },
   }
 }
 

@@ -706,3 +706,47 @@ test "a missed pickup pauses the routine until the car comes home" with scenario
     expect_routine_pickup(home, 14, status: 201)
   })
 }
+
+test "canceling a routine pickup skips its date, and books the next" with scenarios {
+  with_server(() => {
+    (_, ann, _) = friday_evening()
+    _ = ann.put("/cars/7/routine", weekdays_but(["2027-01-13"]))
+    expect_routine_pickup(ann.delete("/cars/7/pickup"), 12)
+    car = ann.delete("/cars/7/pickup")
+    expect_routine_pickup(car, 14)
+    expect car.json_at("routine.skip") == `["2027-01-11","2027-01-12","2027-01-13"]`
+  })
+}
+
+test "whatever fails, a cancellation that's retried with its key skips just one day"
+    with scenarios {
+  with_server(() => {
+    (_, ann, _) = friday_evening()
+    _ = ann.put("/cars/7/routine", weekdays)
+    keyed = ann.with_header("idempotency-key", "monday-off")
+    _ = simulate(() => keyed.delete("/cars/7/pickup"))
+    expect_routine_pickup(keyed.delete("/cars/7/pickup"), 12)
+    expect ann.get("/cars/7").json_at("routine.skip") == `["2027-01-11"]`
+  })
+}
+
+fn expect_ordinary_pickup(car: Reply, date: Int, promised: Str, status: Int = 200) {
+  expect car.status() == status and not car.contains("from_routine")
+  expect car.text_at("pickup.promised") == january(date, promised)
+}
+
+test "reporting late for a routine pickup skips its date, and makes it an ordinary one"
+    with scenarios {
+  with_server(() => {
+    (_, ann, _) = friday_evening()
+    _ = ann.put("/cars/7/routine", weekdays)
+    late = ann.post("/cars/7/pickup/late", booking(11, "08:00:00"))
+    expect_ordinary_pickup(late, 11, "08:00:00")
+    expect late.json_at("routine.skip") == `["2027-01-11"]`
+
+    car = ann.delete("/cars/7/routine")
+    expect_ordinary_pickup(car, 11, "08:00:00")
+    expect not car.contains("routine")
+    expect refusal_in(ann.delete("/cars/7/routine")) == "404 no_routine"
+  })
+}

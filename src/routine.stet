@@ -47,6 +47,8 @@ pub fn Routine.keeps(self, wanted: Time, now: Time) -> Bool {
   @gives(wanted) and not (@next_time(now) is some(next) and next < wanted)
 }
 
+pub fn Routine.skipping(self, day: Day) -> Routine { Routine { ..self, skip: @skip + [day] } }
+
 // The same routine, with its days off in order, and none repeated or past.
 pub fn Routine.tidied(self, now: Time) -> Routine {
   var skip = @skip.filter(day => day >= day_of(now)).sorted()

@@ -8,8 +8,8 @@ import ./movement { Action, Movement, Time, shelvings }
 import ./pickup { Pickup }
 import ./planner { Plan, Strategy }
 import ./promises {
-  is_same_booking, none_is_earlier, one_for_each_car, only_replacements_are_earlier, others_stand,
-  same_bookings,
+  has_booking, is_same_booking, none_is_earlier, one_for_each_car, only_replacements_are_earlier,
+  others_stand, same_bookings,
 }
 import ./refusal { Refusal }
 import ./routine { Routine, max_notice_days }
@@ -54,7 +54,7 @@ pub type Tower {
   }
   // A promise never moves earlier. Only the exceptions replace one with an earlier booking.
   claim every pub method { only_replacements_are_earlier(old @pickups, @pickups) }
-  claim every pub method except [set_routine] { none_is_earlier(old @pickups, @pickups) }
+  claim every pub method except [cancel, set_routine] { none_is_earlier(old @pickups, @pickups) }
   // No promise moves or is dropped. Each of the exceptions has its own claims.
   claim every pub method except [
     advance,
@@ -306,17 +306,32 @@ pub fn Tower.report_late(edit self, car: CarNumber, wanted: Int) {
     @pickups.retain(other => other.car != car)
     @accept(offer)
   } else {
-    @cancel(car)
+    @drop_pickup(car)
     @book(car, earliest)
   }
+
+  @skip_day_if_routine(pickup)
 }
 
+// The car's routine, if it has one, then books its next time.
 pub fn Tower.cancel(edit self, car: CarNumber) {
+  claim same_bookings(old @pickups, @pickups, except: car)
+  claim (old @layout).car_at_entrance() == car or others_stand(old @pickups, @pickups, car)
+  claim if succeeds and @pickup(car) is some(next) {
+    @routines.has(car) and next.from_routine and not has_booking(old @pickups, next)
+  }
+
+  pickup = @pickup(car) else fail Refusal.no_pickup
+  @drop_pickup(car)
+  @skip_day_if_routine(pickup)
+  @book_from_routine(car)
+}
+
+fn Tower.drop_pickup(edit self, car: CarNumber) {
   claim same_bookings(old @pickups, @pickups, except: car)
   claim (old @layout).car_at_entrance() == car or others_stand(old @pickups, @pickups, car)
   claim if succeeds { @pickup(car) is none }
 
-  if @pickup(car) is none { fail Refusal.no_pickup }
   work = @work().without_pickup(car)
   if @layout.car_at_entrance() == car { @revise(work) } else { @replan_on_time(work) }
 }
@@ -423,6 +438,12 @@ fn Tower.replaceable_pickup(self, car: CarNumber) -> Pickup? {
   pickup = try @pickup(car)
   awaits_fetch = @timetable.movements.any(step => step.action is :fetch(each, _) and each == car)
   if pickup.from_routine and awaits_fetch { pickup } else { none }
+}
+
+fn Tower.skip_day_if_routine(edit self, pickup: Pickup) {
+  if pickup.from_routine and @routines.get(pickup.car) is some(routine) {
+    @routines[pickup.car] = routine.skipping(day_of(pickup.wanted)).tidied(@now)
+  }
 }
 
 // Books the routine's next time, if it can. It never refuses the request that it's a part of.

@@ -855,3 +855,32 @@ test "a routine carries on when a car that lost its turn to a bad timetable asks
   tower.park(3)
   expect not tower.missed.has(3) and tower.promised(3) == next_morning
 }
+
+test "the pickup that follows a canceled one can be replaced, though the car is still down" {
+  var tower = full_tower()
+  for car in [20, 1] { tower.set_routine(car, daily_at(7)) }
+  tower.advance(next_morning + each(-10, 10))
+  tower.cancel(20)
+  expect tower.place(20) == :entrance(20) and tower.promised(20) == next_morning + 86_400
+
+  promise = tower.promised(1)
+  tower.set_routine(20, daily_at(8))
+  expect tower.promised(20) == next_morning + 3_600
+  tower.remove_routine(20)
+  expect tower.pickup(20) is none and tower.promised(1) == promise
+  expect tower.start_of(:put_back(20, 20)) is not none
+}
+
+test "a routine pickup that's promised after midnight counts for the day that it was wanted" {
+  var tower = full_tower()
+  for car in [1, 20] { tower.set_routine(car, daily_at(23, 59)) }
+  midnight = 15 * 3_600
+  tower.advance(midnight)
+  if each(true, false) {
+    tower.cancel(20)
+  } else {
+    tower.set_routine(20, daily_at(23, 59).skipping(0))
+  }
+
+  expect tower.promised(20) == midnight - 60 + 86_400
+}

@@ -528,10 +528,17 @@ fn set_up_resident(name: Str) -> Customer {
   while resident.get("/cars/{car}").text_at("place") != "entrance" { wait(40s) }
   expect resident.post("/cars/{car}/pickup/collected", "").status() == 200
   expect resident.post("/cars/{car}/parking", "").status() == 201
-  expect resident.post("/cars/{car}/pickup", at("07:00:00")).status() == 201
-  expect resident.post("/cars/{car}/pickup/late", at("08:00:00")).status() == 200
-  routine =
-    json.object().put("times", daily_at(7).times).put("skip", ["2027-03-03", "2027-03-04"]).finish()
+
+  // An earlier departure rightly takes the lower shelf, which the other resident can see in their
+  // own car's movements. So all of the second resident's times are after the first's.
+  hour = 6 + car
+  (on_time, late) = (at("{hour.zero_pad(2)}:00:00"), at("{(hour + 1).zero_pad(2)}:00:00"))
+  expect resident.post("/cars/{car}/pickup", on_time).status() == 201
+  expect resident.post("/cars/{car}/pickup/late", late).status() == 200
+  routine = json.object()
+    .put("times", daily_at(hour).times)
+    .put("skip", ["2027-03-03", "2027-03-04"])
+    .finish()
   expect resident.put("/cars/{car}/routine", routine).status() == 200
   wait(2m)
   Customer {
@@ -748,5 +755,88 @@ test "reporting late for a routine pickup skips its date, and makes it an ordina
     expect_ordinary_pickup(car, 11, "08:00:00")
     expect not car.contains("routine")
     expect refusal_in(ann.delete("/cars/7/routine")) == "404 no_routine"
+  })
+}
+
+test "an errand ahead of a routine pickup replaces it until the car is home" with scenarios {
+  with_server(() => {
+    (_, ann, _) = friday_evening()
+    _ = ann.put("/cars/7/routine", weekdays)
+    canceled = ann.delete("/cars/7/pickup")
+    expect canceled.json_at("routine.skip") == `["2027-01-11"]`
+    expect_routine_pickup(canceled, 12)
+
+    expect_ordinary_pickup(ann.post("/cars/7/pickup", booking(9, "10:00:00")), 9, "10:00:00", 201)
+    move_clock_to(january(9, "10:00:00"))
+    expect_no_pickup(ann.post("/cars/7/pickup/collected", ""))
+    move_clock_to(january(9, "15:00:00"))
+    expect_routine_pickup(ann.post("/cars/7/parking", ""), 12, status: 201)
+
+    move_clock_to(january(11, "23:59:59"))
+    expect ann.get("/cars/7").json_at("routine.skip") == `["2027-01-11"]`
+    move_clock_to(january(12, "00:00:00"))
+    expect ann.get("/cars/7").json_at("routine.skip") == "[]"
+  })
+}
+
+test "a booking by hand replaces that day's routine pickup, until it's canceled" with scenarios {
+  with_server(() => {
+    (_, ann, _) = friday_evening()
+    _ = ann.put("/cars/7/routine", weekdays)
+    expect refusal_in(ann.post("/cars/7/pickup", booking(12, "09:00:00"))) == "409 already_booked"
+    expect refusal_in(ann.post("/cars/7/pickup", booking(7, "09:00:00"))) == "400 in_the_past"
+    expect_routine_pickup(ann.get("/cars/7"), 11)
+
+    expect_ordinary_pickup(ann.post("/cars/7/pickup", booking(11, "09:00:00")), 11, "09:00:00", 201)
+    expect refusal_in(ann.post("/cars/7/pickup", booking(11, "08:00:00"))) == "409 already_booked"
+    expect_ordinary_pickup(ann.put("/cars/7/routine", weekdays), 11, "09:00:00")
+    canceled = ann.delete("/cars/7/pickup")
+    expect_routine_pickup(canceled, 11)
+    expect canceled.json_at("routine.skip") == "[]"
+  })
+}
+
+test "booking the routine's own time by hand is a new booking, and may be promised sooner"
+    with scenarios {
+  with_server(() => {
+    (_, ann, bob) = friday_evening()
+    _ = bob.put("/cars/8/routine", weekdays)
+    expect_routine_pickup(ann.put("/cars/7/routine", weekdays), 11, "07:01:16")
+    _ = bob.delete("/cars/8/routine")
+    expect_ordinary_pickup(ann.post("/cars/7/pickup", booking(11, "07:00:00")), 11, "07:00:00", 201)
+  })
+}
+
+test "a routine needs 30 minutes' notice, and its pickup stands once the fetch has begun"
+    with scenarios {
+  with_server(() => {
+    (_, ann, bob) = friday_evening()
+    move_clock_to(january(11, "06:30:00"))
+    car = ann.put("/cars/7/routine", weekdays)
+    expect_routine_pickup(car, 11)
+    expect car.text_at("movements.0.start") == january(11, "06:59:46")
+    move_clock_to(january(11, "06:30:01"))
+    expect_routine_pickup(bob.put("/cars/8/routine", weekdays), 12)
+    expect_no_pickup(bob.delete("/cars/8/routine"))
+
+    move_clock_to(january(11, "06:59:50"))
+    expect refusal_in(ann.post("/cars/7/pickup", booking(11, "09:00:00"))) == "409 already_booked"
+    expect_routine_pickup(ann.delete("/cars/7/routine"), 11)
+  })
+}
+
+test "whichever request arrives first, a booking by hand wins, and a neighbour keeps their promise"
+    with scenarios {
+  with_server(() => {
+    (sato, ann, bob) = friday_evening()
+    replies = simulate(only: [], () => tasks.map_index(3, i => match i {
+      0 => ann.post("/cars/7/pickup", booking(11, "07:00:00"))
+      1 => bob.put("/cars/8/routine", weekdays)
+      else => sato.put("/cars/7/routine", weekdays)
+    }))
+
+    expect replies.map(reply => reply.status()) == [201, 200, 200]
+    expect ann.get("/cars/7").json_at("pickup") == replies[0].json_at("pickup")
+    expect bob.get("/cars/8").json_at("pickup") == replies[1].json_at("pickup")
   })
 }

@@ -54,12 +54,15 @@ pub type Tower {
   }
   // A promise never moves earlier. Only the exceptions replace one with an earlier booking.
   claim every pub method { only_replacements_are_earlier(old @pickups, @pickups) }
-  claim every pub method except [cancel, set_routine] { none_is_earlier(old @pickups, @pickups) }
+  claim every pub method except [book, cancel, set_routine] {
+    none_is_earlier(old @pickups, @pickups)
+  }
   // No promise moves or is dropped. Each of the exceptions has its own claims.
   claim every pub method except [
     advance,
     set_lift,
     remove_car,
+    book,
     report_late,
     cancel,
     collect,
@@ -275,19 +278,27 @@ fn Tower.change_layout(edit self, change: fn(edit Layout) fails Refusal) {
 
 // What a driver does
 
-// Promises the first time from `wanted` on that delays nobody else.
+// Promises the first time from `wanted` on that delays nobody else. That takes the place of the
+// car's routine pickup, unless that's on an earlier day.
 pub fn Tower.book(edit self, car: CarNumber, wanted: Int) {
-  // A new booking never breaks an existing promise, whether it's accepted or not.
-  claim every promise in old @pickups { @pickups.has(promise) }
+  // A new booking never breaks any other promise, and one that's refused breaks none.
+  claim every promise in old @pickups {
+    @pickups.has(promise) or (succeeds and promise.car == car and promise.from_routine)
+  }
+
   claim same_bookings(old @pickups, @pickups, except: car)
   claim if succeeds {
     any new in @pickups { new.car == car and new.promised >= wanted }
   }
 
-  if @pickup(car) is not none { fail Refusal.already_booked }
+  is_replacing =
+    @replaceable_pickup(car) is some(pickup) and day_of(pickup.wanted) >= day_of(max(wanted, @now))
+  if @pickup(car) is not none and not is_replacing { fail Refusal.already_booked }
   if @is_away(car) { fail Refusal.not_parked }
   earliest = @earliest_for(wanted)
-  @accept(@first_offer(@work(), car, earliest) else fail Refusal.promise_at_risk)
+  offer = @first_offer(@work().without_pickup(car), car, earliest) else fail Refusal.promise_at_risk
+  @pickups.retain(other => other.car != car)
+  @accept(offer)
 }
 
 // The driver will come at `wanted` instead. They get the first time from then on that's free. The

@@ -884,3 +884,11 @@ test "a routine pickup that's promised after midnight counts for the day that it
 
   expect tower.promised(20) == midnight - 60 + 86_400
 }
+
+test "the store refuses to move a routine pickup's promise, as it does any other" {
+  var before = full_tower()
+  before.set_routine(1, daily_at(7))
+  before.move_promise(1, by: 100)
+  (by, rule) = each((-1, "no promise moves earlier"), (1, "a promise moves later only with cause"))
+  expect rule_broken_by(before, before.changed(tower => tower.move_promise(1, by))) == rule
+}

@@ -1,12 +1,15 @@
 // Plays random events on a small tower. A model of the real building follows the movements as
 // they're published, and works out for itself where each car is and how long each journey takes.
 import random
+import time
 import ./audit
+import ./calendar { ClockTime }
 import ./fairness
 import ./layout { CarNumber, Shelf }
 import ./lift { Lift }
 import ./movement { Movement }
 import ./refusal { Refusal }
+import ./routine { Routine, Week }
 import ./samples { sample_lift }
 import ./tower { Tower }
 
@@ -23,6 +26,8 @@ type Event =
   | set_shelf(number: Int, shelf: Shelf)
   | remove_shelf(number: Int)
   | set_lift(lift: Lift)
+  | set_routine(car: Int, routine: Routine)
+  | remove_routine(car: Int)
 
 fn pick(edit rng: random.Rng, options: [Int]) -> Int { options[rng.below(options.size)] }
 
@@ -78,6 +83,34 @@ fn random_event(edit rng: random.Rng, tower: Tower) -> Event {
   }
 }
 
+// Its times compete with the other pickups, or are close to midnight.
+fn random_routine(edit rng: random.Rng, tower: Tower) -> Routine {
+  shown = time.time_of_day(in_japan(random_time(edit rng, tower) + pick(edit rng, [0, 1_800])))
+  usual = ClockTime { hour: shown.hour, minute: shown.minute }
+  clocks = List<ClockTime?>.filled_by(6, _ => match rng.below(8) {
+    0 => none
+    1 => ClockTime { hour: 23, minute: 59 }
+    2 => ClockTime { hour: 0, minute: 0 }
+    else => usual
+  })
+
+  [tue, wed, thu, fri, sat, sun] = clocks else panic("there are six")
+  skip = List.filled_by(rng.below(3), _ => date_of(tower.now) + rng.below(4) - 1)
+  Routine { times: Week { mon: usual, tue, wed, thu, fri, sat, sun }, skip }
+}
+
+// A route only lets through a routine for a car that's registered.
+fn random_commuter_event(edit rng: random.Rng, tower: Tower) -> Event {
+  any_car = rng.choice(tower.layout.cars.keys()) else return random_event(edit rng, tower)
+  car = pick(edit rng, [any_car, any_car, tower.layout.car_at_entrance() else any_car])
+  match rng.below(30) {
+    0..=3 => :set_routine(car, random_routine(edit rng, tower))
+    4..=5 => :set_routine(car, tower.routines.get(car) else random_routine(edit rng, tower))
+    6 => :remove_routine(car)
+    else => random_event(edit rng, tower)
+  }
+}
+
 fn play(edit tower: Tower, event: Event) {
   match event {
     :book(car, at) => tower.book(car, at)
@@ -92,6 +125,8 @@ fn play(edit tower: Tower, event: Event) {
     :set_shelf(number, shelf) => tower.set_shelf(number, shelf)
     :remove_shelf(number) => tower.remove_shelf(number)
     :set_lift(lift) => tower.set_lift(lift)
+    :set_routine(car, routine) => tower.set_routine(car, routine)
+    :remove_routine(car) => tower.remove_routine(car)
   }
 }
 
@@ -102,6 +137,7 @@ type Building {
   busy_until: Int = 0,
   on_lift: Int? = none,
   on_shelf: Map<Int, Int> = Map(),  // the car on each shelf
+  fetched: List<Int> = [],          // the cars that it has set about fetching since the last event
 }
 
 // Makes a movement, and fails the test if a real lift couldn't.
@@ -116,6 +152,7 @@ fn Building.make(edit self, tower: Tower, step: Movement) {
     }
     :fetch(car, from) => {
       @load(tower, car, from, step.from)
+      @fetched.push(car)
       expect step.to == 0
       standing = lift.transfer_seconds
     }
@@ -227,6 +264,7 @@ fn excuse(before: Tower, event: Event) -> (Int?, Bool) {
   in_the_way = before.layout.car_at_entrance().map(car => Int(car))
   match event {
     :book(car, _) | :collect(car) | :cancel_parking(car) | :remove_car(car) => (car, false)
+    :set_routine(car, _) | :remove_routine(car) => (car, false)
     :late(car, _) | :cancel(car) => (car, in_the_way == car)
     :park(_) | :add_car(_, _, _) | :set_shelf(_, _) | :remove_shelf(_) => (none, false)
     :set_lift(lift) => (none, is_slower(lift, before.timetable.lift))
@@ -281,7 +319,8 @@ fn expect_believed(before: Tower, event: Event, after: Tower) {
   if event is :collect(car) { expect is_away(after, car) }
   if event is :park(car) { expect after.is_waiting(car) }
   if event is :collect(car) | :park(car) and may_have_left(before, car) {
-    expect not after.missed.has(car) and after.pickups == before.pickups
+    expect not after.missed.has(car)
+    expect after.pickups.filter(each => each.car != car or not each.from_routine) == before.pickups
   }
 }
 
@@ -294,6 +333,91 @@ fn expect_allowed(before: Tower, event: Event, after: Tower) {
 
   expect fairness.does_one_thing(before, after)
   expect fairness.cars_acted_on(before, after).all(car => subject == car)
+}
+
+// The routines
+
+fn in_japan(at: Int) -> Moment { Moment.from_seconds(at) + 9h }
+
+fn date_of(at: Int) -> Int { time.date(in_japan(at)).day_number() }
+
+data Booking { wanted: Int, from_routine: Bool, is_fetched: Bool = false }
+
+// What the drivers expect to have booked, going by what they've asked for and seen the lift do.
+type Diary { routines: Map<Int, Routine> = Map(), bookings: Map<Int, Booking> = Map() }
+
+// The routine's times from yesterday on. No random day skips as many weeks as these.
+fn Diary.times(self, car: Int, now: Int) -> List<Int> {
+  routine = @routines.get(car) else return []
+  Week { mon, tue, wed, thu, fri, sat, sun } = routine.times
+  List.filled_by(60, i => date_of(now) - 1 + i).filter_map(day => {
+    if routine.skip.has(day) { return none }
+    date = time.Date.from_day_number(day)
+    clock = try [mon, tue, wed, thu, fri, sat, sun][date.weekday() - 1]
+    time.parse("{date}T{clock}:00+09:00")?.seconds()
+  })
+}
+
+fn Diary.next_time(self, car: Int, now: Int) -> Int {
+  @times(car, now).first_where(at => at - now >= 1_800) else panic("it has a time left")
+}
+
+fn Diary.loose_booking(self, car: Int) -> Booking? {
+  booking = try @bookings.get(car)
+  if booking.from_routine and not booking.is_fetched { booking } else { none }
+}
+
+fn Diary.may_book(self, car: Int, at: Int) -> Bool {
+  not @bookings.has(car)
+    or (@loose_booking(car) is some(booking) and date_of(booking.wanted) >= date_of(at))
+}
+
+fn Diary.note(edit self, event: Event, after: Tower) {
+  match event {
+    :book(car, at) => expect @may_book(car, max(at, after.now))
+    :late(car, _) | :cancel(car) => {
+      booking = @bookings.swap_remove(car) else panic("it was booked")
+      if booking.from_routine and edit @routines.get(car) is some(routine) {
+        routine.skip.push(date_of(booking.wanted))
+      }
+    }
+    :collect(car) | :cancel_parking(car) | :remove_car(car) => _ = @bookings.swap_remove(car)
+    :set_routine(car, routine) => {
+      @routines[car] = routine
+      if @loose_booking(car)?.wanted is some(wanted) {
+        suits = @times(car, after.now).has(wanted) and @next_time(car, after.now) >= wanted
+        if not suits { _ = @bookings.swap_remove(car) }
+      }
+    }
+    :remove_routine(car) => if @loose_booking(car) is not none { _ = @bookings.swap_remove(car) }
+    :wait(_) => @bookings.retain((car, _) => not after.missed.has(car))
+    else => {}
+  }
+
+  if event is :remove_routine(car) | :remove_car(car) { _ = @routines.swap_remove(car) }
+  if event is :book(car, at) | :late(car, at) {
+    @bookings[car] = Booking { wanted: max(at, after.now), from_routine: false }
+  }
+
+  if event is :set_routine(car, _) | :park(car) | :cancel(car)
+      and @routines.has(car)
+      and not (is_away(after, car) or @bookings.has(car) or after.missed.has(car)) {
+    @bookings[car] = Booking { wanted: @next_time(car, after.now), from_routine: true }
+  }
+}
+
+fn Diary.note_fetches(edit self, cars: [Int]) {
+  for car in cars {
+    if edit @bookings.get(car) is some(booking) { booking.is_fetched = true }
+  }
+}
+
+fn Diary.expect_same_bookings(self, tower: Tower) {
+  for car in 1..=8 {
+    expect tower.pickup(car).map(pickup => (Int(pickup.wanted), pickup.from_routine))
+      == @bookings.get(car).map(booking => (booking.wanted, booking.from_routine))
+    expect tower.routines.get(car)?.tidied(tower.now) == @routines.get(car)?.tidied(tower.now)
+  }
 }
 
 // The refusals
@@ -315,6 +439,7 @@ fn may_refuse(tower: Tower, event: Event, refusal: Refusal) -> Bool {
     }
     (:park(car), :not_away) => not is_away(tower, car)
     (:cancel_parking(car), :not_waiting) => not tower.is_waiting(car)
+    (:remove_routine(car), :no_routine) => not tower.routines.has(car)
     (:remove_car(car), :no_such_car) => not tower.layout.cars.has(car)
     (:remove_car(car), :on_the_lift) => {
       tower.is_moving(car) or tower.layout.car_at_entrance() == car
@@ -326,14 +451,16 @@ fn may_refuse(tower: Tower, event: Event, refusal: Refusal) -> Bool {
   }
 }
 
-fn play_a_day(seed: u64, events: Int) {
-  var rng = random.new(seed), building = Building {}
+fn play_a_day(seed: u64, events: Int, has_commuters: Bool = false) {
+  var rng = random.new(seed), building = Building {}, diary = Diary {}
   var tower = Tower(random_lift(edit rng))
   tower.advance(86_400)
   for number in 1..=6 + rng.below(4) { tower.set_shelf(number, random_shelf(edit rng)) }
   for turn in 0..events {
     event: Event = if turn < 8 {
       :add_car(turn + 1, random_height(edit rng), if rng.below(4) > 0 { turn + 1 } else { none })
+    } else if has_commuters {
+      random_commuter_event(edit rng, tower)
     } else {
       random_event(edit rng, tower)
     }
@@ -342,12 +469,19 @@ fn play_a_day(seed: u64, events: Int) {
     play(edit tower, event) catch refusal {
       expect tower == before
       expect may_refuse(tower, event, refusal)
+      if event is :book(car, at) {
+        expect (refusal is :already_booked) != diary.may_book(car, max(at, tower.now))
+      }
+
       continue
     }
 
     expect tower.plan_discarded_at is none
     building.note(before, event)
     building.expect_same_places(tower)
+    diary.note(event, tower)
+    diary.note_fetches(replace(edit building.fetched, []))
+    diary.expect_same_bookings(tower)
     expect_fair(before, event, tower)
     expect_believed(before, event, tower)
     if event is not :wait(_) { expect_allowed(before, event, tower) }
@@ -379,6 +513,13 @@ test "whatever happens, a real lift could follow the plan, and promises move onl
 ) {
   set_time_limit(120s)
   for day in 0..20 { play_a_day(seed +% u64(day), events: 300) }
+}
+
+test "the same holds among commuters, whose routines book just what they expect" (seed: u64) {
+  set_time_limit(120s)
+  for day in 0..10 {
+    play_a_day(seed +% u64(day), events: 400, has_commuters: true)
+  }
 }
 
 // Lowering

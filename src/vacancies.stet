@@ -13,6 +13,7 @@ pub fn spot_of(layout: Layout, number: ShelfNumber) -> Spot {
 
 pub type Vacancies {
   spots: List<Spot>,      // lowest first
+  limits: List<Height>,   // those spots' limits, tallest first
   outside: List<Height>,  // the cars that have no shelf, tallest first
 }
 
@@ -29,44 +30,54 @@ pub fn Vacancies.new(layout: Layout) -> Vacancies {
 
   spots.sort_by(spot => (spot.elevation, spot.number))
   outside.sort_by(height => -height)
-  Vacancies { spots, outside }
+  Vacancies { limits: spots.map(spot => spot.limit).sorted_by(limit => -limit), spots, outside }
 }
 
 // The vacant shelves that fit a car, and that the cars outside can do without, lowest first. `from`
 // is the shelf that the car would leave, or none if it's outside.
 pub fn Vacancies.usable(self, height: Height, from: Spot?) -> List<Spot> {
-  var limits = @spots.map(spot => spot.limit), others = copy @outside
-  if from is some(spot) { limits.push(spot.limit) } else { remove_one(edit others, height) }
+  var limits = copy @limits, others = copy @outside
+  if from is some(spot) {
+    add_one(edit limits, spot.limit)
+  } else {
+    remove_one(edit others, height)
+  }
 
   reserved = reserved_from(limits, others)
-  @spots.filter(
+  var usable = copy @spots  // Most are usable, so this is quicker than growing a list.
+  usable.retain(
     spot => height <= spot.limit and not (reserved is some(least) and spot.limit >= least)
   )
+  usable
 }
 
 // Records a move to one of the usable shelves.
 pub fn Vacancies.move_car(edit self, height: Height, from: Spot?, to: Spot) {
   @spots.retain(spot => spot != to)
+  remove_one(edit @limits, to.limit)
   if from is some(left) {
     lower =
       @spots.partition_point(spot => (spot.elevation, spot.number) < (left.elevation, left.number))
     @spots.insert(lower, left)
+    add_one(edit @limits, left.limit)
   } else {
     remove_one(edit @outside, height)
   }
 }
 
 // The least height at which there are only as many shelves as cars. Every shelf that's at least
-// that tall is spoken for. `heights` has the tallest first.
-fn reserved_from(take limits: List<Height>, heights: [Height]) -> Height? {
-  if heights.is_empty() { return none }
-  limits.sort_by_int(limit => -limit)
+// that tall is spoken for. Both lists have the tallest first.
+fn reserved_from(limits: [Height], heights: [Height]) -> Height? {
   for i, height in reverse heights {
     has_spare = limits.get(i + 1) is some(spare) and spare >= height
     if not has_spare { return height }
   }
 
   none
+}
+
+fn add_one(edit heights: List<Height>, height: Height) {
+  heights.insert(heights.partition_point(other => other > height), height)
 }
 
 fn remove_one(edit heights: List<Height>, height: Height) {

@@ -112,8 +112,59 @@ fn try_rush(name: Literal, stored: Int, outside: Int, is_queuing: Bool) {
   if exec.stop(server, :term, 10s) is not :exited(0) { panic("the server didn't stop cleanly") }
 }
 
+// Sends a request, and returns how long it took.
+fn time_request(api: web.Client, method: Literal, path: Url, body: web.Body = :empty) -> Duration {
+  began = Clock.monotonic()
+  _ = api.request(path, web.Request { method, body })
+  Clock.monotonic() - began
+}
+
+// Sets a weekly time that's some days off, with all but three of the year's weeks skipped.
+fn set_routine(api: web.Client, car: Int, clock: Str) -> Duration {
+  today = time.date(Clock.now())
+  day = ["mon", "tue", "wed", "thu", "fri", "sat", "sun"][(today.weekday() + 2) % 7]
+  skip = List.filled_by(345, i => today.plus_days(22 + i) else panic("that's a date"))
+  routine = json.object().object("times", json.object().put(day, clock)).put("skip", skip).finish()
+  time_request(api, "PUT", "/cars/{car}/routine", :json(routine))
+}
+
+// Every car has the same routine, and those that aren't stored all come home at once.
+pub fn try_routines(name: Literal, stored: Int) {
+  server = start(name)
+  api = log_in()
+  build_tower(api, stored, outside: shelves - stored)
+  var took = List<Duration>()
+  for car in 1..=shelves { took.push(set_routine(api, car, "07:00")) }
+
+  for car in stored + 1..=shelves { took.push(time_request(api, "POST", "/cars/{car}/parking")) }
+  promises = api.get_json<Schedule>("/schedule").pickups
+  if promises.size != shelves { panic("a routine didn't book") }
+
+  // Most of these give up a pickup, and then have to try every gap in the rush.
+  at_seven = json.object().put("at", time.format(promises[0].promised)).finish()
+  changed = [1, 100, 200]
+  for car in changed {
+    took.push(set_routine(api, car, "07:01"))
+    took.push(time_request(api, "POST", "/cars/{car}/pickup", :json(at_seven)))
+    for _ in 0..2 { took.push(time_request(api, "DELETE", "/cars/{car}/pickup")) }
+    took.push(time_request(api, "DELETE", "/cars/{car}/routine"))
+  }
+
+  took.push(time_request(api, "GET", "/cars"))
+  if api.get_json<Schedule>("/schedule").pickups
+      != promises.filter(each => not changed.has(each.car)) {
+    panic("a neighbour's promise has changed")
+  }
+
+  slowest = took.max() else panic("requests were sent")
+  Console.print("{name}: the slowest of {took.size} requests took {slowest}")
+  if slowest > slowest_allowed { panic("a request was too slow") }
+  if exec.stop(server, :term, 10s) is not :exited(0) { panic("the server didn't stop cleanly") }
+}
+
 fn main() {
   try_rush("full", stored: 200, outside: 0, is_queuing: false)
   try_rush("a-third-out", stored: 134, outside: 66, is_queuing: false)
   try_rush("half-queuing", stored: 100, outside: 100, is_queuing: true)
+  try_routines("routines-full", stored: 200)
 }

@@ -33,6 +33,13 @@ pub fn others_stand(was: [Pickup], now: [Pickup], car: CarNumber) -> Bool {
   was.all(promise => promise.car == car or now.has(promise))
 }
 
+// The same, but this car's promise stands too if it was booked by hand.
+pub spec fn all_stand_but_routine(was: [Pickup], now: [Pickup], car: CarNumber) -> Bool {
+  every promise in was {
+    (promise.car == car and promise.from_routine) or now.has(promise)
+  }
+}
+
 // Whether the same car is booked in the same way for the same wanted time, whatever it's promised.
 pub fn is_same_booking(a: Pickup, b: Pickup) -> Bool {
   a.car == b.car and a.wanted == b.wanted and a.from_routine == b.from_routine

@@ -8,11 +8,11 @@ import ./movement { Action, Movement, Time, shelvings }
 import ./pickup { Pickup }
 import ./planner { Plan, Strategy }
 import ./promises {
-  has_booking, is_same_booking, none_is_earlier, one_for_each_car, only_replacements_are_earlier,
-  others_stand, same_bookings,
+  all_stand_but_routine, has_booking, is_same_booking, none_is_earlier, one_for_each_car,
+  only_replacements_are_earlier, others_stand, same_bookings,
 }
 import ./refusal { Refusal }
-import ./routine { Routine, max_notice_days }
+import ./routine { Routine, keeps_what_it_books, max_notice_days }
 import ./timetable { Timetable }
 import ./work { Chore, Unplannable, Work }
 
@@ -57,6 +57,8 @@ pub type Tower {
   claim every pub method except [book, cancel, set_routine] {
     none_is_earlier(old @pickups, @pickups)
   }
+  // A routine books only times that it was given, and never on a day that's skipped.
+  claim every pub method { @follows_routines_since(old @pickups) }
   // No promise moves or is dropped. Each of the exceptions has its own claims.
   claim every pub method except [
     advance,
@@ -82,6 +84,15 @@ spec fn Tower.carries_on_from(self, was: Tower) -> Bool {
     and (@under_way == was.under_way
       or ((was.under_way?.end else 0) <= @now
         and if @under_way is some(step) { step.start >= was.timetable.free_from }))
+}
+
+// Each routine pickup was booked already, or else is for a time that its car's routine gives.
+spec fn Tower.follows_routines_since(self, was: [Pickup]) -> Bool {
+  every pickup in @pickups {
+    if pickup.from_routine and not has_booking(was, pickup) {
+      @routines.get(pickup.car) is some(routine) and routine.gives(pickup.wanted)
+    }
+  }
 }
 
 pub fn Tower.new(lift: Lift) -> Tower { Tower { layout: Layout(), timetable: Timetable(lift) } }
@@ -126,6 +137,7 @@ fn Tower.is_away(self, car: CarNumber) -> Bool {
 pub fn Tower.advance(edit self, time: Time) {
   claim never panics except [timetable.past_the_year_9999]
   claim @now == max(old @now, time)
+  claim only_delayed(old @pickups, @pickups)  // So no routine books as time passes.
   claim @passes_audit() or @plan_discarded_at == @now
 
   @audit_or_start_afresh()
@@ -282,13 +294,13 @@ fn Tower.change_layout(edit self, change: fn(edit Layout) fails Refusal) {
 // car's routine pickup, unless that's on an earlier day.
 pub fn Tower.book(edit self, car: CarNumber, wanted: Int) {
   // A new booking never breaks any other promise, and one that's refused breaks none.
-  claim every promise in old @pickups {
-    @pickups.has(promise) or (succeeds and promise.car == car and promise.from_routine)
-  }
-
+  claim all_stand_but_routine(old @pickups, @pickups, car)
+  claim if fails { @pickups == old @pickups }
   claim same_bookings(old @pickups, @pickups, except: car)
   claim if succeeds {
-    any new in @pickups { new.car == car and new.promised >= wanted }
+    any new in @pickups {
+      new.car == car and new.promised >= new.wanted >= wanted and not new.from_routine
+    }
   }
 
   is_replacing =
@@ -308,6 +320,10 @@ pub fn Tower.report_late(edit self, car: CarNumber, wanted: Int) {
   claim (old @layout).car_at_entrance() == car or others_stand(old @pickups, @pickups, car)
   claim if succeeds {
     any new in @pickups { new.car == car and new.promised >= wanted }
+  }
+
+  claim if succeeds {
+    every promise in old @pickups { promise.car != car or not has_booking(@pickups, promise) }
   }
 
   pickup = @pickup(car) else fail Refusal.no_pickup
@@ -391,6 +407,7 @@ fn Tower.record_as_left(edit self, car: CarNumber) {
 pub fn Tower.park(edit self, car: CarNumber) {
   // A stored car loses its shelf only if its pickup was missed.
   claim (old @missed).has(car) or @layout == old @layout
+  claim same_bookings(old @pickups, @pickups, except: car)
 
   if @may_have_left(car) { @record_as_left(car) }
   if @layout.cars.get(car)?.place != :outside or @is_waiting(car) { fail Refusal.not_away }
@@ -428,16 +445,36 @@ pub fn Tower.cancel_parking(edit self, car: CarNumber) {
 // Routines
 
 pub fn Tower.set_routine(edit self, car: CarNumber, routine: Routine) {
+  claim same_bookings(old @pickups, @pickups, except: car)
+  claim all_stand_but_routine(old @pickups, @pickups, car)
+
+  // It books only what was sent, and never gives up a promise just to book the same time again.
+  claim every new in @pickups {
+    (old @pickups).has(new)
+      or (new.from_routine and routine.gives(new.wanted) and not has_booking(old @pickups, new))
+  }
+
+  // A driver who left unreported needs their missed pickup, and no new one, to come home.
+  claim identical(@missed, old @missed) and identical(@layout, old @layout)
+  claim if @missed.has(car) {
+    every promise in @pickups { (old @pickups).has(promise) }
+  }
+
   if routine.skip.any(day => day > day_of(@now) + max_notice_days) { fail Refusal.skip_too_far }
   if @replaceable_pickup(car) is some(pickup) and not routine.keeps(pickup.wanted, @now) {
     @replan_on_time(@work().without_pickup(car))
   }
 
+  proof keeps_what_it_books(routine, @now)
   @routines[car] = routine.tidied(@now)
   @book_from_routine(car)
 }
 
 pub fn Tower.remove_routine(edit self, car: CarNumber) {
+  claim same_bookings(old @pickups, @pickups, except: car)
+  claim all_stand_but_routine(old @pickups, @pickups, car)
+  claim identical(@missed, old @missed) and identical(@layout, old @layout)
+
   if not @routines.has(car) { fail Refusal.no_routine }
   if @replaceable_pickup(car) is not none { @replan_on_time(@work().without_pickup(car)) }
   _ = @routines.swap_remove(car)
@@ -459,6 +496,19 @@ fn Tower.skip_day_if_routine(edit self, pickup: Pickup) {
 
 // Books the routine's next time, if it can. It never refuses the request that it's a part of.
 fn Tower.book_from_routine(edit self, car: CarNumber) {
+  claim every promise in old @pickups { @pickups.has(promise) }
+  claim every new in @pickups {
+    (old @pickups).has(new)
+      or (new.car == car
+        and new.from_routine
+        and not (old @missed).has(car)
+        and (old self).pickup(car) is none
+        and @routines.get(car) is some(routine)
+        and routine.next_time(@now) == new.wanted)
+  }
+
+  claim identical(@missed, old @missed) and (old self).may_follow(@timetable)
+
   if @is_away(car) or @pickup(car) is not none or @missed.has(car) { return }
   wanted = @routines.get(car)?.next_time(@now) else return
   @accept(@first_offer(@work(), car, wanted, from_routine: true) else return)

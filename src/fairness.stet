@@ -23,7 +23,7 @@ pub fn delays_only_with_cause(was: Tower, now: Tower) -> Bool {
 }
 
 // The cars that were added, removed, moved, booked, canceled, or put in or out of the queue, or
-// whose routine has changed.
+// whose routine or extra time has changed.
 pub fn cars_acted_on(was: Tower, now: Tower) -> Set<CarNumber> {
   cars = Set.of(was.layout.cars.keys()).union(Set.of(now.layout.cars.keys()))
   cars.filter(car => {

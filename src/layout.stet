@@ -1,7 +1,7 @@
 // The tower's shelves, and where each car is.
 import json { Json }
 import server/store
-import ./lift { Elevation }
+import ./lift { Elevation, ExtraSeconds }
 import ./movement { Action }
 import ./refusal { Refusal }
 
@@ -22,7 +22,7 @@ pub Shelf is Json
 // A car that has been fetched keeps its shelf until it's driven away, so it can always be put back.
 pub type Place = outside | shelf(ShelfNumber) | entrance(from: ShelfNumber)
 
-pub data Car { height_mm: Height, place: Place }
+pub data Car { height_mm: Height, place: Place, extra_seconds: ExtraSeconds = 0 }
 
 // The shelf that no other car may use.
 pub fn Car.shelf(self) -> ShelfNumber? {
@@ -131,6 +131,11 @@ pub fn Layout.add_car(edit self, number: CarNumber, height_mm: Height, shelf: Sh
 
 pub fn Layout.remove_car(edit self, number: CarNumber) {
   if @cars.swap_remove(number) is none { fail Refusal.no_such_car }
+}
+
+pub fn Layout.set_extra_time(edit self, number: CarNumber, extra_seconds: ExtraSeconds) {
+  car = @cars.get(number) else fail Refusal.no_such_car
+  @cars[number] = Car { ..car, extra_seconds }
 }
 
 // For a car that turns out to have been driven away. The lift has no part in it.

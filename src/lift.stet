@@ -9,6 +9,9 @@ pub type Speed = Int where 1 <= it <= 10_000
 
 pub type Pause = Int where 1 <= it <= 3_600
 
+// How much longer than the boarding time a driver has to drive out.
+pub type ExtraSeconds = Int where 0 <= it <= 600
+
 pub data Lift {
   loaded_mm_per_second: Speed,
   empty_mm_per_second: Speed,

@@ -501,6 +501,7 @@ test "Bo can't tell that Ann has a car, or that she has booked it" with scenario
     for action in ["pickup/collected", "parking"] { _ = bo.post("/cars/2/{action}", "") }
     for action in ["pickup", "parking", "routine"] { _ = bo.delete("/cars/2/{action}") }
     _ = bo.put("/cars/2/routine", weekdays)
+    _ = bo.put("/cars/2/extra_time", extra(120))
   }, except)
 }
 
@@ -518,6 +519,8 @@ fn set_up_resident(name: Str) -> Customer {
   (resident, spare) = (move_in(sato, name, car), log_in(name))
   second_car = json.object().put("number", car + 1).put("resident", name).put("height_mm", sedan)
   expect sato.post("/cars", second_car.finish()).status() == 201
+
+  expect resident.put("/cars/{car}/extra_time", extra(30)).status() == 200
 
   // The second car has to wait while the first is fetched.
   _ = resident.post("/cars/{car}/pickup", `{}`)
@@ -838,5 +841,67 @@ test "whichever request arrives first, a booking by hand wins, and a neighbour k
     expect replies.map(reply => reply.status()) == [201, 200, 200]
     expect ann.get("/cars/7").json_at("pickup") == replies[0].json_at("pickup")
     expect bob.get("/cars/8").json_at("pickup") == replies[1].json_at("pickup")
+  })
+}
+
+// Extra time
+
+fn extra(seconds: Int) -> Text { json.object().put("seconds", seconds).finish() }
+
+// A car's handover is the last of its movements.
+fn expect_handover(car: Reply, date: Int, from: Str, until: Str) {
+  last = "movements.{car.int_at("movements.size") - 1}"
+  expect car.text_at("pickup.promised") == january(date, from)
+  expect car.text_at("{last}.action") == "hand_over"
+  expect car.text_at("{last}.start") == january(date, from)
+  expect car.text_at("{last}.end") == january(date, until)
+}
+
+test "extra time is shown with its car unless it's 0, and survives a crash" with scenarios {
+  with_server(() => {
+    (sato, ann, _) = friday_evening()
+    plain = ann.get("/cars/7").body
+    expect ann.put("/cars/7/extra_time", extra(1)).int_at("extra_seconds") == 1
+    kill()
+    start([])
+    expect sato.get("/cars").int_at("cars.0.extra_seconds") == 1
+    expect ann.put("/cars/7/extra_time", extra(0)).body == plain
+  })
+}
+
+test "extra time that's malformed, or is sent by a neighbour, changes nothing" with scenarios {
+  with_server(() => {
+    (sato, ann, bob) = friday_evening()
+    expect sato.put("/cars/7/extra_time", extra(600)).status() == 200
+    malformed: List<Text> = [
+      `{}`,
+      extra(-1),
+      extra(601),
+      `{"seconds":1.5}`,
+      `{"seconds":null}`,
+      `{"seconds":"120"}`,
+    ]
+    for body in malformed { expect ann.put("/cars/7/extra_time", body).status() == 400 }
+    expect refusal_in(bob.put("/cars/7/extra_time", extra(120))) == "404 no_such_car"
+    expect ann.get("/cars/7").int_at("extra_seconds") == 600
+  })
+}
+
+test "extra time can't be set while the car is on the lift, and goes when the car is removed"
+    with scenarios {
+  with_server(() => {
+    (sato, ann, _) = friday_evening()
+    _ = ann.post("/cars/7/pickup", booking(11, "07:00:00"))
+    for clock in ["06:59:50", "07:00:10"] {
+      move_clock_to(january(11, clock))
+      expect refusal_in(ann.put("/cars/7/extra_time", extra(120))) == "409 on_the_lift"
+      expect_handover(ann.get("/cars/7"), 11, from: "07:00:00", until: "07:01:00")
+    }
+
+    expect ann.post("/cars/7/pickup/collected", "").status() == 200
+    expect ann.put("/cars/7/extra_time", extra(120)).status() == 200
+    expect sato.delete("/cars/7").status() == 204
+    again = register(sato, "ann", 7, shelf: 1)
+    expect again.status() == 201 and not again.contains("extra_seconds")
   })
 }

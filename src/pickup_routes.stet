@@ -6,6 +6,7 @@ import server/http { Request, Response, SignedIn }
 import server/verbs { Verbs }
 import ./access
 import ./layout { CarNumber }
+import ./lift { ExtraSeconds }
 import ./movement { whole_seconds }
 import ./refusal { Refusal }
 import ./routine { Routine, Week }
@@ -22,6 +23,7 @@ pub fn add_routes(edit router: http.Router<Text>) {
   router.write("DELETE /cars/:car/parking", cancel_parking)
   router.write("PUT /cars/:car/routine", set_routine)
   router.write("DELETE /cars/:car/routine", remove_routine)
+  router.write("PUT /cars/:car/extra_time", set_extra_time)
 }
 
 // With no time, it's for as soon as possible.
@@ -80,6 +82,17 @@ fn set_routine(
 
 fn remove_routine(caller: SignedIn<Text>, request: Request, car: CarNumber) -> Response {
   as_driver(caller, request, car, 200, (tower, own) => tower.remove_routine(own))
+}
+
+data ExtraTime is Json { seconds: ExtraSeconds }
+
+fn set_extra_time(
+  caller: SignedIn<Text>,
+  request: Request,
+  car: CarNumber,
+  extra: ExtraTime,
+) -> Response {
+  as_driver(caller, request, car, 200, (tower, own) => tower.set_extra_time(own, extra.seconds))
 }
 
 // `change` is handed the car that was permitted, which is how the store's rules know whose it is.

@@ -3,7 +3,7 @@ import server/store
 import ./audit
 import ./calendar { day_of }
 import ./layout { CarNumber, Height, Layout, Shelf, ShelfNumber }
-import ./lift { Lift }
+import ./lift { ExtraSeconds, Lift }
 import ./movement { Action, Movement, Time, shelvings }
 import ./pickup { Pickup }
 import ./planner { Plan, Strategy }
@@ -440,6 +440,11 @@ pub fn Tower.cancel_parking(edit self, car: CarNumber) {
 
   if not @is_waiting(car) { fail Refusal.not_waiting }
   @replan_on_time(@work().without_car(car))
+}
+
+pub fn Tower.set_extra_time(edit self, car: CarNumber, seconds: ExtraSeconds) {
+  if @is_on_the_lift(car) { fail Refusal.on_the_lift }
+  @change_layout(layout => layout.set_extra_time(car, seconds))
 }
 
 // Routines

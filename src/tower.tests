@@ -892,3 +892,23 @@ test "the store refuses to move a routine pickup's promise, as it does any other
   (by, rule) = each((-1, "no promise moves earlier"), (1, "a promise moves later only with cause"))
   expect rule_broken_by(before, before.changed(tower => tower.move_promise(1, by))) == rule
 }
+
+// Extra time
+
+test "the store lets a resident set the extra time of only their own car" {
+  (before, car) = (sample_tower(2, cars_on: [1, 2]), each(1, 2))
+  after = before.changed(tower => tower.set_extra_time(car, 120))
+  expect rule_broken_by(before, after, role: attendant_role) is none
+  expect rule_broken_by(before, after, role: 0)
+    == if car == 1 { none } else { some("a resident acts only for their own car") }
+}
+
+test "extra time can be set in the queue, but not while the car is being parked or lowered" {
+  var tower = sample_tower(2, cars_on: [])
+  tower.add_car(1, sedan, none)
+  tower.park(1)
+  tower.book(1, seven)
+  tower.set_extra_time(1, 120)
+  tower.advance(each(1, 3_601))
+  expect tower.set_extra_time(1, 0) fails :on_the_lift
+}

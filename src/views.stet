@@ -112,6 +112,7 @@ pub data CarView {
   number: CarNumber,
   resident: Text?,
   height_mm: Int,
+  extra_seconds: Int?,
   place: Whereabouts,
   shelf: ShelfNumber?,
   pickup: PickupView?,
@@ -140,6 +141,7 @@ pub fn of_car(tower: Tower, permit: Permit, take resident: Text?) -> CarView {
     number,
     resident,
     height_mm: car.height_mm,
+    extra_seconds: if car.extra_seconds > 0 { car.extra_seconds } else { none },
     place,
     shelf: if place is :shelf { car.shelf() } else { none },
     pickup: tower.pickup(number).map(pickup => of_pickup(pickup)),

@@ -69,6 +69,10 @@ pub fn Layout.is_taken(self, shelf: ShelfNumber) -> Bool {
 // Whether the car has a shelf, as it still does at the entrance.
 pub fn Layout.is_stored(self, car: CarNumber) -> Bool { @cars.get(car)?.shelf() is not none }
 
+pub fn Layout.extra_seconds(self, car: CarNumber) -> ExtraSeconds {
+  @cars.get(car)?.extra_seconds else 0
+}
+
 // The car that's at the entrance. It's standing on the lift.
 pub fn Layout.car_at_entrance(self) -> CarNumber? {
   claim every number, car in @cars { (result == number) == (car.place is :entrance(_)) }

@@ -905,3 +905,98 @@ test "extra time can't be set while the car is on the lift, and goes when the ca
     expect again.status() == 201 and not again.contains("extra_seconds")
   })
 }
+
+test "a handover lasts for its car's extra time, and the next booking waits for that"
+    with scenarios {
+  with_server(() => {
+    (_, ann, bob) = friday_evening()
+    car = ann.put("/cars/7/extra_time", extra(120))
+    expect car.status() == 200 and car.int_at("extra_seconds") == 120
+    at_seven = booking(11, "07:00:00")
+    expect_handover(ann.post("/cars/7/pickup", at_seven), 11, from: "07:00:00", until: "07:03:00")
+    second = bob.post("/cars/8/pickup", at_seven)
+    expect_handover(second, 11, from: "07:03:22", until: "07:04:22")
+    expect not second.contains("extra_seconds")
+
+    plain = ann.put("/cars/7/extra_time", extra(0))
+    expect plain.status() == 200 and not plain.contains("extra_seconds")
+    expect_handover(plain, 11, from: "07:00:00", until: "07:01:00")
+    expect_handover(bob.get("/cars/8"), 11, from: "07:03:22", until: "07:04:22")
+  })
+}
+
+test "extra time applies to a routine's pickups, and not to driving in" with scenarios {
+  with_server(() => {
+    (_, ann, _) = friday_evening()
+    _ = ann.put("/cars/7/routine", weekdays)
+    car = ann.put("/cars/7/extra_time", extra(120))
+    expect_routine_pickup(car, 11)
+    expect_handover(car, 11, from: "07:00:00", until: "07:03:00")
+    move_clock_to(january(11, "07:02:30"))
+    expect ann.post("/cars/7/pickup/collected", "").status() == 200
+
+    kill()
+    start([])
+    move_clock_to(january(11, "18:00:00"))
+    home = ann.post("/cars/7/parking", "")
+    expect home.text_at("movements.0.action") == "park"
+    expect home.text_at("movements.0.start") == january(11, "18:00:00")
+    expect home.text_at("movements.0.end") == january(11, "18:01:14")
+    expect_handover(home, 12, from: "07:00:00", until: "07:03:00")
+  })
+}
+
+test "a late driver keeps their extra time, and frees the lift as soon as they leave"
+    with scenarios {
+  with_server(() => {
+    (_, ann, bob) = friday_evening()
+    _ = ann.put("/cars/7/extra_time", extra(120))
+    _ = ann.post("/cars/7/pickup", booking(11, "07:00:00"))
+    late = ann.post("/cars/7/pickup/late", booking(11, "08:00:00"))
+    expect_handover(late, 11, from: "08:00:00", until: "08:03:00")
+    move_clock_to(january(11, "08:00:30"))
+    expect ann.post("/cars/7/pickup/collected", "").status() == 200
+    expect_ordinary_pickup(bob.post("/cars/8/pickup", `{}`), 11, "08:00:52", 201)
+  })
+}
+
+test "the lift waits out the extra time too, and setting it leaves a missed pickup" with scenarios {
+  with_server(() => {
+    (_, ann, _) = friday_evening()
+    _ = ann.put("/cars/7/extra_time", extra(120))
+    _ = ann.post("/cars/7/pickup", booking(11, "07:00:00"))
+    move_clock_to(january(11, "07:07:59"))
+    overdue = ann.get("/cars/7")
+    expect overdue.text_at("place") == "entrance"
+    expect_ordinary_pickup(overdue, 11, "07:00:00")
+    move_clock_to(january(11, "07:08:00"))
+    expect ann.get("/cars/7").text_at("missed_pickup") == january(11, "07:00:00")
+
+    move_clock_to(january(11, "12:00:00"))
+    car = ann.put("/cars/7/extra_time", extra(60))
+    expect car.status() == 200 and car.int_at("extra_seconds") == 60
+    expect car.text_at("missed_pickup") == january(11, "07:00:00")
+  })
+}
+
+test "of extra time and a neighbour's booking that compete, the first to arrive stands"
+    with scenarios {
+  with_server(() => {
+    (_, ann, bob) = friday_evening()
+    before = ann.post("/cars/7/pickup", booking(11, "07:00:00"))
+    replies = simulate(only: [], () => tasks.map_index(2, i => match i {
+      0 => ann.put("/cars/7/extra_time", extra(120))
+      else => bob.post("/cars/8/pickup", booking(11, "07:00:00"))
+    }))
+
+    expect bob.get("/cars/8").body == replies[1].body
+    if replies[0].status() == 200 {
+      expect_ordinary_pickup(replies[1], 11, "07:03:22", 201)
+      expect_handover(ann.get("/cars/7"), 11, from: "07:00:00", until: "07:03:00")
+    } else {
+      expect_ordinary_pickup(replies[1], 11, "07:01:22", 201)
+      expect refusal_in(replies[0]) == "409 promise_at_risk"
+      expect ann.get("/cars/7").body == before.body
+    }
+  })
+}

@@ -202,7 +202,8 @@ fn Planner.fetch(edit self, pickup: Pickup) {
 
 fn Planner.hand_over(edit self, pickup: Pickup) {
   promised = max(pickup.promised, @timetable.free_at())
-  @timetable.add(:hand_over(pickup.car), 0, 0, not_before: promised)
+  extra_seconds = @layout.extra_seconds(pickup.car)
+  @timetable.add(:hand_over(pickup.car), 0, 0, not_before: promised, extra_seconds)
   @served.push(Pickup { ..pickup, promised })
 }
 
@@ -292,7 +293,8 @@ fn Planner.is_rushed(self, pickups: [Pickup], at: Size) -> Bool {
   (pickup, lift) = (pickups[at], @timetable.lift)
   from = @stored_spot(pickup.car)
   round_trip = Action.empty.seconds(lift, 0, from.elevation) + @fetch_seconds(pickup.car, from)
-  previous.promised + lift.boarding_seconds + round_trip > pickup.promised
+  free_at = previous.promised + lift.boarding_seconds + @layout.extra_seconds(previous.car)
+  free_at + round_trip > pickup.promised
 }
 
 fn Planner.lowering_for(self, pickup: Pickup) -> Move? {

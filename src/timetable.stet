@@ -1,7 +1,7 @@
 // The movements that the lift has yet to begin. Code elsewhere says what the lift should do, and
 // this module adds the empty journeys and works out the times.
 import server/store
-import ./lift { Elevation, Lift, travel_seconds }
+import ./lift { Elevation, ExtraSeconds, Lift, travel_seconds }
 import ./movement { Action, Movement, Time, shelvings }
 
 pub type Timetable {
@@ -59,11 +59,18 @@ pub fn Timetable.arrival_at(self, elevation: Elevation) -> Int {
 
 // Adds a movement, which starts as soon as it can from `not_before` on. The lift sets off for it at
 // the last moment, so that until then it's free for something else.
-pub fn Timetable.add(edit self, action: Action, from: Elevation, to: Elevation, not_before: Int) {
+pub fn Timetable.add(
+  edit self,
+  action: Action,
+  from: Elevation,
+  to: Elevation,
+  not_before: Int,
+  extra_seconds: ExtraSeconds = 0,
+) {
   claim shelvings(@movements) == shelvings(old @movements) + action.shelving()
 
   start = Time.of(max(not_before, @arrival_at(from))) else past_the_year_9999()
-  end = Time.of(start + action.seconds(@lift, from, to)) else past_the_year_9999()
+  end = Time.of(start + action.seconds(@lift, from, to) + extra_seconds) else past_the_year_9999()
   stop = @last_stop()
   if stop != from {
     leaves = start - travel_seconds(stop, from, @lift.empty_mm_per_second)

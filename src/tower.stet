@@ -164,7 +164,8 @@ spec fn only_delayed(was: [Pickup], now: [Pickup]) -> Bool {
 }
 
 fn Tower.last_call(self, pickup: Pickup) -> Int {
-  pickup.promised + @timetable.lift.boarding_seconds + patience_seconds
+  to_drive_out = @timetable.lift.boarding_seconds + @layout.extra_seconds(pickup.car)
+  pickup.promised + to_drive_out + patience_seconds
 }
 
 fn Tower.give_up_on(edit self, missed: Pickup) {
@@ -442,6 +443,8 @@ pub fn Tower.cancel_parking(edit self, car: CarNumber) {
   @replan_on_time(@work().without_car(car))
 }
 
+// This applies to a pickup that's booked already, so it's refused if a neighbour would then be
+// late.
 pub fn Tower.set_extra_time(edit self, car: CarNumber, seconds: ExtraSeconds) {
   if @is_on_the_lift(car) { fail Refusal.on_the_lift }
   @change_layout(layout => layout.set_extra_time(car, seconds))

@@ -912,3 +912,49 @@ test "extra time can be set in the queue, but not while the car is being parked 
   tower.advance(each(1, 3_601))
   expect tower.set_extra_time(1, 0) fails :on_the_lift
 }
+
+test "extra time may fill the gap before a neighbour's fetch, but never delays it" {
+  var tower = full_tower()
+  tower.book(1, seven)
+  tower.book(2, seven + 82 + 120)
+  tower.set_extra_time(1, 120)
+  before = copy tower
+  expect tower.set_extra_time(1, 121) fails :promise_at_risk
+  expect tower == before
+
+  tower.cancel(1)
+  tower.set_extra_time(1, 121)
+  tower.book(1, seven)
+  expect [2, 1].map(car => tower.promised(car) - seven) == [202, 202 + 76]
+}
+
+test "the only low shelf goes to the car that a neighbour's extra time would make late" {
+  var tower = sample_tower(1, cars_on: [])
+  for (level, at) in [(19, seven), (20, seven + 196)] {
+    tower.set_shelf(level, sample_shelf(level))
+    tower.add_car(level, sedan, level)
+    tower.book(level, at)
+  }
+
+  expect tower.lowerings() == [:lower(19, 19, 1), :lower(20, 20, 19)]
+  tower.set_extra_time(19, 120)
+  expect tower.lowerings() == [:lower(20, 20, 1)]
+}
+
+test "a driver delays nobody until their extra time has run out" {
+  var tower = full_tower()
+  tower.set_extra_time(1, 600)
+  for car in [1, 2] { tower.book(car, seven) }
+  overdue = each(0, 1)
+  tower.advance(seven + 660 + overdue)
+  tower.collect(1)
+  expect tower.promised(2) == seven + 682 + overdue
+}
+
+test "setting extra time doesn't make a routine book, even if it has a time to" {
+  var tower = full_tower()
+  tower.set_routine(1, Routine { ..daily_at(7), skip: List.filled_by(367, day => day) })
+  tower.advance(30 * 86_400)
+  tower.set_extra_time(1, 120)
+  expect tower.pickups.is_empty()
+}

@@ -28,6 +28,7 @@ type Event =
   | set_lift(lift: Lift)
   | set_routine(car: Int, routine: Routine)
   | remove_routine(car: Int)
+  | set_extra_time(car: Int, seconds: Int)
 
 fn pick(edit rng: random.Rng, options: [Int]) -> Int { options[rng.below(options.size)] }
 
@@ -111,6 +112,14 @@ fn random_commuter_event(edit rng: random.Rng, tower: Tower) -> Event {
   }
 }
 
+// Half of the requests are for a car that's booked.
+fn random_slow_driver_event(edit rng: random.Rng, tower: Tower) -> Event {
+  if rng.below(6) > 0 { return random_commuter_event(edit rng, tower) }
+  any_car = 1 + rng.below(8)
+  car = pick(edit rng, [any_car, rng.choice(tower.pickups)?.car else any_car])
+  :set_extra_time(car, pick(edit rng, [0, 1, 40, 120, 600]))
+}
+
 fn play(edit tower: Tower, event: Event) {
   match event {
     :book(car, at) => tower.book(car, at)
@@ -127,6 +136,7 @@ fn play(edit tower: Tower, event: Event) {
     :set_lift(lift) => tower.set_lift(lift)
     :set_routine(car, routine) => tower.set_routine(car, routine)
     :remove_routine(car) => tower.remove_routine(car)
+    :set_extra_time(car, seconds) => tower.set_extra_time(car, seconds)
   }
 }
 
@@ -138,6 +148,11 @@ type Building {
   on_lift: Int? = none,
   on_shelf: Map<Int, Int> = Map(),  // the car on each shelf
   fetched: List<Int> = [],          // the cars that it has set about fetching since the last event
+  extra: Map<Int, Int> = Map(),     // the seconds that each car's driver last asked for
+}
+
+fn Building.seconds_to_drive_out(self, tower: Tower, car: Int) -> Int {
+  tower.timetable.lift.boarding_seconds + (@extra.get(car) else 0)
 }
 
 // Makes a movement, and fails the test if a real lift couldn't.
@@ -201,8 +216,8 @@ fn Building.follow(edit self, stored: Tower, until: Int) {
   while seen.now < until {
     next = seen.timetable.movements.first() else break
     var at = min(until, max(next.start, seen.now) + 1)
-    if next.action is :hand_over(_) and next.start < seen.now {
-      last_call = next.start + seen.timetable.lift.boarding_seconds + 300
+    if next.action is :hand_over(car) and next.start < seen.now {
+      last_call = next.start + @seconds_to_drive_out(seen, car) + 300
       at = min(until, min(seen.now + 40, last_call))
     }
 
@@ -229,7 +244,11 @@ fn Building.note(edit self, before: Tower, event: Event) {
       expect not @on_shelf.has(shelf)
       @on_shelf[shelf] = car
     }
-    :remove_car(car) => @on_shelf.retain((_, each) => each != car)
+    :remove_car(car) => {
+      @on_shelf.retain((_, each) => each != car)
+      _ = @extra.swap_remove(car)
+    }
+    :set_extra_time(car, seconds) => @extra[car] = seconds
     else => {}
   }
 }
@@ -242,6 +261,24 @@ fn Building.expect_same_places(self, tower: Tower) {
   })
 
   expect @on_shelf == Map.of_pairs(shelved)
+}
+
+// A handover is longer only while its driver is overdue, which they may be for 5 minutes.
+fn Building.expect_time_to_drive_out(self, before: Tower, event: Event, after: Tower) {
+  for step in after.movements() {
+    :hand_over(car) = step.action else continue
+    due = step.start + @seconds_to_drive_out(after, car)
+    expect step.end == max(due, after.now)
+
+    // A pickup that a shorter boarding time has cut off is missed when the clock is next read.
+    if event is :wait(_) { expect after.now < due + 300 }
+  }
+
+  for car, promised in after.missed {
+    if not before.missed.has(car) {
+      expect after.now >= promised + @seconds_to_drive_out(after, car) + 300
+    }
+  }
 }
 
 // The promises
@@ -267,10 +304,15 @@ fn excuse(before: Tower, event: Event) -> (Int?, Bool) {
     :set_routine(car, _) | :remove_routine(car) => (car, false)
     :late(car, _) | :cancel(car) => (car, in_the_way == car)
     :park(_) | :add_car(_, _, _) | :set_shelf(_, _) | :remove_shelf(_) => (none, false)
+    :set_extra_time(_, _) => (none, false)
     :set_lift(lift) => (none, is_slower(lift, before.timetable.lift))
     :wait(seconds) => {
       boarding = before.timetable.lift.boarding_seconds
-      (none, before.pickups.any(pickup => pickup.promised + boarding < before.now + seconds))
+      is_overdue = before.pickups.any(pickup => {
+        pickup.promised + boarding + before.layout.extra_seconds(pickup.car) < before.now + seconds
+      })
+
+      (none, is_overdue)
     }
   }
 }
@@ -327,7 +369,7 @@ fn expect_believed(before: Tower, event: Event, after: Tower) {
 // The store's rules that are only checked mustn't turn a fair change away.
 fn expect_allowed(before: Tower, event: Event, after: Tower) {
   subject: Int? = match event {
-    :park(car) | :add_car(car, _, _) => car
+    :park(car) | :add_car(car, _, _) | :set_extra_time(car, _) => car
     else => excuse(before, event).0
   }
 
@@ -440,8 +482,10 @@ fn may_refuse(tower: Tower, event: Event, refusal: Refusal) -> Bool {
     (:park(car), :not_away) => not is_away(tower, car)
     (:cancel_parking(car), :not_waiting) => not tower.is_waiting(car)
     (:remove_routine(car), :no_routine) => not tower.routines.has(car)
-    (:remove_car(car), :no_such_car) => not tower.layout.cars.has(car)
-    (:remove_car(car), :on_the_lift) => {
+    (:remove_car(car), :no_such_car) | (:set_extra_time(car, _), :no_such_car) =>
+      not tower.layout.cars.has(car)
+    (:set_extra_time(car, seconds), :promise_at_risk) => would_delay_a_pickup(tower, car, seconds)
+    (:remove_car(car), :on_the_lift) | (:set_extra_time(car, _), :on_the_lift) => {
       tower.is_moving(car) or tower.layout.car_at_entrance() == car
     }
 
@@ -451,7 +495,22 @@ fn may_refuse(tower: Tower, event: Event, refusal: Refusal) -> Bool {
   }
 }
 
-fn play_a_day(seed: u64, events: Int, has_commuters: Bool = false) {
+// Whether a handover would be late, if this car's had the extra time and pushed back what follows.
+fn would_delay_a_pickup(tower: Tower, car: Int, extra: Int) -> Bool {
+  var free_at = 0
+  for step in tower.movements() {
+    if step.action is :hand_over(_) and free_at > step.start { return true }
+    free_at = if step.action == :hand_over(car) {
+      step.start + tower.timetable.lift.boarding_seconds + extra
+    } else {
+      max(free_at, step.start) + step.end - step.start
+    }
+  }
+
+  false
+}
+
+fn play_a_day(seed: u64, events: Int, next_event: fn(edit random.Rng, Tower) -> Event) {
   var rng = random.new(seed), building = Building {}, diary = Diary {}
   var tower = Tower(random_lift(edit rng))
   tower.advance(86_400)
@@ -459,10 +518,8 @@ fn play_a_day(seed: u64, events: Int, has_commuters: Bool = false) {
   for turn in 0..events {
     event: Event = if turn < 8 {
       :add_car(turn + 1, random_height(edit rng), if rng.below(4) > 0 { turn + 1 } else { none })
-    } else if has_commuters {
-      random_commuter_event(edit rng, tower)
     } else {
-      random_event(edit rng, tower)
+      next_event(edit rng, tower)
     }
 
     before = copy tower
@@ -479,6 +536,7 @@ fn play_a_day(seed: u64, events: Int, has_commuters: Bool = false) {
     expect tower.plan_discarded_at is none
     building.note(before, event)
     building.expect_same_places(tower)
+    building.expect_time_to_drive_out(before, event, tower)
     diary.note(event, tower)
     diary.note_fetches(replace(edit building.fetched, []))
     diary.expect_same_bookings(tower)
@@ -512,13 +570,20 @@ test "whatever happens, a real lift could follow the plan, and promises move onl
   seed: u64,
 ) {
   set_time_limit(120s)
-  for day in 0..20 { play_a_day(seed +% u64(day), events: 300) }
+  for day in 0..20 { play_a_day(seed +% u64(day), events: 300, random_event) }
 }
 
 test "the same holds among commuters, whose routines book just what they expect" (seed: u64) {
   set_time_limit(120s)
   for day in 0..10 {
-    play_a_day(seed +% u64(day), events: 400, has_commuters: true)
+    play_a_day(seed +% u64(day), events: 400, random_commuter_event)
+  }
+}
+
+test "the same holds when drivers ask for extra time, and each gets all of theirs" (seed: u64) {
+  set_time_limit(120s)
+  for day in 0..10 {
+    play_a_day(seed +% u64(day), events: 400, random_slow_driver_event)
   }
 }
 

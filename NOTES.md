@@ -23,7 +23,7 @@
 - A shorter boarding time applies to the driver who's at the entrance, so their pickup may be missed at once.
 - A car's extra time is from 0 to 600 s, and is only for driving out. It applies at once to a pickup that's booked, which keeps its times. Setting it never makes a routine book, or clears a missed pickup.
 - Extra time can't be set while the car is at the entrance or on the lift, even to be lowered or parked.
-- More extra time is refused if the planner can't then keep every promise. To keep them it may lower other cars, and have a car wait longer to drive in.
+- More extra time is refused if the planner can't then keep every promise. To keep them it may lower other cars, and have a car wait longer to drive in. Asking for less can drop a lowering, so time that's given up may not be had back.
 - A late driver delays the others only by being in the way. If their car has left its shelf, the lift waits for them or puts it back, and no time is kept free for that.
 - A driver who reports being late gives up their time, and gets the first free one from their new time on. If their car is down already, it stays there only if they're due within 5 minutes and no other promise moves.
 - Once a car is to be put back, booking it again doesn't keep it at the entrance. It goes up, and is fetched again.

@@ -75,11 +75,25 @@ fn build_tower(api: web.Client, stored: Int, outside: Int) {
   }
 }
 
+fn set_extra_time(api: web.Client, car: Int, seconds: Int, status: Int = 200) -> Duration {
+  (began, body) = (Clock.monotonic(), json.object().put("seconds", seconds).finish())
+  sent = api.send("/cars/{car}/extra_time", web.Request { method: "PUT", body: :json(body) })
+  if not (sent is :response(reply) and reply.status == status) {
+    panic("extra time got the wrong answer")
+  }
+
+  Clock.monotonic() - began
+}
+
 // Each of the `outside` cars comes home first if `is_queuing`, and is then booked too.
-fn try_rush(name: Literal, stored: Int, outside: Int, is_queuing: Bool) {
+pub fn try_rush(name: Literal, stored: Int, outside: Int, is_queuing: Bool, extra: Int = 0) {
   var server = start(name)
   api = log_in()
   build_tower(api, stored, outside)
+  if extra > 0 {
+    for car in 1..=stored + outside { _ = set_extra_time(api, car, extra) }
+  }
+
   booked = if is_queuing { stored + outside } else { stored }
   for car in stored + 1..=booked { _ = api.post("/cars/{car}/parking", :empty) }
 
@@ -93,6 +107,17 @@ fn try_rush(name: Literal, stored: Int, outside: Int, is_queuing: Bool) {
 
   Console.print("{name}: the slowest of {booked} bookings took {slowest}")
   if slowest > slowest_allowed { panic("a booking was too slow") }
+
+  // Nobody in the rush has room for more time, but they can ask for the same or less.
+  var took = List<Duration>()
+  for pickup in [promises[0], promises[stored / 2], promises[booked - 2]] {
+    if extra == 0 { took.push(set_extra_time(api, pickup.car, 600, status: 409)) }
+    for seconds in [extra, 0] { took.push(set_extra_time(api, pickup.car, seconds)) }
+  }
+
+  slowest = took.max() else panic("requests were sent")
+  Console.print("{name}: the slowest request for extra time took {slowest}")
+  if slowest > slowest_allowed { panic("a request for extra time was too slow") }
 
   _ = exec.stop(server, :kill, 0s)
   server = start(name)

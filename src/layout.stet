@@ -73,6 +73,12 @@ pub fn Layout.extra_seconds(self, car: CarNumber) -> ExtraSeconds {
   @cars.get(car)?.extra_seconds else 0
 }
 
+pub spec fn Layout.has_extra_time_of(self, was: Layout, except: CarNumber?) -> Bool {
+  every car: CarNumber {
+    car == except or @extra_seconds(car) == was.extra_seconds(car)
+  }
+}
+
 // The car that's at the entrance. It's standing on the lift.
 pub fn Layout.car_at_entrance(self) -> CarNumber? {
   claim every number, car in @cars { (result == number) == (car.place is :entrance(_)) }

@@ -59,6 +59,10 @@ pub fn plan(
   }
 
   claim if result is some(made) { made.serves(work.pickups) }
+  claim if (old start).movements.is_empty() and result is some(made) {
+    made.timetable.allows_extra_time(layout)
+  }
+
   claim if result is some(made) {
     made.timetable.begins_like(old start) and made.timetable.lift == old start.lift
   }
@@ -109,6 +113,9 @@ type Planner {
 }
   claim every method {
     @timetable.begins_like(old @timetable) and @timetable.lift == old @timetable.lift
+  }
+  claim every method {
+    if (old @timetable).allows_extra_time(old @layout) { @timetable.allows_extra_time(old @layout) }
   }
 
 // The shelves that the plan has given to cars, and then those that the chores still have to.

@@ -134,6 +134,15 @@ pub State is saved_state.Stored {
       tx.keeps_rule("a resident books only their own car", is_attendant or is_own_booking)
     proved require kept_own_booking
 
+    is_own_extra_time = current.layout.cars.all((number, car) => {
+      car.extra_seconds == was.layout.extra_seconds(number)
+        or before.is_resident_of(tx.user_id, number)
+    })
+
+    kept_own_extra_time =
+      tx.keeps_rule("a resident sets only their own extra time", is_attendant or is_own_extra_time)
+    proved require kept_own_extra_time
+
     // This also covers parking, which isn't proved.
     is_own_car =
       fairness.cars_acted_on(was, current).all(car => before.is_resident_of(tx.user_id, car))

@@ -1,6 +1,7 @@
 // The movements that the lift has yet to begin. Code elsewhere says what the lift should do, and
 // this module adds the empty journeys and works out the times.
 import server/store
+import ./layout { Layout }
 import ./lift { Elevation, ExtraSeconds, Lift, travel_seconds }
 import ./movement { Action, Movement, Time, shelvings }
 
@@ -34,6 +35,14 @@ pub Timetable is Equal
 // Whether this sets off from the same place as the other, and no sooner.
 pub spec fn Timetable.begins_like(self, other: Timetable) -> Bool {
   @first_stop == other.first_stop and @free_from >= other.free_from
+}
+
+pub spec fn Timetable.allows_extra_time(self, layout: Layout) -> Bool {
+  every step in @movements {
+    if step.action is :hand_over(number) and layout.cars.get(number) is some(car) {
+      step.end - step.start >= @lift.boarding_seconds + car.extra_seconds
+    }
+  }
 }
 
 fn top_speed(lift: Lift, action: Action) -> Int {

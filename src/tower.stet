@@ -46,6 +46,12 @@ pub type Tower {
   claim if @under_way is some(step) {
     @timetable.first_stop == step.to and @timetable.free_from >= step.end
   }
+  // Each handover allows the boarding time, and all of its car's extra time.
+  claim @timetable.allows_extra_time(@layout)
+  // A car's extra time stays as it was set.
+  claim every pub method except [set_extra_time, remove_car] {
+    @layout.has_extra_time_of(old @layout, except: none)
+  }
   // A movement that has begun is never changed.
   claim every pub method { @carries_on_from(old self) }
   // Only time passing moves the lift.
@@ -144,6 +150,7 @@ pub fn Tower.advance(edit self, time: Time) {
   while @pickups.first() is some(next) and @last_call(next) <= time {
     // However many drivers are given up on, promises only slip, and what has begun stays as it is.
     invariant only_delayed(old @pickups, @pickups) and @carries_on_from(old self)
+    invariant @layout.has_extra_time_of(old @layout, except: none)
 
     @run_until(@last_call(next))
     @give_up_on(next)
@@ -182,6 +189,7 @@ fn Tower.run_until(edit self, time: Time) {
   claim @plan_discarded_at == @now or @has_shelves_of(old self)
   claim @now == max(old @now, time) and @carries_on_from(old self)
   claim only_delayed(old @pickups, @pickups)
+  claim @layout.has_extra_time_of(old @layout, except: none)
 
   @now = max(@now, time)
   @begin_due_movements()
@@ -195,9 +203,11 @@ fn Tower.run_until(edit self, time: Time) {
 fn Tower.begin_due_movements(edit self) {
   claim @now == old @now and @pickups == old @pickups
   claim @carries_on_from(old self) and @has_shelves_of(old self)
+  claim @layout.has_extra_time_of(old @layout, except: none)
 
   while @timetable.movements.first() is some(next) and next.start < @now {
     invariant @carries_on_from(old self) and @has_shelves_of(old self)
+    invariant @layout.has_extra_time_of(old @layout, except: none)
 
     // A movement that can't be made is left overdue, for the audit to find.
     if next.action is :hand_over(_) or not @layout.apply(next.action) { break }
@@ -272,6 +282,8 @@ pub fn Tower.add_car(edit self, car: CarNumber, height: Height, shelf: ShelfNumb
 pub fn Tower.remove_car(edit self, car: CarNumber) {
   claim same_bookings(old @pickups, @pickups, except: car)
   claim others_stand(old @pickups, @pickups, car)
+  claim @layout.has_extra_time_of(old @layout, except: car)
+  claim if succeeds { @pickup(car) is none }
 
   if @is_on_the_lift(car) { fail Refusal.on_the_lift }
   @layout.remove_car(car)
@@ -284,7 +296,8 @@ fn Tower.change_layout(edit self, change: fn(edit Layout) fails Refusal) {
   var layout = copy @layout
   change(edit layout)
   if not layout.has_room_for_all() { fail Refusal.no_room }
-  plan = Tower { ..self, layout }.punctual_plan(@work()) else fail Refusal.promise_at_risk
+  changed = Tower { ..self, layout, timetable: @timetable.cleared(@timetable.lift) }
+  plan = changed.punctual_plan(@work()) else fail Refusal.promise_at_risk
   @layout = layout
   @timetable = plan.timetable
 }
@@ -446,6 +459,15 @@ pub fn Tower.cancel_parking(edit self, car: CarNumber) {
 // This applies to a pickup that's booked already, so it's refused if a neighbour would then be
 // late.
 pub fn Tower.set_extra_time(edit self, car: CarNumber, seconds: ExtraSeconds) {
+  claim if succeeds {
+    @layout.cars.get(car)?.extra_seconds == seconds
+  } else {
+    identical(self, old self)
+  }
+
+  claim @layout.has_extra_time_of(old @layout, except: car)
+  claim @pickups == old @pickups and identical(@missed, old @missed)
+
   if @is_on_the_lift(car) { fail Refusal.on_the_lift }
   @change_layout(layout => layout.set_extra_time(car, seconds))
 }
@@ -570,7 +592,9 @@ fn Tower.accept(edit self, take offer: Offer) {
 
 // Whether a new timetable could take the place of this one.
 spec fn Tower.may_follow(self, timetable: Timetable) -> Bool {
-  timetable.begins_like(@timetable) and timetable.lift == @timetable.lift
+  timetable.begins_like(@timetable)
+    and timetable.lift == @timetable.lift
+    and timetable.allows_extra_time(@layout)
 }
 
 fn Tower.work(self) -> Work { Work(@pickups, @timetable.movements) }

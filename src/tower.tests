@@ -900,7 +900,7 @@ test "the store lets a resident set the extra time of only their own car" {
   after = before.changed(tower => tower.set_extra_time(car, 120))
   expect rule_broken_by(before, after, role: attendant_role) is none
   expect rule_broken_by(before, after, role: 0)
-    == if car == 1 { none } else { some("a resident acts only for their own car") }
+    == if car == 1 { none } else { some("a resident sets only their own extra time") }
 }
 
 test "extra time can be set in the queue, but not while the car is being parked or lowered" {

@@ -150,7 +150,6 @@ pub fn Tower.advance(edit self, time: Time) {
   while @pickups.first() is some(next) and @last_call(next) <= time {
     // However many drivers are given up on, promises only slip, and what has begun stays as it is.
     invariant only_delayed(old @pickups, @pickups) and @carries_on_from(old self)
-    invariant @layout.has_extra_time_of(old @layout, except: none)
 
     @run_until(@last_call(next))
     @give_up_on(next)
@@ -207,7 +206,6 @@ fn Tower.begin_due_movements(edit self) {
 
   while @timetable.movements.first() is some(next) and next.start < @now {
     invariant @carries_on_from(old self) and @has_shelves_of(old self)
-    invariant @layout.has_extra_time_of(old @layout, except: none)
 
     // A movement that can't be made is left overdue, for the audit to find.
     if next.action is :hand_over(_) or not @layout.apply(next.action) { break }

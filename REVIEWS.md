@@ -42,3 +42,65 @@ All of it was over HTTP, against the built program, mostly with its clock set fr
 - 60 callers at once, booking 30 cars and setting their extra time, and then a kill. Each car was booked once, and every accepted change survived.
 - A second server on the same data, which is refused. A data file that's cut short loses its last changes and the log says so. An emptied one is refused.
 - Eight towers of 200 shelves, in which no driver came. The slowest request took 0.21 s.
+
+## 8 January 2027, at 04124ff
+
+This review looked where the one above didn't: at the attendant's corrections, several late drivers in a row, upgrades and backups. Three bugs were found, of which the first is serious. The code hasn't changed, so the bug above is still open too. The day, the lift and the shelves are as above, unless an example says otherwise.
+
+### Bug 1: correcting a car's record sends a neighbour's car onto its shelf
+
+**Input.** The shelves are 1 and 3. Ann's car 7 is on shelf 1. Bob's car 8 is on shelf 3, and is booked for 07:00. Ann has forgotten her password and opened a new account, so the attendant corrects her car's resident as NOTES.md says to:
+
+1. At 06:00:00, `DELETE /cars/7`.
+2. At 06:00:30, `POST /cars` for car 7, with the new resident and `"shelf":1`.
+
+**The right answer.** Car 7 is recorded on shelf 1, which it never left, and no other car is sent there. NOTES.md's third rule is that a stored car has a shelf to itself. These two requests are the only way to correct a car's height or resident, nothing warns against them, and everything that the attendant said was true.
+
+**What it did.** Step 1 gave 204, and planned **a `lower` of Bob's car onto shelf 1**, from 06:00:06 to 06:00:34. Step 2 gave 409 `shelf_taken`, as it does after a gap of just 7 s. The lift is then carrying one car into another, which no route can stop, and Ann's car can't be recorded where it is. That survives a restart, and was also seen on the real clock.
+
+That takes no other request, only a car on a higher shelf that's due within 6 hours. At other times, a neighbour's request between the two steps does the same harm:
+
+- The shelves are 1 and 20, and Ann's car is on 20. Bob comes home and asks to park. His `park` to shelf 20 begins at once, and a second later step 2 gets `shelf_taken`.
+- On Sunday at 20:00, Ann's car is on shelf 1, Bob's is on 2 and Cy's is on 20. Bob and Cy book 07:00. Step 2 gets 409 `promise_at_risk`, and Cy's car is still to be lowered onto shelf 1 at 01:01:16.
+
+### Bug 2: after late drivers, a promise is delayed by a lowering that nobody needs
+
+**Input.** The shelves are 1 to 7, 10, 15, 20 and 30. Cars 5, 6, 7, 10, 15, 20 and 30 are each on the shelf with their number. Nobody asks to park.
+
+1. At 06:59, cars 5, 6 and 7 book 07:00, cars 10 and 30 book 07:21, car 15 books 07:25, and car 20 books 07:30, in that order. Car 15 is promised 07:25:00.
+2. Cars 5, 6 and 7 are collected late, at 07:04:18, 07:10:46 and 07:16:08.
+
+**The right answer.** Car 15 is still promised 07:25:00. The lift is free at 07:23:16, and could have it down from shelf 15 by 07:24:56. NOTES.md says that a lowering ends at least 10 minutes before any pickup is due, unless a promise depends on it, and none depends on this one.
+
+**What it did.** Car 15 is promised **07:25:16**, so that it can first be lowered to shelf 3 from 07:23:46 to 07:24:54. It's fetched from there in the same second. This was rare: one of 10,600 random mornings with late drivers lost a promise that leaving out a lowering would have kept.
+
+### Bug 3: correcting a vacant shelf can have a car raised to free another
+
+**Input.** Shelf 1 takes 1,550 mm, and shelves 2 and 20 take 2,000 mm. Ann's car of 1,500 mm is on shelf 2, and Bob's of 1,900 mm is on 20. On Sunday evening, Ann and then Bob book 07:00, so hers is to be lowered to shelf 1, and his to 2. The attendant then corrects shelf 1's `elevation_mm` to 60,000.
+
+**The right answer.** NOTES.md says that "a car is never raised to free a shelf", and that a change to the shelves is refused if it would break a promise. So it's 409 `promise_at_risk`, or else that rule needs an exception.
+
+**What it did.** It gave 200, and lists a `lower` of Ann's car **from 4,000 mm up to 60,000 mm**. Both promises are kept, so the harm is small.
+
+### For the owner to decide
+
+README.md or NOTES.md allows each of these. Each was tried, and could hurt a user.
+
+1. **A misplaced car can't be recorded where it really is, if a promise needs that shelf.** Registering it got 409 `promise_at_risk`, and the lowering onto its shelf stayed in the list. A slower lift is accepted as a fact. Should a car that's on a shelf be too?
+2. **A turn to drive in can move earlier, and begin without its driver.** Bob was told 07:11. A neighbour canceled at 06:59, and his `park` began in that second. At 07:11 his car was recorded as on its shelf, and he got 409 for both joining and leaving the queue.
+3. **Correcting a car also loses its routine and its extra time.** Nobody is told, so a commuter finds out the next morning.
+4. **Moving a routine by five minutes can cancel this morning's pickup.** At 06:40, changing 07:00 to 07:05 gave 200, and the next pickup was tomorrow's.
+5. **A dismissed attendant can't be locked out.** After a new one was added, the old one could still log in and remove a car.
+6. **Two bookings for December can hold the only low shelf from January on.** They moved the offer for tomorrow from 07:01:16 to 07:03:04, while that shelf stood empty.
+
+### What else was tried, and held
+
+All of it was over HTTP, against the built program, mostly with its clock set from outside.
+
+- 1.1 million random requests in 2,753 towers of 3 to 12 shelves. They changed the lift, the shelves and the cars during a rush, and set the clock back, with odd lifts, level shelves and shelves at the entrance. None panicked, discarded a timetable, or refused a driver's fair request. No collection delayed a neighbour, and no routine failed to book. These runs turned up bug 3.
+- In those runs, 11 bookings were offered a later time than a gap in the list allowed, which README.md says may happen. The four that were read had a lift of 50 mm/s.
+- Upgrades from the builds at a194391, 5c12554, 4bc61d0 and ca88f39, each killed at five points from a night's lowering to after a missed pickup. The schedule, the cars and the sessions were all kept.
+- README.md's way back from a clock that jumped, with the backup reached through a link, and its handover to a new attendant among 300 accounts. Do stop the service first, as it says. With the data folder swapped for a copy while it ran, a booking got 201 and was gone after a restart.
+- Ten kills while 30 callers were booking, canceling and setting routines. Each then retried with its key, and every car was as its last reply had said.
+- Misspelled, repeated and empty fields, a leap second, and the years 0 and 9999, which all got 400.
+- 34 towers of 200 shelves, with up to 170 lowerings or 150 cars in the queue, and then two weeks in which no driver came. The slowest request took 0.13 s.

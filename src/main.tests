@@ -1000,3 +1000,70 @@ test "of extra time and a neighbour's booking that compete, the first to arrive 
     }
   })
 }
+
+// Corrections, and late drivers
+
+// It's 20:00 on Sunday 10 January. Each shelf is on the level of its number, and takes 2,000 mm
+// unless it's `short`. Returns Sato.
+fn sunday_evening(shelves: [Int], short: Int? = none) -> TestClient {
+  move_clock_to(january(10, "20:00:00"))
+  sato = build_tower(levels: 0)
+  for level in shelves {
+    shelf = sample_shelf(level, if short == level { sedan } else { 2_000 })
+    expect sato.put("/shelves/{level}", json.encode(shelf)).status() == 200
+  }
+
+  sato
+}
+
+// Registers a car, which is away if it has no shelf.
+fn add_car(sato: TestClient, car: Int, shelf: Int?, height: Int = 1_500, resident: Str = "sato") {
+  var fields = json.object().put("number", car).put("resident", resident).put("height_mm", height)
+  if shelf is some(number) { fields = fields.put("shelf", number) }
+  expect sato.post("/cars", fields.finish()).status() == 201
+}
+
+fn book_monday(sato: TestClient, cars: [Int], clock: Str) {
+  for car in cars {
+    expect sato.post("/cars/{car}/pickup", booking(11, clock)).status() == 201
+  }
+}
+
+// Each car's promised time on Monday.
+fn promised_times(sato: TestClient, cars: [Int]) -> List<Text> {
+  cars.map(car => {
+    promised = sato.get("/cars/{car}").text_at("pickup.promised")
+    promised.trim_prefix("2027-01-11T").trim_suffix("+09:00")
+  })
+}
+
+// The car and the new shelf of each listed movement that has this action.
+fn listed(sato: TestClient, action: Str) -> List<(Int, Int)> {
+  schedule = sato.get("/schedule")
+  expect not schedule.contains("plan_discarded_at")
+  steps = List.filled_by(schedule.int_at("movements.size"), i => "movements.{i}")
+  steps
+    .filter(step => schedule.text_at("{step}.action") == action)
+    .map(step => (schedule.int_at("{step}.car"), schedule.int_at("{step}.to_shelf")))
+}
+
+test "a vacant shelf can't be corrected if a promise would then need a car to be raised"
+    with scenarios {
+  with_server(() => {
+    sato = sunday_evening([1, 2, 20], short: 1)
+    add_car(sato, 7, shelf: 2)
+    add_car(sato, 8, shelf: 20, height: 1_900)
+    book_monday(sato, [7, 8], "07:00:00")
+    expect promised_times(sato, [8]) == ["07:01:22"]
+
+    // It would be above Ann's shelf, or level with it.
+    shelf = json.encode(sample_shelf(each(30, 2)))
+    before = sato.get("/tower").body
+    expect refusal_in(sato.put("/shelves/1", shelf)) == "409 promise_at_risk"
+    expect sato.get("/tower").body == before and listed(sato, "lower") == [(7, 1), (8, 2)]
+
+    expect sato.delete("/cars/8/pickup").status() == 200
+    expect sato.put("/shelves/1", shelf).status() == 200
+    expect listed(sato, "lower").is_empty() and promised_times(sato, [7]) == ["07:00:00"]
+  })
+}

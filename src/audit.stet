@@ -46,6 +46,11 @@ fn is_at(layout: Layout, shelf: ShelfNumber, elevation: Elevation) -> Bool {
   layout.shelves.get(shelf)?.elevation_mm == elevation
 }
 
+// Whether every lowering takes its car down.
+pub fn lowerings_go_down(movements: [Movement]) -> Bool {
+  movements.all(step => step.action is not :lower(_, _, _) or step.to < step.from)
+}
+
 // Whether each booked car is handed over at its promised time, and no other car is.
 pub fn keeps_promises(movements: [Movement], pickups: [Pickup]) -> Bool {
   handed_over = movements.filter_map(step => {

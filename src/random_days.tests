@@ -544,6 +544,7 @@ fn play_a_day(seed: u64, events: Int, next_event: fn(edit random.Rng, Tower) -> 
     expect_believed(before, event, tower)
     if event is not :wait(_) { expect_allowed(before, event, tower) }
     expect audit.is_possible(tower.layout, tower.timetable.movements)
+    expect audit.lowerings_go_down(tower.timetable.movements)
     expect audit.is_up_to_date(tower.timetable.movements, tower.now)
     expect audit.keeps_promises(tower.timetable.movements, tower.pickups)
   }
@@ -604,21 +605,41 @@ fn wastes_a_low_shelf(tower: Tower) -> Bool {
   })
 }
 
-test "given a quiet night, no low shelf is wasted, whatever order the bookings come in" (
-  seed: u64,
-) {
-  var rng = random.new(seed), tower = Tower(sample_lift)
-  for number in 1..=20 {
+// Each of the first shelves has a car, with the same number.
+fn random_tower(edit rng: random.Rng, shelves: Int, cars: Int) -> Tower {
+  var tower = Tower(sample_lift)
+  for number in 1..=shelves {
     shelf = random_shelf(edit rng)
     tower.set_shelf(number, shelf)
-    if number <= 12 {
+    if number <= cars {
       tower.add_car(number, min(random_height(edit rng), shelf.max_height_mm), number)
     }
   }
 
+  tower
+}
+
+test "given a quiet night, no low shelf is wasted, whatever order the bookings come in" (
+  seed: u64,
+) {
+  var rng = random.new(seed), tower = random_tower(edit rng, shelves: 20, cars: 12)
   for car in 1..=12 {
     morning = 7 * 3_600 + pick(edit rng, [0, 0, 7 * 86_400])
     tower.book(car, morning + pick(edit rng, [0, 0, 100, 300, 3_600]))
     expect not wastes_a_low_shelf(tower)
+  }
+}
+
+test "however the vacant shelves are corrected before a rush, every lowering goes down" (
+  seed: u64,
+) {
+  var rng = random.new(seed), tower = random_tower(edit rng, shelves: 8, cars: 6)
+  for car in 1..=6 { tower.book(car, 7 * 3_600) }
+  for _ in 0..20 {
+    tower.set_shelf(7 + rng.below(2), random_shelf(edit rng)) catch refusal {
+      expect refusal is :promise_at_risk
+    }
+
+    expect audit.lowerings_go_down(tower.timetable.movements)
   }
 }

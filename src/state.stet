@@ -109,6 +109,12 @@ pub State is saved_state.Stored {
     var was = before.tower else return
     was.advance(whole_seconds(tx.now))
 
+    // An older version may have saved one that doesn't, and a promise may depend on it.
+    tx.guard_rule(
+      "a lowering takes its car down",
+      audit.lowerings_go_down(movements) or not audit.lowerings_go_down(was.timetable.movements),
+    )
+
     kept_lift = tx.keeps_rule(
       "only time passing moves the lift",
       fairness.leaves_the_lift_alone(was, current),

@@ -713,6 +713,14 @@ test "the store refuses movements that are impossible, overdue, or miss a promis
     == "no movement is planned for the past"
 }
 
+test "the store refuses a lowering that doesn't take its car down" {
+  var before = sample_tower(3, cars_on: [2])
+  before.set_shelf(4, sample_shelf(2))
+  (shelf, level) = each((1, 1), (4, 2), (3, 3))
+  expect rule_broken_by(before, before.with_movement(:lower(1, 2, shelf), 2, level))
+    == if level == 1 { none } else { some("a lowering takes its car down") }
+}
+
 // Cars 1 and 2 are booked, and car 2 is promised later than it was wanted. Car 3 is on its shelf,
 // and car 4 is out. Car 1 is on its way down.
 fn busy_tower() -> Tower {

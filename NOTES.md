@@ -15,6 +15,7 @@
 9. Setting or removing a neighbour's routine never changes or drops my promise. Nor does any booking that it makes, or that replaces one.
 10. If I forget to say that I've left, my routine never keeps me from coming home.
 11. Every handover that's planned for my car allows the boarding time and all of my extra time.
+12. A lowering always takes a car down.
 
 ## Other rules
 - The lift reports nothing, and is taken to follow the list of movements by the clock. There's no way to record a breakdown.
@@ -35,7 +36,7 @@
 - A pickup's date is that of its wanted time in Japan, even if it's promised after midnight. Its fetch has begun once the lift is loading the car for it, and not while the lift goes up empty or lowers the car.
 - A missed pickup pauses the routine until the driver asks to park or books by hand.
 - A car is lowered in the 6 hours before its pickup, by a move that ends at least 10 minutes before any pickup is due. Once a promise depends on the move, it's made even if its period is no longer quiet.
-- Earlier departures get the lower shelves, unless a promise needs them for cars that closely follow another. A car is never raised to free a shelf.
+- Earlier departures get the lower shelves, unless a promise needs them for cars that closely follow another. A car is never raised to free a shelf, so a change to the shelves that would need that is refused. If an older version saved such a move, it's kept for as long as a promise depends on it.
 - A distant promise that needs a low shelf holds it, even through tomorrow's rush.
 - No car is put on a shelf that's needed for a taller car that's out, or on one whose car has yet to be driven away.
 - Cars that come home drive in by turns, in the gaps between pickups, and go to the highest shelf that they may use. Their time is an estimate, and not a promise. If a promise depends on the shelf that one would take, it waits while those cars are lowered, however far off their pickups are, until a shelf is free for it. Lowerings that no promise needs are then dropped until the next change.

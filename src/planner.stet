@@ -72,7 +72,13 @@ pub fn plan(
       == shelvings((old start).movements) + work.chores.map(chore => chore.shelving())
   }
 
-  var planner = Planner { layout, timetable: start, vacancies: Vacancies(layout) }
+  var planner = Planner {
+    layout,
+    timetable: start,
+    vacancies: Vacancies(layout),
+    may_raise: work.raises,
+  }
+
   planner.chores = match strategy {
     :as_before => work.chores
     else => work.chores.filter_map(chore => {
@@ -105,6 +111,7 @@ type Planner {
   layout: read Layout,
   timetable: Timetable,
   vacancies: Vacancies,
+  may_raise: Bool,
   moved_to: Map<CarNumber, Spot> = Map(),     // the cars that this plan has put on a new shelf
   chores: List<Chore> = [],                   // those that are still to do
   kept: Map<CarNumber, ShelfNumber> = Map(),  // the low shelves that are spoken for
@@ -266,6 +273,7 @@ fn Planner.move_for(self, chore: Chore) -> Move? {
     }
     :lower(car, shelf, start) => {
       to = try usable.first_where(spot => spot.number == shelf)
+      if to.elevation >= (try from).elevation and not @may_raise { return none }
       holds_up_a_driver = @chores.any(each => each is :park(_, _))
       Move { car, from, to, not_before: if holds_up_a_driver { 0 } else { start } }
     }

@@ -721,6 +721,24 @@ test "the store refuses a lowering that doesn't take its car down" {
     == if level == 1 { none } else { some("a lowering takes its car down") }
 }
 
+test "a promise that an older version kept by raising a car still stands" {
+  var saved = sample_tower(2, cars_on: [2])
+  saved.set_shelf(1, sample_shelf(30))
+  saved.set_shelf(20, sample_shelf(20))
+  saved.add_car(2, sedan, 20)
+  promises = [(1, seven), (2, seven + 82)]
+  pickups = promises.map(((car, at)) => Pickup { car, wanted: at, promised: at })
+  work = Work { pickups, chores: [:lower(1, 1, 3_600), :lower(2, 2, 3_600)], raises: true }
+  saved.adopt(saved.plan(work, :as_before) else panic("its shelves are usable"))
+
+  var tower = copy saved
+  tower.advance(0)
+  tower.set_extra_time(2, 60)
+  expect tower.pickups == pickups and rule_broken_by(saved, tower) is none
+  tower.cancel(2)
+  expect tower.lowerings().is_empty()
+}
+
 // Cars 1 and 2 are booked, and car 2 is promised later than it was wanted. Car 3 is on its shelf,
 // and car 4 is out. Car 1 is on its way down.
 fn busy_tower() -> Tower {

@@ -24,8 +24,14 @@ pub spec fn Chore.shelving(self) -> (CarNumber, ShelfNumber?) {
 }
 
 // Each list is in the order that it's to be done. `puts_back` says whether the last plan sent the
-// car at the entrance back to its shelf.
-pub data Work { pickups: List<Pickup>, chores: List<Chore>, puts_back: Bool = false }
+// car at the entrance back to its shelf. `raises` says whether it had a lowering that doesn't go
+// down, as an older version may have saved. That has to be allowed, if its promises are to be kept.
+pub data Work {
+  pickups: List<Pickup>,
+  chores: List<Chore>,
+  puts_back: Bool = false,
+  raises: Bool = false,
+}
 
 // Whether every chore's shelf has been chosen.
 pub spec fn Work.has_shelves(self) -> Bool {
@@ -50,7 +56,9 @@ pub fn Work.new(pickups: [Pickup], planned: [Movement]) -> Work {
     }
   }
 
-  Work { pickups, chores, puts_back: planned.any(step => step.action is :put_back(_, _)) }
+  puts_back = planned.any(step => step.action is :put_back(_, _))
+  raises = planned.any(step => step.action is :lower(_, _, _) and step.to >= step.from)
+  Work { pickups, chores, puts_back, raises }
 }
 
 // The shelf that each booked car is to be lowered to.

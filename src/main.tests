@@ -1067,3 +1067,84 @@ test "a vacant shelf can't be corrected if a promise would then need a car to be
     expect listed(sato, "lower").is_empty() and promised_times(sato, [7]) == ["07:00:00"]
   })
 }
+
+// Ann's car 7 is on shelf 2, Bob's 8 on 3 and Cy's 9 on 10. Ann books 07:00, and the others book
+// `later`, which takes lowering Cy's car to shelf 1. It's then 06:59. Returns Sato.
+fn book_behind_ann(later: Str, high_shelves: [Int], away: [Int]) -> TestClient {
+  sato = sunday_evening([1, 2, 3, 10] + high_shelves)
+  for (car, shelf) in [(7, 2), (8, 3), (9, 10)] { add_car(sato, car, shelf) }
+  for car in away { add_car(sato, car, none) }
+  set_monday_clock("06:59:00")
+  book_monday(sato, [7], "07:00:00")
+  book_monday(sato, [8, 9], later)
+  sato
+}
+
+fn set_monday_clock(clock: Str) { move_clock_to(january(11, clock)) }
+
+// Ann has until 07:09 to drive out, and Dee's car 4 may have come home at 07:00.
+fn ann_takes_her_time(is_dee_home: Bool = true) -> TestClient {
+  sato = book_behind_ann("07:14:00", high_shelves: [20], away: [4])
+  expect promised_times(sato, [9]) == ["07:15:16"]
+  expect sato.put("/cars/7/extra_time", extra(480)).status() == 200
+  set_monday_clock("07:00:00")
+  if is_dee_home { expect sato.post("/cars/4/parking", "").status() == 201 }
+  sato
+}
+
+test "after a late driver, a neighbour's parking waits for the promised pickups" with scenarios {
+  with_server(() => {
+    sato = ann_takes_her_time()
+    set_monday_clock("07:11:00")
+    reply = match each("collect", "cancel", "late") {
+      "collect" => sato.post("/cars/7/pickup/collected", "")
+      "cancel" => sato.delete("/cars/7/pickup")
+      else => sato.post("/cars/7/pickup/late", booking(11, "08:00:00"))
+    }
+
+    expect reply.status() == 200
+    expect promised_times(sato, [8, 9]) == ["07:14:00", "07:15:16"]
+    expect listed(sato, "park") == [(4, 20)]
+  })
+}
+
+test "a driver who never comes costs the same, whether or not a neighbour is waiting to park"
+    with scenarios {
+  with_server(() => {
+    sato = ann_takes_her_time(is_dee_home: each(true, false))
+    set_monday_clock("07:14:01")
+    expect promised_times(sato, [8, 9]) == ["07:14:42", "07:16:52"]
+  })
+}
+
+test "after a late driver, a whole queue of cars waits for the promised pickups" with scenarios {
+  with_server(() => {
+    sato = book_behind_ann("07:15:00", high_shelves: [17, 18, 19, 20], away: [4, 1, 2, 3])
+    expect promised_times(sato, [9]) == ["07:16:16"]
+    set_monday_clock("07:00:00")
+    for car in [4, 1, 2, 3] { expect sato.post("/cars/{car}/parking", "").status() == 201 }
+    set_monday_clock("07:04:00")
+    expect sato.post("/cars/7/pickup/collected", "").status() == 200
+    expect promised_times(sato, [9]) == ["07:16:16"]
+    expect listed(sato, "park") == [(4, 20), (1, 19), (2, 18), (3, 17)]
+  })
+}
+
+test "after late drivers, no promise slips for a lowering that nobody needs" with scenarios {
+  with_server(() => {
+    sato = sunday_evening([1, 2, 3, 4, 5, 6, 7, 10, 15, 20, 30])
+    for car in [5, 6, 7, 10, 15, 20, 30] { add_car(sato, car, shelf: car) }
+    set_monday_clock("06:59:00")
+    book_monday(sato, [5, 6, 7], "07:00:00")
+    book_monday(sato, [10, 30], "07:21:00")
+    book_monday(sato, [15], "07:25:00")
+    book_monday(sato, [20], "07:30:00")
+    for (car, clock) in [(5, "07:04:18"), (6, "07:10:46"), (7, "07:16:08")] {
+      set_monday_clock(clock)
+      expect sato.post("/cars/{car}/pickup/collected", "").status() == 200
+    }
+
+    expect promised_times(sato, [10, 30, 15, 20])
+      == ["07:21:00", "07:22:16", "07:25:00", "07:30:00"]
+  })
+}

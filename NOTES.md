@@ -16,6 +16,7 @@
 10. If I forget to say that I've left, my routine never keeps me from coming home.
 11. Every handover that's planned for my car allows the boarding time and all of my extra time.
 12. A lowering always takes a car down.
+13. A late driver delays me only by being in the way, and never for a lowering or a neighbour's parking that could wait.
 
 ## Other rules
 - The lift reports nothing, and is taken to follow the list of movements by the clock. There's no way to record a breakdown.
@@ -25,7 +26,9 @@
 - A car's extra time is from 0 to 600 s, and is only for driving out. It applies at once to a pickup that's booked, which keeps its times. Setting it never makes a routine book, or clears a missed pickup.
 - Extra time can't be set while the car is at the entrance or on the lift, even to be lowered or parked.
 - More extra time is refused if the planner can't then keep every promise. To keep them it may lower other cars, and have a car wait longer to drive in. Asking for less can drop a lowering, so time that's given up may not be had back.
-- A late driver delays the others only by being in the way. If their car has left its shelf, the lift waits for them or puts it back, and no time is kept free for that.
+- If a late driver's car has left its shelf, the lift waits for them or puts it back, and no time is kept free for that.
+- When the lift is behind, lowering and parking give way to pickups. They may be put off or given another shelf, and a lowering may be dropped. A waiting car still drives in before its own pickup, out of turn if need be.
+- If a late driver leaves too little time for what two promises need, the earlier pickup has it, even if the later one then slips by more.
 - A driver who reports being late gives up their time, and gets the first free one from their new time on. If their car is down already, it stays there only if they're due within 5 minutes and no other promise moves.
 - Once a car is to be put back, booking it again doesn't keep it at the entrance. It goes up, and is fetched again.
 - A car that's away can't be booked, and a car has one booking at a time.
@@ -35,7 +38,7 @@
 - A booking by hand replaces a routine pickup on the same date or a later one. A new routine replaces its pickup unless it still gives that time and has no earlier one to book, and removing it cancels the pickup. None of these can once the fetch has begun.
 - A pickup's date is that of its wanted time in Japan, even if it's promised after midnight. Its fetch has begun once the lift is loading the car for it, and not while the lift goes up empty or lowers the car.
 - A missed pickup pauses the routine until the driver asks to park or books by hand.
-- A car is lowered in the 6 hours before its pickup, by a move that ends at least 10 minutes before any pickup is due. Once a promise depends on the move, it's made even if its period is no longer quiet.
+- A car is lowered in the 6 hours before its pickup, by a move that ends at least 10 minutes before any pickup is due. Once a promise depends on the move, it's made even if its period is no longer quiet, unless the lift is behind and has no time for it.
 - Earlier departures get the lower shelves, unless a promise needs them for cars that closely follow another. A car is never raised to free a shelf, so a change to the shelves that would need that is refused. If an older version saved such a move, it's kept for as long as a promise depends on it.
 - A distant promise that needs a low shelf holds it, even through tomorrow's rush.
 - No car is put on a shelf that's needed for a taller car that's out, or on one whose car has yet to be driven away.

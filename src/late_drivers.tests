@@ -56,16 +56,20 @@ fn delayed_cars(before: Tower, after: Tower) -> List<CarNumber> {
   })
 }
 
-// From the previous handover to a delayed one, the lift moves that car only to park and fetch it.
+// No other car drives in just ahead of a delayed pickup. None is lowered then either, unless the
+// delayed car has yet to be parked, and so may need its shelf.
 fn expect_no_detour(after: Tower, delayed: [CarNumber]) {
-  var detours = 0, parked = List<CarNumber>()
+  var lowerings = 0, parked = List<CarNumber>()
   for step in after.timetable.movements {
     match step.action {
-      :lower(_, _, _) => detours += 1
+      :lower(_, _, _) => lowerings += 1
       :park(car, _) => parked.push(car)
       :hand_over(car) => {
-        if delayed.has(car) { expect detours == 0 and parked.all(each => each == car) }
-        (detours, parked) = (0, [])
+        if delayed.has(car) {
+          expect (lowerings == 0 or parked.has(car)) and parked.all(each => each == car)
+        }
+
+        (lowerings, parked) = (0, [])
       }
       else => {}
     }
@@ -137,5 +141,5 @@ test "a late driver delays nobody for a lowering or a neighbour's parking that c
   seed: u64,
 ) {
   set_time_limit(120s)
-  play_a_morning(seed)
+  for morning in 0..5 { play_a_morning(seed +% u64(morning)) }
 }

@@ -1,7 +1,7 @@
 // Chooses the lift's movements for pickups that are already in order, and fits the chores into the
 // gaps between them. audit.stet checks whatever is chosen here before it's saved.
 import ./layout { CarNumber, Height, Layout, ShelfNumber }
-import ./lift { Elevation }
+import ./lift { Elevation, Lift, travel_seconds }
 import ./movement { Action, Time, shelvings }
 import ./pickup { Pickup }
 import ./promises { is_same_booking }
@@ -282,7 +282,7 @@ fn Planner.move_for(self, chore: Chore) -> Move? {
 
 // Lowering
 
-fn lowering_time(pickup: Pickup) -> Time { max(pickup.promised - lowering_lead_seconds, 0) }
+pub fn lowering_time(pickup: Pickup) -> Time { max(pickup.promised - lowering_lead_seconds, 0) }
 
 // Uses what's left of the gap before the next pickup to bring cars down, the earliest departure
 // first. Each takes the lowest shelf that it can, and leaves its own for the ones after it.
@@ -292,7 +292,15 @@ fn Planner.lower_departures(edit self, next: Pickup, pickups: [Pickup], strategy
 
   @next_to_lower = max(@next_to_lower, @served.size)
   while pickups.get(@next_to_lower) is some(pickup) {
-    is_chosen = strategy.lowers_all or @kept.has(pickup.car) or @is_rushed(pickups, @next_to_lower)
+    is_chosen = strategy.lowers_all
+      or @kept.has(pickup.car)
+      or is_rushed(
+        @layout,
+        @timetable.lift,
+        pickups,
+        @next_to_lower,
+        @stored_spot(pickup.car).elevation,
+      )
     if is_chosen and @lowering_for(pickup) is some(move) {
       if @end_of(move) > quiet_until or not @leaves_time_for(next, move) { return }
       @make(move)
@@ -302,14 +310,14 @@ fn Planner.lower_departures(edit self, next: Pickup, pickups: [Pickup], strategy
   }
 }
 
-// Whether a pickup follows the one before it too closely to be fetched from its present shelf.
-fn Planner.is_rushed(self, pickups: [Pickup], at: Size) -> Bool {
+// Whether a pickup follows the one before it too closely to be fetched from this elevation.
+pub fn is_rushed(layout: Layout, lift: Lift, pickups: [Pickup], at: Size, from: Elevation) -> Bool {
   previous = pickups.get(at - 1) else return false
-  (pickup, lift) = (pickups[at], @timetable.lift)
-  from = @stored_spot(pickup.car)
-  round_trip = Action.empty.seconds(lift, 0, from.elevation) + @fetch_seconds(pickup.car, from)
-  free_at = previous.promised + lift.boarding_seconds + @layout.extra_seconds(previous.car)
-  free_at + round_trip > pickup.promised
+  pickup = pickups.get(at) else return false
+  up = Action.empty.seconds(lift, 0, from)
+  down = travel_seconds(from, 0, lift.loaded_mm_per_second) + lift.transfer_seconds
+  free_at = previous.promised + lift.boarding_seconds + layout.extra_seconds(previous.car)
+  free_at + up + down > pickup.promised
 }
 
 fn Planner.lowering_for(self, pickup: Pickup) -> Move? {

@@ -61,6 +61,27 @@ fn Timetable.last_stop(self) -> Elevation { @movements.last()?.to else @first_st
 
 pub fn Timetable.free_at(self) -> Time { @movements.last()?.end else @free_from }
 
+// When the first movement was to end, if it's a handover that should be over by now.
+pub fn Timetable.overdue_since(self, now: Time) -> Time? {
+  first = try @movements.first()
+  if first.action is :hand_over(_) and first.end < now { first.end } else { none }
+}
+
+// How long the lift stands idle between the movements that start by this time.
+pub fn Timetable.idle_seconds(self, until: Time) -> Int {
+  claim 0 <= result <= until
+
+  var idle = 0
+  for i in 1..@movements.size {
+    invariant 0 <= idle <= until and (idle == 0 or idle <= @movements[i - 1].start)
+
+    if @movements[i].start > until { break }
+    idle += @movements[i].start - @movements[i - 1].end
+  }
+
+  idle
+}
+
 // The earliest that the lift can be there, after all its movements.
 pub fn Timetable.arrival_at(self, elevation: Elevation) -> Int {
   @free_at() + travel_seconds(@last_stop(), elevation, @lift.empty_mm_per_second)

@@ -12,6 +12,7 @@ import ./promises {
   only_replacements_are_earlier, others_stand, same_bookings,
 }
 import ./refusal { Refusal }
+import ./revision { Reviser }
 import ./routine { Routine, keeps_what_it_books, max_notice_days }
 import ./timetable { Timetable }
 import ./work { Chore, Unplannable, Work }
@@ -180,27 +181,34 @@ fn Tower.give_up_on(edit self, missed: Pickup) {
 
   @missed[missed.car] = missed.promised
   @pickups.retain(pickup => pickup.car != missed.car)
-  @revise(@work()) catch _ { @start_afresh() }
+  @revise(@work(), :driver) catch _ { @start_afresh() }
 }
 
 fn Tower.run_until(edit self, time: Time) {
-  // Between one missed pickup and the next, the clock chooses no shelves.
-  claim @plan_discarded_at == @now or @has_shelves_of(old self)
+  // Between one missed pickup and the next, the clock chooses no shelves unless a driver is
+  // overdue, and even then moves no other car.
+  claim @plan_discarded_at == @now
+    or @has_shelves_of(old self)
+    or any step in (old @timetable).movements { step.action is :hand_over(_) and step.end < @now }
+  claim @plan_discarded_at == @now
+    or revision.moves_no_other_car(
+      shelvings(old @timetable.movements),
+      shelvings(@timetable.movements),
+    )
   claim @now == max(old @now, time) and @carries_on_from(old self)
   claim only_delayed(old @pickups, @pickups)
   claim @layout.has_extra_time_of(old @layout, except: none)
 
   @now = max(@now, time)
   @begin_due_movements()
-  if @timetable.movements.first() is some(next)
-      and next.action is :hand_over(_)
-      and next.end < @now {
+  if @timetable.overdue_since(@now) is not none {
     @postpone() catch Unplannable {} { @start_afresh() }
   }
 }
 
 fn Tower.begin_due_movements(edit self) {
   claim @now == old @now and @pickups == old @pickups
+  claim every step in @timetable.movements { (old @timetable).movements.has(step) }
   claim @carries_on_from(old self) and @has_shelves_of(old self)
   claim @layout.has_extra_time_of(old @layout, except: none)
 
@@ -262,7 +270,7 @@ pub fn Tower.set_lift(edit self, lift: Lift) {
 
   (work, is_slower) = (@work(), lift.is_slower_than(@timetable.lift))
   @timetable = @timetable.cleared(lift)
-  if is_slower { @revise(work) } else { @replan_on_time(work) }
+  if is_slower { @revise(work, :fact) } else { @replan_on_time(work) }
 }
 
 pub fn Tower.set_shelf(edit self, number: ShelfNumber, shelf: Shelf) {
@@ -372,7 +380,7 @@ fn Tower.drop_pickup(edit self, car: CarNumber) {
   claim if succeeds { @pickup(car) is none }
 
   work = @work().without_pickup(car)
-  if @layout.car_at_entrance() == car { @revise(work) } else { @replan_on_time(work) }
+  if @layout.car_at_entrance() == car { @revise(work, :driver) } else { @replan_on_time(work) }
 }
 
 fn Tower.earliest_for(self, wanted: Int) -> Time {
@@ -402,7 +410,7 @@ pub fn Tower.collect(edit self, car: CarNumber) {
 
   if @pickup(car) is none { fail Refusal.no_pickup }
   if @is_moving(car) or not @layout.apply(:hand_over(car)) { fail Refusal.not_at_entrance }
-  @revise(@work().without_car(car))
+  @revise(@work().without_car(car), :driver)
 }
 
 // A driver who leaves without reporting it looks just like one who never came.
@@ -598,7 +606,7 @@ spec fn Tower.may_follow(self, timetable: Timetable) -> Bool {
 fn Tower.work(self) -> Work { Work(@pickups, @timetable.movements) }
 
 // Plans the movements again, and moves any promise that can no longer be kept.
-fn Tower.revise(edit self, work: Work) {
+fn Tower.revise(edit self, work: Work, cause: Cause) {
   proved require one_for_each_car(work.pickups)
   claim if succeeds {
     @pickups.size == work.pickups.size and planner.serves_in_order(@pickups, work.pickups)
@@ -608,7 +616,26 @@ fn Tower.revise(edit self, work: Work) {
   claim (old self).may_follow(@timetable)
 
   plans = @plans(work)
-  @adopt(plans.min_by(plan => plan.delay(work.pickups)) else fail Refusal.no_room)
+  best = cause.best(plans, work) else fail Refusal.no_room
+  if best.delay(work.pickups) == 0 { return @adopt(best) }
+
+  // The last of the plans has the chores that were listed.
+  reviser = Reviser { layout: @layout, start: @timetable.cleared(@timetable.lift), now: @now, work }
+  var late: List<Plan> = [best]
+  if plans.last() is some(listed) { late.push_unique(listed) }
+  revised = late.map(plan => reviser.give_way(plan))
+  @adopt(cause.best([best] + revised, work) else best)
+}
+
+// Why promises may have to move: a driver is late, or the attendant has recorded a fact.
+type Cause = driver | fact
+
+// A late driver delays nobody for the sake of a later pickup. A fact costs the least that it can.
+fn Cause.best(self, plans: [Plan], work: Work) -> read Plan? {
+  match self {
+    :driver => plans.min_by(plan => revision.times(plan.pickups))
+    :fact => plans.min_by(plan => plan.delay(work.pickups))
+  }
 }
 
 // Plans the movements again, for a change that's no excuse for moving a promise. The last plan's
@@ -620,15 +647,19 @@ fn Tower.replan_on_time(edit self, work: Work) {
   @pickups = work.pickups
 }
 
-// Pushes the movements back behind a driver who is overdue. A read does this without saving it, so
-// it chooses nothing new, or a time that one read showed could be earlier in the next.
+// Pushes the movements back behind a driver who is overdue.
 fn Tower.postpone(edit self) {
-  // The same cars go to the same shelves, in the same order.
-  claim shelvings(@timetable.movements) == shelvings(old @timetable.movements)
+  // No car joins or leaves the queue, and no other is lowered.
+  claim revision.keeps_cars(
+    @layout,
+    shelvings(old @timetable.movements),
+    shelvings(@timetable.movements),
+  )
   claim only_delayed(old @pickups, @pickups)
   claim (old self).may_follow(@timetable)
 
-  @adopt(@plan(@work(), :as_before) else fail Unplannable {})
+  saved = Plan { timetable: @timetable, pickups: @pickups }
+  @adopt(revision.wait_for_driver(@layout, saved, @now) else fail Unplannable {})
 }
 
 fn Tower.adopt(edit self, take plan: Plan) {

@@ -160,11 +160,10 @@ fn tower_with_a_tempting_replan() -> Tower {
 
   tower.add_car(7, 1_800, 6)
   tower.advance(590)
-  promises = [(6, 701), (5, 833), (1, 1_425), (7, 20_701), (4, 22_308), (3, 22_516)]
-  pickups = promises.map(((car, at)) => Pickup { car, wanted: at, promised: at })
-  work = Work { pickups, chores: [:lower(4, 7, 980), :lower(3, 3, 1_069), :park(1, 4)] }
-  tower.adopt(tower.plan(work, :as_before) else panic("its shelves are usable"))
-  expect tower.pickups == pickups
+  tower.arrange(
+    [(6, 701), (5, 833), (1, 1_425), (7, 20_701), (4, 22_308), (3, 22_516)],
+    [:lower(4, 7, 980), :lower(3, 3, 1_069), :park(1, 4)],
+  )
   tower
 }
 
@@ -178,7 +177,66 @@ test "while a driver is overdue, no read shows an earlier time than the read bef
     seen = later
   }
 
-  expect seen.lowerings() == saved.lowerings() and seen.promised(1) == 1_425 + 299
+  // Car 1 keeps its time by parking on the shelf that car 3 was to be lowered to.
+  expect seen.lowerings() == [:lower(4, 4, 7)]
+  expect seen.promised(1) == 1_425 and seen.promised(3) == 22_516 + 24
+}
+
+// Car 1's driver is due out at 07:01. Cars 2 and 3 have come home, and there's then just time for
+// both to drive in before car 3's pickup.
+test "a waiting car drives in ahead of its turn, if it would otherwise miss its own pickup" {
+  var tower = sample_tower(3, cars_on: [1])
+  for car in [2, 3] { tower.add_car(car, sedan, none) }
+  tower.book(1, seven)
+  tower.advance(seven)
+  for car in [2, 3] { tower.park(car) }
+  tower.book(3, seven)
+  promise = tower.promised(3)
+  tower.advance(seven + 120)
+  expect tower.promised(3) == promise
+  expect tower.start_of(:park(3, 2)) == seven + 120
+  expect tower.start_of(:park(2, 3)) == promise + 60
+}
+
+// Plans these lowerings and parkings, which have to keep these promises.
+fn Tower.arrange(edit self, promises: [(CarNumber, Time)], chores: [Chore]) {
+  pickups = promises.map(((car, at)) => Pickup { car, wanted: at, promised: at })
+  @adopt(@plan(Work { pickups, chores }, :as_before) else panic("its shelves are usable"))
+  expect @pickups == pickups
+}
+
+test "if a lowering is dropped, the car that was to have its shelf is lowered to another" {
+  var tower = sample_tower(2, cars_on: [2])
+  for car in 18..=20 {
+    tower.set_shelf(car, sample_shelf(car))
+    tower.add_car(car, sedan, car)
+  }
+
+  promises: List<(CarNumber, Time)> = [(18, 200), (1, 340), (19, 3_600), (20, 3_682)]
+  tower.arrange(promises, [:lower(1, 1, 260), :lower(20, 2, 260)])
+  tower.advance(318)
+  expect tower.lowerings() == [:lower(20, 20, 1)]
+  expect [1, 20].map(car => tower.promised(car)) == [340, 3_682]
+}
+
+test "a late pickup waits for a lowering that frees a much nearer shelf for its car to park on" {
+  var tower = sample_tower(3, cars_on: [3])
+  for level in [2, 50] { tower.set_shelf(level, sample_shelf(level, minivan)) }
+  tower.add_car(2, sedan, 2)
+  tower.add_car(3, minivan, none)
+  tower.arrange([(1, 28), (3, 214)], [:lower(2, 1, 88), :park(3, 2)])
+  tower.advance(188)
+  expect tower.lowerings() == [:lower(2, 2, 1)] and tower.promised(3) == 314
+}
+
+test "with a slower lift too, a neighbour's parking waits for the promised pickups" {
+  var tower = sample_tower(3, cars_on: [])
+  for car in [1, 2] { tower.add_car(car, sedan, none) }
+  for car in [1, 2] { tower.park(car) }
+  tower.book(2, 0)
+  promise = tower.promised(2)
+  tower.set_lift(Lift { ..sample_lift, transfer_seconds: 11 })
+  expect tower.promised(2) == promise and tower.is_waiting(1)
 }
 
 test "a driver who leaves early doesn't bring anyone's time forward" {
@@ -699,7 +757,7 @@ fn Tower.move_promise(edit self, car: CarNumber, by: Int) {
     if pickup.car == car { pickup = Pickup { ..pickup, promised: pickup.promised + by } }
   }
 
-  @revise(work)
+  @revise(work, :fact)
 }
 
 test "the store refuses movements that are impossible, overdue, or miss a promise" {

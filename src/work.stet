@@ -16,6 +16,17 @@ pub fn Chore.car(self) -> CarNumber {
   }
 }
 
+pub fn Chore.to_shelf(self, shelf: ShelfNumber) -> Chore {
+  match self {
+    :park(car, _) => :park(car, shelf)
+    :lower(car, _, start) => :lower(car, shelf, start)
+  }
+}
+
+pub fn Chore.starting_by(self, time: Time) -> Chore {
+  if self is :lower(car, shelf, start) { :lower(car, shelf, min(start, time)) } else { self }
+}
+
 pub spec fn Chore.shelving(self) -> (CarNumber, ShelfNumber?) {
   match self {
     :park(car, shelf) => (car, shelf)

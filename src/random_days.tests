@@ -5,7 +5,7 @@ import time
 import ./audit
 import ./calendar { ClockTime }
 import ./fairness
-import ./layout { CarNumber, Shelf }
+import ./layout { Car, CarNumber, Place, Shelf }
 import ./lift { Lift }
 import ./movement { Movement }
 import ./refusal { Refusal }
@@ -29,6 +29,7 @@ type Event =
   | set_routine(car: Int, routine: Routine)
   | remove_routine(car: Int)
   | set_extra_time(car: Int, seconds: Int)
+  | correct(car: Int, height: Int?, shelf: Int??)
 
 fn pick(edit rng: random.Rng, options: [Int]) -> Int { options[rng.below(options.size)] }
 
@@ -120,6 +121,36 @@ fn random_slow_driver_event(edit rng: random.Rng, tower: Tower) -> Event {
   :set_extra_time(car, pick(edit rng, [0, 1, 40, 120, 600]))
 }
 
+// Half of the shelves are ones that a car is about to be put on.
+fn random_correcting_event(edit rng: random.Rng, tower: Tower) -> Event {
+  if rng.below(5) > 0 { return random_slow_driver_event(edit rng, tower) }
+  planned = tower.movements().filter_map(step => match step.action {
+    :park(_, to) | :lower(_, _, to) => some(Int(to))
+    else => none
+  })
+
+  any_shelf = 1 + rng.below(9)
+  shelf: Int?? = match rng.below(6) {
+    0..=1 => none
+    2 => some(none)
+    else => some(some(pick(edit rng, [any_shelf, rng.choice(planned) else any_shelf])))
+  }
+
+  height: Int? = if rng.below(2) == 0 { random_height(edit rng) } else { none }
+  :correct(1 + rng.below(8), height, shelf)
+}
+
+// The car's record, once it says what the attendant sent.
+fn corrected(was: Car, height: Int?, shelf: Int??) -> Car {
+  place: Place = match shelf {
+    none => was.place
+    some(none) => :outside
+    some(some(number)) => :shelf(number)
+  }
+
+  Car { ..was, height_mm: height else was.height_mm, place }
+}
+
 fn play(edit tower: Tower, event: Event) {
   match event {
     :book(car, at) => tower.book(car, at)
@@ -137,6 +168,11 @@ fn play(edit tower: Tower, event: Event) {
     :set_routine(car, routine) => tower.set_routine(car, routine)
     :remove_routine(car) => tower.remove_routine(car)
     :set_extra_time(car, seconds) => tower.set_extra_time(car, seconds)
+    :correct(car, height, shelf) => {
+      real = corrected(tower.layout.cars.get(car) else fail Refusal.no_such_car, height, shelf)
+      tower.remove_car(car)
+      tower.add_car(car, real.height_mm, real.shelf())
+    }
   }
 }
 
@@ -249,6 +285,13 @@ fn Building.note(edit self, before: Tower, event: Event) {
       _ = @extra.swap_remove(car)
     }
     :set_extra_time(car, seconds) => @extra[car] = seconds
+    :correct(car, _, some(real)) => {
+      @on_shelf.retain((_, each) => each != car)
+      if real is some(shelf) {
+        expect not @on_shelf.has(shelf)
+        @on_shelf[shelf] = car
+      }
+    }
     else => {}
   }
 }
@@ -305,6 +348,12 @@ fn excuse(before: Tower, event: Event) -> (Int?, Bool) {
     :late(car, _) | :cancel(car) => (car, in_the_way == car)
     :park(_) | :add_car(_, _, _) | :set_shelf(_, _) | :remove_shelf(_) => (none, false)
     :set_extra_time(_, _) => (none, false)
+    :correct(car, height, shelf) => {
+      was = before.layout.cars.get(car) else panic("it was corrected")
+      real = corrected(was, height, shelf)
+      has_moved = real.shelf() is not none and real.shelf() != was.shelf()
+      (if shelf is some(none) { car } else { none }, has_moved or real.height_mm != was.height_mm)
+    }
     :set_lift(lift) => (none, is_slower(lift, before.timetable.lift))
     :wait(seconds) => {
       boarding = before.timetable.lift.boarding_seconds
@@ -348,7 +397,8 @@ fn expect_fair(before: Tower, event: Event, after: Tower) {
   }
 
   for number, car in after.layout.cars {
-    if before.is_waiting(number) and event != :cancel_parking(number) and event is not :wait(_) {
+    leaves_queue = event is :cancel_parking(left) | :correct(left, _, some(_)) and left == number
+    if before.is_waiting(number) and not leaves_queue and event is not :wait(_) {
       expect after.is_waiting(number) and car.place is :outside
     }
 
@@ -366,14 +416,29 @@ fn expect_believed(before: Tower, event: Event, after: Tower) {
   }
 }
 
+// A correction changes what was sent, and nothing else about any car. The diary has the bookings.
+fn expect_corrected(before: Tower, event: Event, after: Tower) {
+  :correct(car, height, shelf) = event else return
+  expect correction_refusal(before, car, height, shelf) is none
+  for number, was in before.layout.cars {
+    is_its_own = number == car
+    expect after.layout.cars.get(number)
+      == if is_its_own { corrected(was, height, shelf) } else { was }
+    expect after.missed.get(number)
+      == if is_its_own and shelf is some(none) { none } else { before.missed.get(number) }
+  }
+
+  if shelf is not none { expect not after.is_waiting(car) }
+}
+
 // The store's rules that are only checked mustn't turn a fair change away.
 fn expect_allowed(before: Tower, event: Event, after: Tower) {
   subject: Int? = match event {
-    :park(car) | :add_car(car, _, _) | :set_extra_time(car, _) => car
+    :park(car) | :add_car(car, _, _) | :set_extra_time(car, _) | :correct(car, _, _) => car
     else => excuse(before, event).0
   }
 
-  expect fairness.does_one_thing(before, after)
+  expect fairness.does_one_thing(before, after) and fairness.delays_only_with_cause(before, after)
   expect fairness.cars_acted_on(before, after).all(car => subject == car)
 }
 
@@ -424,6 +489,7 @@ fn Diary.note(edit self, event: Event, after: Tower) {
       }
     }
     :collect(car) | :cancel_parking(car) | :remove_car(car) => _ = @bookings.swap_remove(car)
+    :correct(car, _, some(none)) => _ = @bookings.swap_remove(car)
     :set_routine(car, routine) => {
       @routines[car] = routine
       if @loose_booking(car)?.wanted is some(wanted) {
@@ -488,11 +554,22 @@ fn may_refuse(tower: Tower, event: Event, refusal: Refusal) -> Bool {
     (:remove_car(car), :on_the_lift) | (:set_extra_time(car, _), :on_the_lift) => {
       tower.is_moving(car) or tower.layout.car_at_entrance() == car
     }
+    (:correct(car, height, shelf), _) => correction_refusal(tower, car, height, shelf) == refusal
 
     // layout.tests and tower.tests say when these are refused.
     (:add_car(_, _, _), _) | (:set_shelf(_, _), _) | (:remove_shelf(_), _) => true
     else => false
   }
+}
+
+// A fact is refused only if the car is on the lift, or no tower could have it there.
+fn correction_refusal(tower: Tower, car: Int, height: Int?, shelf: Int??) -> Refusal? {
+  real = corrected(tower.layout.cars.get(car) else return :no_such_car, height, shelf)
+  if tower.is_moving(car) or tower.layout.car_at_entrance() == car { return :on_the_lift }
+  var layout = copy tower.layout
+  layout.remove_car(car)
+  layout.add_car(car, real.height_mm, real.shelf()) catch refusal { return refusal }
+  if layout.has_room_for_all() { none } else { :no_room }
 }
 
 // Whether a handover would be late, if this car's had the extra time and pushed back what follows.
@@ -542,6 +619,7 @@ fn play_a_day(seed: u64, events: Int, next_event: fn(edit random.Rng, Tower) -> 
     diary.expect_same_bookings(tower)
     expect_fair(before, event, tower)
     expect_believed(before, event, tower)
+    expect_corrected(before, event, tower)
     if event is not :wait(_) { expect_allowed(before, event, tower) }
     expect audit.is_possible(tower.layout, tower.timetable.movements)
     expect audit.lowerings_go_down(tower.timetable.movements)
@@ -585,6 +663,15 @@ test "the same holds when drivers ask for extra time, and each gets all of their
   set_time_limit(120s)
   for day in 0..10 {
     play_a_day(seed +% u64(day), events: 400, random_slow_driver_event)
+  }
+}
+
+test "the same holds as cars' records are corrected, and no true correction is refused" (
+  seed: u64,
+) {
+  set_time_limit(120s)
+  for day in 0..10 {
+    play_a_day(seed +% u64(day), events: 400, random_correcting_event)
   }
 }
 

@@ -13,13 +13,23 @@ pub fn leaves_the_lift_alone(was: Tower, now: Tower) -> Bool {
     and now.timetable.free_from >= was.timetable.free_from
 }
 
-// Whether each booking that's still there has kept its time, unless the lift is slower, or the
-// driver whose car is on it has given up their time.
+// Whether each booking that's still there has kept its time, unless the lift is slower, a car has
+// been corrected, or the driver whose car is on the lift has given up their time.
 pub fn delays_only_with_cause(was: Tower, now: Tower) -> Bool {
   at_entrance = was.layout.car_at_entrance()
   now.timetable.lift.is_slower_than(was.timetable.lift)
+    or corrects_a_car(was, now)
     or was.pickups.any(pickup => pickup.car == at_entrance and not has_booking(now.pickups, pickup))
     or was.pickups.all(pickup => now.pickups.has(pickup) or not has_booking(now.pickups, pickup))
+}
+
+// Whether a car that was registered already has another height, or is on another shelf.
+pub fn corrects_a_car(was: Tower, now: Tower) -> Bool {
+  now.layout.cars.any((number, after) => {
+    was.layout.cars.get(number) is some(before)
+      and (after.height_mm != before.height_mm
+        or (after.shelf() is not none and after.shelf() != before.shelf()))
+  })
 }
 
 // The cars that were added, removed, moved, booked, canceled, or put in or out of the queue, or

@@ -143,6 +143,47 @@ pub fn Layout.remove_car(edit self, number: CarNumber) {
   if @cars.swap_remove(number) is none { fail Refusal.no_such_car }
 }
 
+// Leaves the height or the place as it is if that's none. A shelf of `some(none)` means outside.
+pub fn Layout.correct_car(edit self, number: CarNumber, height: Height?, shelf: ShelfNumber??) {
+  claim if succeeds { @is_corrected_from(old self, number, height, shelf) }
+
+  car = @cars.get(number) else fail Refusal.no_such_car
+  height_mm = height else car.height_mm
+  var corrected = Car { ..car, height_mm }
+  if shelf is some(real) {
+    corrected.place = if real is some(on) { :shelf(on) } else { :outside }
+  }
+
+  if corrected.shelf() is some(on) {
+    limit = @shelves.get(on)?.max_height_mm else fail Refusal.no_such_shelf
+    if car.shelf() != on and @is_taken(on) { fail Refusal.shelf_taken }
+    if height_mm > limit { fail Refusal.too_tall }
+  }
+
+  @cars[number] = corrected
+}
+
+// The car has the height and the shelf that were given, and all else is as it was.
+pub spec fn Layout.is_corrected_from(
+  self,
+  was: Layout,
+  number: CarNumber,
+  height: Height?,
+  shelf: ShelfNumber??,
+) -> Bool {
+  @shelves == was.shelves
+    and (every other: CarNumber { other == number or @cars.get(other) == was.cars.get(other) })
+    and was.cars.get(number) is some(before)
+    and @cars.get(number) is some(after)
+    and after.height_mm == (height else before.height_mm)
+    and after.extra_seconds == before.extra_seconds
+    and if shelf is some(real) {
+      after.shelf() == real and after.place is not :entrance(_)
+    } else {
+      after.place == before.place
+    }
+}
+
 pub fn Layout.set_extra_time(edit self, number: CarNumber, extra_seconds: ExtraSeconds) {
   car = @cars.get(number) else fail Refusal.no_such_car
   @cars[number] = Car { ..car, extra_seconds }

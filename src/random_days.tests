@@ -5,7 +5,7 @@ import time
 import ./audit
 import ./calendar { ClockTime }
 import ./fairness
-import ./layout { Car, CarNumber, Place, Shelf }
+import ./layout { Car, CarNumber, Height, Place, Shelf, ShelfNumber }
 import ./lift { Lift }
 import ./movement { Movement }
 import ./refusal { Refusal }
@@ -29,7 +29,7 @@ type Event =
   | set_routine(car: Int, routine: Routine)
   | remove_routine(car: Int)
   | set_extra_time(car: Int, seconds: Int)
-  | correct(car: Int, height: Int?, shelf: Int??)
+  | correct(car: Int, height: Height?, shelf: ShelfNumber??)
 
 fn pick(edit rng: random.Rng, options: [Int]) -> Int { options[rng.below(options.size)] }
 
@@ -130,18 +130,18 @@ fn random_correcting_event(edit rng: random.Rng, tower: Tower) -> Event {
   })
 
   any_shelf = 1 + rng.below(9)
-  shelf: Int?? = match rng.below(6) {
+  shelf: ShelfNumber?? = match rng.below(6) {
     0..=1 => none
     2 => some(none)
     else => some(some(pick(edit rng, [any_shelf, rng.choice(planned) else any_shelf])))
   }
 
-  height: Int? = if rng.below(2) == 0 { random_height(edit rng) } else { none }
+  height: Height? = if rng.below(2) == 0 { random_height(edit rng) } else { none }
   :correct(1 + rng.below(8), height, shelf)
 }
 
 // The car's record, once it says what the attendant sent.
-fn corrected(was: Car, height: Int?, shelf: Int??) -> Car {
+fn corrected(was: Car, height: Height?, shelf: ShelfNumber??) -> Car {
   place: Place = match shelf {
     none => was.place
     some(none) => :outside
@@ -168,11 +168,7 @@ fn play(edit tower: Tower, event: Event) {
     :set_routine(car, routine) => tower.set_routine(car, routine)
     :remove_routine(car) => tower.remove_routine(car)
     :set_extra_time(car, seconds) => tower.set_extra_time(car, seconds)
-    :correct(car, height, shelf) => {
-      real = corrected(tower.layout.cars.get(car) else fail Refusal.no_such_car, height, shelf)
-      tower.remove_car(car)
-      tower.add_car(car, real.height_mm, real.shelf())
-    }
+    :correct(car, height, shelf) => tower.correct_car(car, height, shelf)
   }
 }
 
@@ -563,7 +559,7 @@ fn may_refuse(tower: Tower, event: Event, refusal: Refusal) -> Bool {
 }
 
 // A fact is refused only if the car is on the lift, or no tower could have it there.
-fn correction_refusal(tower: Tower, car: Int, height: Int?, shelf: Int??) -> Refusal? {
+fn correction_refusal(tower: Tower, car: Int, height: Height?, shelf: ShelfNumber??) -> Refusal? {
   real = corrected(tower.layout.cars.get(car) else return :no_such_car, height, shelf)
   if tower.is_moving(car) or tower.layout.car_at_entrance() == car { return :on_the_lift }
   var layout = copy tower.layout

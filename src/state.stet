@@ -134,6 +134,11 @@ pub State is saved_state.Stored {
     proved require kept_not_later
 
     is_attendant = tx.role >= attendant_role
+    tx.guard_rule(
+      "only the attendant corrects a car",
+      is_attendant or not fairness.corrects_a_car(was, current),
+    )
+
     is_own_booking = before.owns_all_missing(tx.user_id, was.pickups, current.pickups)
       and before.owns_all_missing(tx.user_id, current.pickups, was.pickups)
     kept_own_booking =

@@ -11,6 +11,7 @@ import ./promises {
   all_stand_but_routine, has_booking, is_same_booking, none_is_earlier, one_for_each_car,
   only_replacements_are_earlier, others_stand, same_bookings,
 }
+import ./refit { refit }
 import ./refusal { Refusal }
 import ./revision { Reviser }
 import ./routine { Routine, keeps_what_it_books, max_notice_days }
@@ -71,6 +72,7 @@ pub type Tower {
     advance,
     set_lift,
     remove_car,
+    correct_car,
     book,
     report_late,
     cancel,
@@ -285,6 +287,7 @@ pub fn Tower.add_car(edit self, car: CarNumber, height: Height, shelf: ShelfNumb
   @change_layout(layout => layout.add_car(car, height, shelf))
 }
 
+// The car is taken to have gone, so its shelf may be used at once.
 pub fn Tower.remove_car(edit self, car: CarNumber) {
   claim same_bookings(old @pickups, @pickups, except: car)
   claim others_stand(old @pickups, @pickups, car)
@@ -296,6 +299,61 @@ pub fn Tower.remove_car(edit self, car: CarNumber) {
   _ = @routines.swap_remove(car)
   _ = @missed.swap_remove(car)
   @replan_on_time(@work().without_car(car))
+}
+
+// Leaves the height or the place as it is if that's none. A shelf of `some(none)` means away. These
+// are facts, so they're accepted even if promises have to move.
+pub fn Tower.correct_car(edit self, car: CarNumber, height: Height?, shelf: ShelfNumber??) {
+  claim if succeeds {
+    @layout.is_corrected_from(old @layout, car, height, shelf)
+  } else {
+    identical(self, old self)
+  }
+
+  // Nothing is booked or skipped. Only a car that's away loses its pickup, or its missed one.
+  claim identical(@routines, old @routines)
+  claim if succeeds and shelf is some(none) {
+    same_bookings(old @pickups, @pickups, except: car)
+      and @pickup(car) is none
+      and not @missed.has(car)
+  } else {
+    same_bookings(old @pickups, @pickups, except: none) and identical(@missed, old @missed)
+  }
+
+  // A promise moves only if the car has another height, or is on another shelf.
+  claim if @layout.cars.get(car)?.height_mm == (old @layout).cars.get(car)?.height_mm
+      and (not @layout.is_stored(car)
+        or @layout.cars.get(car)?.shelf() == (old @layout).cars.get(car)?.shelf()) {
+    every promise in old @pickups {
+      @pickups.has(promise) or (promise.car == car and shelf is some(none))
+    }
+  }
+
+  was = @layout.cars.get(car) else fail Refusal.no_such_car
+  if @is_on_the_lift(car) { fail Refusal.on_the_lift }
+  if height is none and shelf is none { return }
+
+  var layout = copy @layout
+  layout.correct_car(car, height, shelf)
+  if not layout.has_room_for_all() { fail Refusal.no_room }
+  var work = match shelf {
+    none => @work()
+    some(none) => @work().without_car(car)
+    some(_) => @work().without_parking(car)
+  }
+
+  var corrected = Tower { ..self, layout, timetable: @timetable.cleared(@timetable.lift) }
+  if shelf is some(none) { _ = corrected.missed.swap_remove(car) }
+  is_resized = height is some(real) and real != was.height_mm
+  is_misplaced = shelf is some(some(real)) and was.shelf() != real
+  if is_resized or is_misplaced {
+    work.chores = refit(layout, work.chores) catch Unplannable {} { fail Refusal.no_room }
+    corrected.revise(work, :fact)
+  } else {
+    corrected.replan_on_time(work)
+  }
+
+  self = corrected
 }
 
 fn Tower.change_layout(edit self, change: fn(edit Layout) fails Refusal) {

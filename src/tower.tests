@@ -1042,3 +1042,44 @@ test "setting extra time doesn't make a routine book, even if it has a time to" 
   tower.set_extra_time(1, 120)
   expect tower.pickups.is_empty()
 }
+
+// Corrections
+
+test "the store lets only the attendant correct a car, and only then lets a promise move" {
+  before = busy_tower()
+  (height, shelf): (Height?, ShelfNumber??) = each((sedan - 1, none), (none, some(5)))
+  after = before.changed(tower => tower.correct_car(3, height, shelf))
+  expect rule_broken_by(before, after, role: 0) == "only the attendant corrects a car"
+  expect rule_broken_by(before, after.changed(tower => tower.move_promise(2, by: 1))) is none
+
+  away = before.changed(tower => tower.correct_car(3, none, some(none)))
+  expect rule_broken_by(before, away.changed(tower => tower.move_promise(2, by: 1)))
+    == "a promise moves later only with cause"
+}
+
+test "a corrected car keeps its missed pickup unless it's away, and its routine books nothing" {
+  var tower = sample_tower(2, cars_on: [1])
+  tower.set_routine(1, daily_at(7))
+  tower.advance(next_morning + 3_600)
+  shelf: ShelfNumber? = each(none, 2)
+  tower.correct_car(1, sedan - 1, some(shelf))
+  expect tower.missed.has(1) == (shelf == 2) and tower.pickups.is_empty()
+}
+
+test "a waiting car whose shelf turns out to be taken waits for the lowering that a promise needs" {
+  var tower = sample_tower(4, cars_on: [2, 3])
+  for car in [3, 4] { tower.add_car(car, sedan, none) }
+  for car in [1, 2] { tower.book(car, seven) }
+  tower.park(3)
+  expect tower.start_of(:park(3, 4)) == 0
+  tower.correct_car(4, none, some(4))
+  expect tower.promised(2) == seven + 76 and tower.start_of(:park(3, 3)) == 36
+}
+
+test "a car can't be recorded on a shelf that another is already on its way to" {
+  var tower = sample_tower(2, cars_on: [2])
+  tower.add_car(2, sedan, none)
+  tower.book(1, seven)
+  tower.advance(3_601)
+  expect tower.correct_car(2, none, some(1)) fails :shelf_taken
+}

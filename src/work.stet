@@ -90,6 +90,13 @@ pub fn Work.without_pickup(self, car: CarNumber) -> Work {
   Work { ..self, pickups: @pickups.filter(pickup => pickup.car != car) }
 }
 
+pub fn Work.without_parking(self, car: CarNumber) -> Work {
+  Work {
+    ..self,
+    chores: @chores.filter(chore => not (chore is :park(parked, _) and parked == car)),
+  }
+}
+
 pub fn Work.without_car(self, car: CarNumber) -> Work {
   Work { ..@without_pickup(car), chores: @chores.filter(chore => chore.car() != car) }
 }

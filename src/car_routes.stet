@@ -12,6 +12,7 @@ pub fn add_routes(edit router: http.Router<Text>) {
   router.read("GET /cars", list_cars)
   router.write("POST /cars", register)
   router.read("GET /cars/:car", show_car)
+  router.write("PATCH /cars/:car", correct)
   router.write("DELETE /cars/:car", unregister)
 }
 
@@ -51,6 +52,23 @@ fn register(caller: Staff<Text>, request: Request, new: NewCar) -> Response {
     state.owners.insert(new.number, resident.id)
     permit = access.permit_to_change(state, tx, new.number)
     http.json_of(201, views.of_car(changed, permit, resident.name))
+  })
+}
+
+// What's left out stays as it was. Only the shelf may be null, for a car that's away.
+data Correction { resident: Text?, height_mm: Height?, shelf: ShelfNumber?? }
+Correction is Json { null_is_none = false }
+
+fn correct(caller: Staff<Text>, request: Request, car: CarNumber, sent: Correction) -> Response {
+  database.write(request, caller, (state, tx) => {
+    permit = access.permit_to_change(state, tx, car)
+    resident = sent.resident.map(
+      name => error.check_field("resident", tx.members.by_name(name), "has no account")
+    )
+    changed =
+      state.change_tower(tx.now, tower => tower.correct_car(permit.car, sent.height_mm, sent.shelf))
+    if resident is some(member) { state.owners.put(car, member.id) }
+    http.json_of(200, views.of_car(changed, permit, state.resident_name(tx.members, car)))
   })
 }
 

@@ -502,6 +502,7 @@ test "Bo can't tell that Ann has a car, or that she has booked it" with scenario
     for action in ["pickup", "parking", "routine"] { _ = bo.delete("/cars/2/{action}") }
     _ = bo.put("/cars/2/routine", weekdays)
     _ = bo.put("/cars/2/extra_time", extra(120))
+    _ = bo.patch("/cars/2", `{"resident":"bo"}`)
   }, except)
 }
 
@@ -520,6 +521,7 @@ fn set_up_resident(name: Str) -> Customer {
   second_car = json.object().put("number", car + 1).put("resident", name).put("height_mm", sedan)
   expect sato.post("/cars", second_car.finish()).status() == 201
 
+  expect sato.patch("/cars/{car}", `{"height_mm":1500}`).status() == 200
   expect resident.put("/cars/{car}/extra_time", extra(30)).status() == 200
 
   // The second car has to wait while the first is fetched.
@@ -548,7 +550,10 @@ fn set_up_resident(name: Str) -> Customer {
     people: [resident],
     leavers: [(spare, spare.new_request("POST", "/logout", ""))],
     staff: [sato],
-    staff_only: ["/tower", "/schedule", "/lift", "/shelves/*", "POST /cars", "DELETE /cars/:car"],
+    staff_only: [
+      "/tower", "/schedule", "/lift", "/shelves/*", "POST /cars", "PATCH /cars/:car",
+      "DELETE /cars/:car",
+    ],
   }
 }
 

@@ -132,6 +132,7 @@ pub fn try_rush(name: Literal, stored: Int, outside: Int, is_queuing: Bool, extr
   _ = api.post("/cars/1/pickup/late", :json(late))
   _ = api.request("/cars/2/pickup", web.Request { method: "DELETE" })
   _ = api.request("/cars/3", web.Request { method: "DELETE" })
+  correct_cars(name, api, booked)
   set_lift(api, transfer_seconds: 20)
 
   if exec.stop(server, :term, 10s) is not :exited(0) { panic("the server didn't stop cleanly") }
@@ -142,6 +143,28 @@ fn time_request(api: web.Client, method: Literal, path: Url, body: web.Body = :e
   began = Clock.monotonic()
   _ = api.request(path, web.Request { method, body })
   Clock.monotonic() - began
+}
+
+// The last car to be booked turns out to be on the shelf that car 3 had, and two others are
+// corrected too.
+fn correct_cars(name: Literal, api: web.Client, last: Int) {
+  corrections: List<(Int, Text)> = [
+    (last, "\{\"shelf\":{shelves - 2}\}"),
+    (4, `{"height_mm":1550,"resident":"sato"}`),
+    (5, `{"shelf":null}`),
+  ]
+
+  took = corrections.map(
+    ((car, body)) => time_request(
+      api,
+      "PATCH",
+      "/cars/{car}",
+      :bytes("application/json", copy body.bytes),
+    )
+  )
+  slowest = took.max() else panic("requests were sent")
+  Console.print("{name}: the slowest correction took {slowest}")
+  if slowest > slowest_allowed { panic("a correction was too slow") }
 }
 
 // Sets a weekly time that's some days off, with all but three of the year's weeks skipped.

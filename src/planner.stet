@@ -292,15 +292,10 @@ fn Planner.lower_departures(edit self, next: Pickup, pickups: [Pickup], strategy
 
   @next_to_lower = max(@next_to_lower, @served.size)
   while pickups.get(@next_to_lower) is some(pickup) {
+    from = @stored_spot(pickup.car).elevation
     is_chosen = strategy.lowers_all
       or @kept.has(pickup.car)
-      or is_rushed(
-        @layout,
-        @timetable.lift,
-        pickups,
-        @next_to_lower,
-        @stored_spot(pickup.car).elevation,
-      )
+      or is_rushed(@layout, @timetable.lift, pickups, @next_to_lower, from)
     if is_chosen and @lowering_for(pickup) is some(move) {
       if @end_of(move) > quiet_until or not @leaves_time_for(next, move) { return }
       @make(move)

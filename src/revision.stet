@@ -12,38 +12,6 @@ import ./work { Chore, Unplannable, Work }
 // `start` is an empty timetable, which says where and when the lift is free.
 pub data Reviser { layout: read Layout, start: Timetable, now: Time, work: Work }
 
-spec fn Reviser.is_revision(self, plan: Plan) -> Bool {
-  plan.timetable.begins_like(@start)
-    and plan.timetable.lift == @start.lift
-    and (not @start.movements.is_empty()
-      or (plan.timetable.allows_extra_time(@layout)
-        and keeps_cars(
-          @layout,
-          @work.chores.map(chore => chore.shelving()),
-          shelvings(plan.timetable.movements),
-        )))
-}
-
-// Whether no other car is given a shelf, and each that's waiting to drive in still gets one.
-pub spec fn keeps_cars(
-  layout: Layout,
-  was: [(CarNumber, ShelfNumber?)],
-  now: [(CarNumber, ShelfNumber?)],
-) -> Bool {
-  moves_no_other_car(was, now) and every before in was {
-    layout.is_stored(before.0) or any after in now { before.0 == after.0 }
-  }
-}
-
-pub spec fn moves_no_other_car(
-  was: [(CarNumber, ShelfNumber?)],
-  now: [(CarNumber, ShelfNumber?)],
-) -> Bool {
-  every after in now {
-    any before in was { before.0 == after.0 }
-  }
-}
-
 // Takes each late pickup in turn, and tries other orders of the chores to have it ready sooner.
 // No pickup is made later for the sake of one that follows it.
 pub fn Reviser.give_way(self, take late: Plan) -> Plan {
@@ -132,18 +100,6 @@ pub fn wait_for_driver(layout: Layout, take saved: Plan, now: Time) -> Plan? {
   plan
 }
 
-spec fn postpones(plan: Plan, saved: Plan, layout: Layout) -> Bool {
-  plan.serves(saved.pickups)
-    and plan.timetable.begins_like(saved.timetable)
-    and plan.timetable.lift == saved.timetable.lift
-    and plan.timetable.allows_extra_time(layout)
-    and keeps_cars(
-      layout,
-      shelvings(saved.timetable.movements),
-      shelvings(plan.timetable.movements),
-    )
-}
-
 // How much longer the first movement can last before a chore holds up a pickup, if one ever would.
 // A pickup that has just slipped from where it `was` has only chores that it's better off with.
 fn leeway(plan: Plan, was: [Pickup]) -> Int? {
@@ -155,4 +111,36 @@ fn leeway(plan: Plan, was: [Pickup]) -> Int? {
   }
 
   none
+}
+
+// Terms for the claims
+
+spec fn Reviser.is_revision(self, plan: Plan) -> Bool {
+  plan.timetable.begins_like(@start)
+    and plan.timetable.lift == @start.lift
+    and if @start.movements.is_empty() {
+      plan.timetable.allows_extra_time(@layout)
+        and keeps_cars(@layout, @work.chores.map(chore => chore.shelving()), plan.timetable)
+    }
+}
+
+spec fn postpones(plan: Plan, saved: Plan, layout: Layout) -> Bool {
+  plan.serves(saved.pickups)
+    and plan.timetable.begins_like(saved.timetable)
+    and plan.timetable.lift == saved.timetable.lift
+    and plan.timetable.allows_extra_time(layout)
+    and keeps_cars(layout, shelvings(saved.timetable.movements), plan.timetable)
+}
+
+// Whether no other car is given a shelf, and each that's waiting to drive in still gets one.
+pub spec fn keeps_cars(layout: Layout, was: [(CarNumber, ShelfNumber?)], now: Timetable) -> Bool {
+  shelves_no_other_car(was, now) and every before in was {
+    layout.is_stored(before.0) or any after in shelvings(now.movements) { before.0 == after.0 }
+  }
+}
+
+pub spec fn shelves_no_other_car(was: [(CarNumber, ShelfNumber?)], now: Timetable) -> Bool {
+  every after in shelvings(now.movements) {
+    any before in was { before.0 == after.0 }
+  }
 }

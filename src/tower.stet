@@ -188,15 +188,12 @@ fn Tower.give_up_on(edit self, missed: Pickup) {
 
 fn Tower.run_until(edit self, time: Time) {
   // Between one missed pickup and the next, the clock chooses no shelves unless a driver is
-  // overdue, and even then moves no other car.
+  // overdue, and even then gives no other car one.
   claim @plan_discarded_at == @now
     or @has_shelves_of(old self)
     or any step in (old @timetable).movements { step.action is :hand_over(_) and step.end < @now }
   claim @plan_discarded_at == @now
-    or revision.moves_no_other_car(
-      shelvings(old @timetable.movements),
-      shelvings(@timetable.movements),
-    )
+    or revision.shelves_no_other_car(shelvings(old @timetable.movements), @timetable)
   claim @now == max(old @now, time) and @carries_on_from(old self)
   claim only_delayed(old @pickups, @pickups)
   claim @layout.has_extra_time_of(old @layout, except: none)
@@ -708,11 +705,7 @@ fn Tower.replan_on_time(edit self, work: Work) {
 // Pushes the movements back behind a driver who is overdue.
 fn Tower.postpone(edit self) {
   // No car joins or leaves the queue, and no other is lowered.
-  claim revision.keeps_cars(
-    @layout,
-    shelvings(old @timetable.movements),
-    shelvings(@timetable.movements),
-  )
+  claim revision.keeps_cars(@layout, shelvings(old @timetable.movements), @timetable)
   claim only_delayed(old @pickups, @pickups)
   claim (old self).may_follow(@timetable)
 

@@ -144,8 +144,8 @@ test "a driver who is slow to leave delays those behind, until there's slack to 
   expect [2, 3].map(car => tower.promised(car) - seven) == [122, 600]
 }
 
-// Car 6's driver is overdue. Car 1 is to be parked after two lowerings, and then fetched. Choosing
-// shelves again would skip those once the delay had grown, and bring car 1's promise forward.
+// Car 6's driver is overdue. Car 1 is to be parked after two lowerings, and then fetched. Skipping
+// those only once the delay had grown would bring car 1's promise forward.
 fn tower_with_a_tempting_replan() -> Tower {
   var tower = Tower(Lift { ..sample_lift, empty_mm_per_second: 500 })
   limits = [2_000, 1_800, 2_000, 1_800, 2_000, 1_800, 1_550]

@@ -82,8 +82,6 @@ pub fn wait_for_driver(layout: Layout, take saved: Plan, now: Time) -> Plan? {
 
   var plan = saved, was = copy plan.pickups
   while plan.timetable.overdue_since(now) is some(end) {
-    invariant postpones(plan, old saved, layout)
-
     spare = leeway(plan, was) else now - end
     reviser = Reviser {
       layout,

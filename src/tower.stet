@@ -309,6 +309,10 @@ pub fn Tower.correct_car(edit self, car: CarNumber, height: Height?, shelf: Shel
 
   // Nothing is booked or skipped. Only a car that's away loses its pickup, or its missed one.
   claim identical(@routines, old @routines)
+  claim every other: CarNumber {
+    other == car or @missed.get(other) == (old @missed).get(other)
+  }
+
   claim if succeeds and shelf is some(none) {
     same_bookings(old @pickups, @pickups, except: car)
       and @pickup(car) is none

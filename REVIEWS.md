@@ -1,5 +1,7 @@
 # Reviews
 
+The four bugs below have since been fixed. Of the points for the owner, a misplaced car can now be recorded where it is, a correction keeps the routine and the extra time, and a neighbour's promise wins over extra time. The others stay as they are.
+
 ## 8 January 2027, at e22da91
 
 One bug was found. The examples are on Monday 11 January. The lift does 500 mm/s loaded and 1,000 empty, with 10 s to transfer and 60 s to board. Shelf n is at 2,000 × n mm, and takes any car.

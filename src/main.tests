@@ -10,7 +10,34 @@ import server/scenarios {
 import server/two_worlds
 import ./samples { daily_at, sample_lift, sample_shelf, sedan }
 
-fn with_server(scene: fn()) {
+// Every scene is in January 2027, in Japan's time. It begins at 20:00 on Sunday the 10th unless it
+// gives a date, and any other time with no date is on Monday the 11th.
+const sunday = 10
+const monday = 11
+
+fn timestamp(clock: Str, date: Int = monday) -> Text { "2027-01-{date.zero_pad(2)}T{clock}+09:00" }
+
+// The body of a booking, or of a report of being late.
+fn at(clock: Str, date: Int = monday) -> Text {
+  json.object().put("at", timestamp(clock, date)).finish()
+}
+
+// The service rounds its time up, so this leaves most of a second for the requests that follow.
+fn set_clock(clock: Str, date: Int = monday) {
+  target = time.parse(timestamp(clock, date)) else panic("that isn't a time")
+  move_clock(target - Moment.from_ms(scenarios.checkpoint().at) - 900ms)
+}
+
+fn with_server(date: Int = sunday, scene: fn()) {
+  with_clock_untouched(() => {
+    set_clock("20:00:00", date)
+    scene()
+  })
+}
+
+// The library's searches use this, and so begin at 18:00 on 1 March. If the clock is set back for
+// the request search, it still passes, but many of the requests that it replays get only a 401.
+fn with_clock_untouched(scene: fn()) {
   attendant = ["ATTENDANT_NAME=sato", "ATTENDANT_PASSWORD=sato password"]
   scenarios.run(main, settings: attendant, scene)
 }
@@ -24,39 +51,53 @@ fn log_in(name: Str) -> TestClient {
     .with_login(anonymous().post("/login", "name={name}&password={name}+password", :form))
 }
 
-// Records the lift and a shelf on each level, and returns the attendant.
-fn build_tower(levels: Int = 20) -> TestClient {
+fn up_to(last: Int) -> List<Int> { List.filled_by(last, i => i + 1) }
+
+// Records the lift, the shelves and any cars, and returns Sato, the attendant. Each shelf is on the
+// level of its number, and takes 2,000 mm, or 1,550 mm if it's `short`. Each car is given with its
+// shelf, and is Sato's own.
+fn build_tower(shelves: [Int], short: [Int] = [], cars: [(Int, Int?)] = []) -> TestClient {
   sato = log_in("sato")
   expect sato.put("/lift", json.encode(sample_lift)).status() == 200
-  for level in 1..=levels {
-    expect sato.put("/shelves/{level}", json.encode(sample_shelf(level))).status() == 200
+  for level in shelves {
+    shelf = sample_shelf(level, if short.has(level) { sedan } else { 2_000 })
+    expect sato.put("/shelves/{level}", json.encode(shelf)).status() == 200
   }
 
+  for (car, shelf) in cars { expect register(sato, car, shelf).status() == 201 }
   sato
 }
 
-fn register(attendant: TestClient, resident: Str, car: Int, shelf: Int) -> Reply {
-  fields = json.object().put("number", car).put("resident", resident).put("height_mm", sedan)
-  attendant.post("/cars", fields.put("shelf", shelf).finish())
+// The car is away if it has no shelf.
+fn register(
+  caller: TestClient,
+  car: Int,
+  shelf: Int?,
+  height: Int = 1_500,
+  resident: Str = "sato",
+) -> Reply {
+  var fields = json.object().put("number", car).put("resident", resident).put("height_mm", height)
+  if shelf is some(number) { fields = fields.put("shelf", number) }
+  caller.post("/cars", fields.finish())
 }
 
-// Signs up a resident, whose car has the same number as the shelf that it's on.
-fn move_in(attendant: TestClient, name: Str, car: Int) -> TestClient {
+// Signs up a resident, whose car is on the shelf with its number unless another is given.
+fn move_in(sato: TestClient, name: Str, car: Int, shelf: Int? = none) -> TestClient {
   resident = sign_up(name)
-  expect register(attendant, name, car, shelf: car).status() == 201
+  expect register(sato, car, shelf else car, resident: name).status() == 201
   resident
 }
 
-// A scene begins at 18:00 in Japan, so this is a time on the next day.
-fn tomorrow(clock: Str) -> Text { "2027-03-02T{clock}+09:00" }
+// Ann's car 7 is on shelf 1, and Bob's car 8 is on shelf 2. Returns Sato, Ann and Bob.
+fn ann_and_bob(shelves: [Int] = [1, 2]) -> (TestClient, TestClient, TestClient) {
+  sato = build_tower(shelves)
+  (sato, move_in(sato, "ann", 7, shelf: 1), move_in(sato, "bob", 8, shelf: 2))
+}
 
-fn at(clock: Str) -> Text { json.object().put("at", tomorrow(clock)).finish() }
-
-fn set_clock(clock: Str) { move_clock_to(tomorrow(clock)) }
-
-fn move_clock_to(moment: Str) {
-  target = time.parse(moment) else panic("that isn't a time")
-  move_clock(target - Moment.from_ms(scenarios.checkpoint().at) - 900ms)
+fn book(driver: TestClient, cars: [Int], clock: Str) {
+  for car in cars {
+    expect driver.post("/cars/{car}/pickup", at(clock)).status() == 201
+  }
 }
 
 test "only the attendant records the lift, and its speeds have to make sense" with scenarios {
@@ -91,42 +132,42 @@ test "shelves are recorded once there's a lift, and survive a crash" with scenar
 
 test "a car is seen by its resident and the attendant, and by nobody else" with scenarios {
   with_server(() => {
-    sato = build_tower()
-    (ann, bo) = (move_in(sato, "ann", 19), move_in(sato, "bo", 20))
+    sato = build_tower(up_to(20))
+    (ann, bob) = (move_in(sato, "ann", 19), move_in(sato, "bob", 20))
     expect ann.get("/cars/19").body
-      == `{"number":19,"resident":"ann","height_mm":1550,"place":"shelf","shelf":19,"movements":[]}`
-    expect bo.get("/cars/19").body == bo.get("/cars/18").body
-    expect bo.get("/cars/19").status() == 404
-    expect bo.get("/cars").int_at("cars.size") == 1 and sato.get("/cars").int_at("cars.size") == 2
+      == `{"number":19,"resident":"ann","height_mm":1500,"place":"shelf","shelf":19,"movements":[]}`
+    expect bob.get("/cars/19").body == bob.get("/cars/18").body
+    expect bob.get("/cars/19").status() == 404
+    expect bob.get("/cars").int_at("cars.size") == 1 and sato.get("/cars").int_at("cars.size") == 2
     expect sato.get("/tower").int_at("shelves.18.car") == 19
 
-    expect register(ann, "ann", 1, shelf: 1).status() == 403
-    expect register(sato, "nobody", 1, shelf: 1).text_at("field") == "resident"
-    expect register(sato, "ann", 1, shelf: 20).text_at("error") == "shelf_taken"
+    expect register(ann, 1, shelf: 1, resident: "ann").status() == 403
+    expect register(sato, 1, shelf: 1, resident: "nobody").text_at("field") == "resident"
+    expect register(sato, 1, shelf: 20, resident: "ann").text_at("error") == "shelf_taken"
 
     expect ann.delete("/cars/19").status() == 403
     expect sato.delete("/cars/19").status() == 204
-    expect register(sato, "bo", 19, shelf: 19).status() == 201
+    expect register(sato, 19, shelf: 19, resident: "bob").status() == 201
     expect ann.get("/cars/19").status() == 404
   })
 }
 
 test "a booked car comes down for its driver, even across a crash" with scenarios {
   with_server(() => {
-    sato = build_tower()
-    (ann, bo) = (move_in(sato, "ann", 1), move_in(sato, "bo", 2))
+    sato = build_tower(up_to(20))
+    (ann, bob) = (move_in(sato, "ann", 1), move_in(sato, "bob", 2))
     booked = ann.post("/cars/1/pickup", at("07:00:00"))
-    expect booked.status() == 201 and booked.text_at("pickup.promised") == tomorrow("07:00:00")
-    expect bo.post("/cars/1/pickup", at("08:00:00")).status() == 404
+    expect booked.status() == 201 and booked.text_at("pickup.promised") == timestamp("07:00:00")
+    expect bob.post("/cars/1/pickup", at("08:00:00")).status() == 404
 
-    second = bo.post("/cars/2/pickup", `{"at":"2027-03-01T22:00:00Z"}`)
-    expect second.text_at("pickup.wanted") == tomorrow("07:00:00")
-    expect second.text_at("pickup.promised") == tomorrow("07:01:22")
+    second = bob.post("/cars/2/pickup", `{"at":"2027-01-10T22:00:00Z"}`)
+    expect second.text_at("pickup.wanted") == timestamp("07:00:00")
+    expect second.text_at("pickup.promised") == timestamp("07:01:22")
     expect second.int_at("movements.size") == 2
-    expect bo.get("/schedule").status() == 403
+    expect bob.get("/schedule").status() == 403
     expect sato.get("/schedule").json_at("movements.1")
       == `{"action":"fetch","car":1,"from_shelf":1,"from_mm":2000,"to_mm":0,`
-        + `"start":"2027-03-02T06:59:46+09:00","end":"2027-03-02T07:00:00+09:00"}`
+        + `"start":"2027-01-11T06:59:46+09:00","end":"2027-01-11T07:00:00+09:00"}`
 
     kill()
     start([])
@@ -135,7 +176,7 @@ test "a booked car comes down for its driver, even across a crash" with scenario
     expect ann.post("/cars/1/pickup/collected", "").text_at("error") == "not_at_entrance"
     set_clock("07:00:20")
     expect ann.get("/cars/1").text_at("place") == "entrance"
-    expect bo.post("/cars/1/pickup/collected", "").status() == 404
+    expect bob.post("/cars/1/pickup/collected", "").status() == 404
     expect sato.post("/cars/1/pickup/collected", "").text_at("place") == "away"
     expect sato.get("/schedule").int_at("pickups.size") == 1
   })
@@ -143,7 +184,7 @@ test "a booked car comes down for its driver, even across a crash" with scenario
 
 test "a booking's time may be left out, but can't be past, far off or malformed" with scenarios {
   with_server(() => {
-    ann = move_in(build_tower(), "ann", 1)
+    ann = move_in(build_tower(up_to(20)), "ann", 1)
     expect ann.post("/cars/1/pickup", `{"at":"0001-01-01T00:00:00Z"}`).text_at("error")
       == "in_the_past"
     expect ann.post("/cars/1/pickup", `{"at":"9999-12-31T23:59:59Z"}`).text_at("error")
@@ -151,44 +192,43 @@ test "a booking's time may be left out, but can't be past, far off or malformed"
     expect ann.post("/cars/1/pickup", `{"at":"07:00"}`).text_at("field") == "at"
     expect ann.post("/cars/1/pickup", `{}`)
       .text_at("pickup.promised")
-      .starts_with("2027-03-01T18:00:")
+      .starts_with("2027-01-10T20:00:")
   })
 }
 
 test "a car that comes home waits for the lift, and is then stored" with scenarios {
   with_server(() => {
-    sato = build_tower()
-    (ann, bo) = (move_in(sato, "ann", 1), sign_up("bo"))
-    expect sato.post("/cars", `{"number":2,"resident":"bo","height_mm":1500}`).text_at("place")
-      == "away"
+    sato = build_tower(up_to(20))
+    (ann, bob) = (move_in(sato, "ann", 1), sign_up("bob"))
+    expect register(sato, 2, shelf: none, resident: "bob").text_at("place") == "away"
     expect ann.post("/cars/1/pickup", `{}`).status() == 201
-    expect bo.post("/cars/2/parking", "").text_at("place") == "waiting"
-    expect bo.delete("/cars/2/parking").text_at("place") == "away"
-    expect bo.post("/cars/2/parking", "").int_at("movements.0.to_shelf") == 20
+    expect bob.post("/cars/2/parking", "").text_at("place") == "waiting"
+    expect bob.delete("/cars/2/parking").text_at("place") == "away"
+    expect bob.post("/cars/2/parking", "").int_at("movements.0.to_shelf") == 20
 
     wait(30s)
     expect ann.post("/cars/1/pickup/collected", "").status() == 200
     wait(3m)
-    expect bo.get("/cars/2").int_at("shelf") == 20
+    expect bob.get("/cars/2").int_at("shelf") == 20
   })
 }
 
 test "when a driver is late, the promises and the movements are revised" with scenarios {
   with_server(() => {
-    sato = build_tower()
-    (ann, bo) = (move_in(sato, "ann", 19), move_in(sato, "bo", 20))
+    sato = build_tower(up_to(20))
+    (ann, bob) = (move_in(sato, "ann", 19), move_in(sato, "bob", 20))
     _ = ann.post("/cars/19/pickup", at("07:00:00"))
-    booked = bo.post("/cars/20/pickup", at("07:00:00"))
-    expect booked.text_at("pickup.promised") == tomorrow("07:01:16")
+    booked = bob.post("/cars/20/pickup", at("07:00:00"))
+    expect booked.text_at("pickup.promised") == timestamp("07:01:16")
     expect booked.text_at("movements.0.action") == "lower"
 
     set_clock("07:01:30")
-    expect bo.get("/cars/20").text_at("pickup.promised") == tomorrow("07:01:46")
+    expect bob.get("/cars/20").text_at("pickup.promised") == timestamp("07:01:46")
     late = ann.post("/cars/19/pickup/late", at("07:30:00"))
-    expect late.text_at("pickup.promised") == tomorrow("07:30:00")
+    expect late.text_at("pickup.promised") == timestamp("07:30:00")
     expect late.text_at("movements.0.action") == "put_back"
     expect late.int_at("movements.0.to_shelf") == 2
-    expect bo.get("/cars/20").text_at("pickup.promised") == tomorrow("07:02:04")
+    expect bob.get("/cars/20").text_at("pickup.promised") == timestamp("07:02:04")
 
     expect ann.delete("/cars/19/pickup").status() == 200
     expect sato.get("/schedule").int_at("pickups.size") == 1
@@ -197,35 +237,25 @@ test "when a driver is late, the promises and the movements are revised" with sc
 
 test "a driver can see that they missed their pickup" with scenarios {
   with_server(() => {
-    ann = move_in(build_tower(), "ann", 1)
+    ann = move_in(build_tower(up_to(20)), "ann", 1)
     _ = ann.post("/cars/1/pickup", at("07:00:00"))
     set_clock("07:10:00")
     car = ann.get("/cars/1")
-    expect car.text_at("missed_pickup") == tomorrow("07:00:00") and car.int_at("shelf") == 1
+    expect car.text_at("missed_pickup") == timestamp("07:00:00") and car.int_at("shelf") == 1
     expect ann.delete("/cars/1/pickup").text_at("error") == "no_pickup"
   })
 }
 
-// The shelves are 1, 2 and 20. Ann's car 7 is on the first, and is promised 07:00. Bob's car 8 is
-// on the second. Returns Sato, Ann and Bob.
-fn book_ann_for_seven() -> (TestClient, TestClient, TestClient) {
-  (sato, ann, bob) = (build_tower(levels: 2), sign_up("ann"), sign_up("bob"))
-  expect sato.put("/shelves/20", json.encode(sample_shelf(20))).status() == 200
-  expect register(sato, "ann", 7, shelf: 1).status() == 201
-  expect register(sato, "bob", 8, shelf: 2).status() == 201
-  expect ann.post("/cars/7/pickup", at("07:00:00")).status() == 201
-  (sato, ann, bob)
-}
-
 fn expect_only_movement(car: Reply, action: Str, from: Str, until: Str) {
   expect car.int_at("movements.size") == 1 and car.text_at("movements.0.action") == action
-  expect car.text_at("movements.0.start") == tomorrow(from)
-  expect car.text_at("movements.0.end") == tomorrow(until)
+  expect car.text_at("movements.0.start") == timestamp(from)
+  expect car.text_at("movements.0.end") == timestamp(until)
 }
 
 test "a driver who left without reporting it is given a turn to drive in" with scenarios {
   with_server(() => {
-    (sato, ann, _) = book_ann_for_seven()
+    (sato, ann, _) = ann_and_bob([1, 2, 20])
+    book(ann, [7], "07:00:00")
     set_clock("18:00:00")
     caller = if each(true, false) { ann } else { sato }
     car = caller.post("/cars/7/parking", "")
@@ -241,7 +271,8 @@ fn refusal_in(reply: Reply) -> Text { "{reply.status()} {reply.text_at("error")}
 
 test "a driver may report having left after their pickup was missed" with scenarios {
   with_server(() => {
-    (_, ann, _) = book_ann_for_seven()
+    (_, ann, _) = ann_and_bob([1, 2, 20])
+    book(ann, [7], "07:00:00")
     set_clock("07:30:00")
     car = ann.post("/cars/7/pickup/collected", "")
     expect car.status() == 200
@@ -258,7 +289,8 @@ test "a driver may report having left after their pickup was missed" with scenar
 
 test "a driver's word isn't taken while their car is being put back" with scenarios {
   with_server(() => {
-    (_, ann, _) = book_ann_for_seven()
+    (_, ann, _) = ann_and_bob([1, 2, 20])
+    book(ann, [7], "07:00:00")
     set_clock("07:06:05")
     for action in ["parking", "pickup/collected"] {
       expect refusal_in(ann.post("/cars/7/{action}", "")) == "409 on_the_lift"
@@ -266,20 +298,21 @@ test "a driver's word isn't taken while their car is being put back" with scenar
 
     car = ann.get("/cars/7")
     expect_only_movement(car, "put_back", from: "07:06:00", until: "07:06:14")
-    expect car.text_at("missed_pickup") == tomorrow("07:00:00")
+    expect car.text_at("missed_pickup") == timestamp("07:00:00")
   })
 }
 
 test "a driver who left unreported waits for a neighbour's pickup, and may leave the queue"
     with scenarios {
   with_server(() => {
-    (_, ann, bob) = book_ann_for_seven()
+    (_, ann, bob) = ann_and_bob([1, 2, 20])
+    book(ann, [7], "07:00:00")
     set_clock("17:00:00")
     expect bob.post("/cars/8/pickup", at("18:01:00")).status() == 201
     set_clock("18:00:00")
     car = ann.post("/cars/7/parking", "")
     expect_only_movement(car, "park", from: "18:02:00", until: "18:04:30")
-    expect bob.get("/cars/8").text_at("pickup.promised") == tomorrow("18:01:00")
+    expect bob.get("/cars/8").text_at("pickup.promised") == timestamp("18:01:00")
 
     set_clock("18:00:30")
     gone = ann.delete("/cars/7/parking")
@@ -289,7 +322,8 @@ test "a driver who left unreported waits for a neighbour's pickup, and may leave
 
 test "a missed pickup lets no neighbour say that a car has left" with scenarios {
   with_server(() => {
-    (_, ann, bob) = book_ann_for_seven()
+    (_, ann, bob) = ann_and_bob([1, 2, 20])
+    book(ann, [7], "07:00:00")
     set_clock("18:00:00")
     for action in ["parking", "pickup/collected"] {
       expect refusal_in(bob.post("/cars/7/{action}", "")) == "404 no_such_car"
@@ -303,20 +337,22 @@ test "a missed pickup lets no neighbour say that a car has left" with scenarios 
 
 test "a car that's booked again after a missed pickup is taken to be there" with scenarios {
   with_server(() => {
-    (_, ann, _) = book_ann_for_seven()
+    (_, ann, _) = ann_and_bob([1, 2, 20])
+    book(ann, [7], "07:00:00")
     set_clock("07:30:00")
     expect ann.post("/cars/7/pickup", at("09:00:00")).status() == 201
     set_clock("07:31:00")
     expect refusal_in(ann.post("/cars/7/parking", "")) == "409 not_away"
     expect refusal_in(ann.post("/cars/7/pickup/collected", "")) == "409 not_at_entrance"
-    expect ann.get("/cars/7").text_at("pickup.promised") == tomorrow("09:00:00")
+    expect ann.get("/cars/7").text_at("pickup.promised") == timestamp("09:00:00")
   })
 }
 
 test "whatever fails, a car that comes home unreported gives up its shelf only for a turn"
     with scenarios {
   with_server(() => {
-    (sato, ann, _) = book_ann_for_seven()
+    (sato, ann, _) = ann_and_bob([1, 2, 20])
+    book(ann, [7], "07:00:00")
     set_clock("18:00:00")
     callers = [ann, sato]
     replies = simulate(() => tasks.map_index(2, i => callers[i].post("/cars/7/parking", "")))
@@ -334,15 +370,15 @@ test "whatever fails, a car that comes home unreported gives up its shelf only f
 test "a neighbour's change is accepted though the clock has moved and dropped promises since the last"
     with scenarios {
   with_server(() => {
-    sato = build_tower(levels: 3)
-    residents = [move_in(sato, "ann", 1), move_in(sato, "bo", 2), move_in(sato, "cy", 3)]
+    sato = build_tower([1, 2, 3])
+    residents = [move_in(sato, "ann", 1), move_in(sato, "bob", 2), move_in(sato, "cy", 3)]
     for car in [1, 2] {
       _ = residents[car - 1].post("/cars/{car}/pickup", at("07:00:00"))
     }
 
     set_clock(each("07:03:00", "07:06:05"))
     promise = residents[1].get("/cars/2").text_at("pickup.promised")
-    expect promise > tomorrow("07:03:00")
+    expect promise > timestamp("07:03:00")
     expect residents[2].post("/cars/3/pickup", `{}`).status() == 201
     expect residents[1].get("/cars/2").text_at("pickup.promised") == promise
     expect not sato.get("/schedule").contains("plan_discarded_at")
@@ -352,7 +388,8 @@ test "a neighbour's change is accepted though the clock has moved and dropped pr
 test "a clock that jumps ahead is believed for good once a change to the tower is saved"
     with scenarios {
   with_server(() => {
-    (sato, ann, bob) = book_ann_for_seven()
+    (sato, ann, bob) = ann_and_bob([1, 2, 20])
+    book(ann, [7], "07:00:00")
     is_saved = each(false, true)
     move_clock(day * 7)
     expect log_in("ann").get("/cars/7").contains("missed_pickup")
@@ -362,7 +399,7 @@ test "a clock that jumps ahead is believed for good once a change to the tower i
     kill()
     start([])
     expect ann.get("/cars/7").contains("missed_pickup") == is_saved
-    expect sato.get("/schedule").text_at("now").starts_with("2027-03-08") == is_saved
+    expect sato.get("/schedule").text_at("now").starts_with("2027-01-17") == is_saved
     booked = bob.post("/cars/8/pickup", at("08:00:00"))
     if is_saved {
       expect refusal_in(booked) == "400 in_the_past"
@@ -374,7 +411,7 @@ test "a clock that jumps ahead is believed for good once a change to the tower i
 
 test "a car stays in the attendant's care after its resident deletes their account" with scenarios {
   with_server(() => {
-    sato = build_tower(levels: 1)
+    sato = build_tower([1])
     ann = move_in(sato, "ann", 1)
     expect sato.get("/cars").text_at("cars.0.resident") == "ann"
     expect ann.delete("/me").status() == 204
@@ -395,7 +432,8 @@ test "an old session needs the password to delete the account" with scenarios {
 
 test "the only attendant can't delete their account, though a resident can" with scenarios {
   with_server(() => {
-    (sato, ann, _) = book_ann_for_seven()
+    (sato, ann, _) = ann_and_bob([1, 2, 20])
+    book(ann, [7], "07:00:00")
     expect refusal_in(sato.delete("/me")) == "409 last_attendant"
     expect sato.get("/tower").status() == 200
     expect ann.delete("/me").status() == 204
@@ -431,7 +469,7 @@ test "naming a resident as the attendant hands nothing over" with scenarios {
 test "if everyone deletes their account at once, just one attendant is left" with scenarios {
   set_time_limit(120s)
   with_server(() => {
-    var people: List<TestClient> = [build_tower(levels: 0), sign_up("ann")]
+    var people: List<TestClient> = [build_tower([]), sign_up("ann")]
     for name in ["ito", "kato"].first_items(each(0..=2)) { people.push(appoint(name)) }
     replies = simulate(only: [], () => tasks.map_index(people.size, i => people[i].delete("/me")))
     expect people.count(person => person.get("/tower").status() == 200) == 1
@@ -443,14 +481,14 @@ test "if everyone deletes their account at once, just one attendant is left" wit
 // `simulate` runs this many times, with the server's tasks in a different order in each.
 test "residents who book the same time at once each get their own, and keep it" with scenarios {
   with_server(() => {
-    sato = build_tower(levels: 3)
-    residents = [move_in(sato, "ann", 1), move_in(sato, "bo", 2), move_in(sato, "cy", 3)]
+    sato = build_tower([1, 2, 3])
+    residents = [move_in(sato, "ann", 1), move_in(sato, "bob", 2), move_in(sato, "cy", 3)]
     replies = simulate(only: [], () => tasks.map_index(3, i => {
       residents[i].post("/cars/{i + 1}/pickup", at("07:00:00"))
     }))
 
     promises = replies.map(reply => reply.text_at("pickup.promised"))
-    expect Set.of(promises).size == 3 and promises.has(tomorrow("07:00:00"))
+    expect Set.of(promises).size == 3 and promises.has(timestamp("07:00:00"))
     for i, promise in promises {
       expect residents[i].get("/cars/{i + 1}").text_at("pickup.promised") == promise
     }
@@ -465,8 +503,8 @@ fn book_with_key(client: TestClient, car: Int) -> Reply {
 test "whatever fails, a promise that was sent is kept, and a booking can be retried"
     with scenarios {
   with_server(() => {
-    sato = build_tower(levels: 2)
-    residents = [move_in(sato, "ann", 1), move_in(sato, "bo", 2)]
+    sato = build_tower([1, 2])
+    residents = [move_in(sato, "ann", 1), move_in(sato, "bob", 2)]
     replies = simulate(() => tasks.map_index(2, i => book_with_key(residents[i], i + 1)))
     for i, reply in replies {
       retry = book_with_key(residents[i], i + 1)
@@ -478,38 +516,44 @@ test "whatever fails, a promise that was sent is kept, and a booking can be retr
   })
 }
 
-// If Bo books his own car for Ann's time, his promise has to tell him that the lift is busy then.
+// If Bob books his own car for Ann's time, his promise has to tell him that the lift is busy then.
 // So that route is left out for her booking, and the scene has him try it on her car.
-test "Bo can't tell that Ann has a car, or that she has booked it" with scenarios {
+test "Bob can't tell that Ann has a car, or that she has booked it" with scenarios {
   set_time_limit(5m)
   secret_is_a_booking = each(false, true)
   except: List<Str> = if secret_is_a_booking { ["POST /cars/:car/pickup"] } else { [] }
-  two_worlds.run(with_server, worlds => {
-    sato = build_tower(levels: 3)
-    (ann, bo) = (sign_up("ann"), move_in(sato, "bo", 1))
-    if secret_is_a_booking { expect register(sato, "ann", 2, shelf: 2).status() == 201 }
-    _ = worlds.secretly(owner: ann, outsiders: [bo, anonymous()], () => {
+  two_worlds.run(with_clock_untouched, worlds => {
+    sato = build_tower([1, 2, 3])
+    (ann, bob) = (sign_up("ann"), move_in(sato, "bob", 1))
+    if secret_is_a_booking {
+      expect register(sato, 2, shelf: 2, resident: "ann").status() == 201
+    }
+
+    _ = worlds.secretly(owner: ann, outsiders: [bob, anonymous()], () => {
       if secret_is_a_booking {
         ann.post("/cars/2/pickup", `{"at":"2027-04-01T07:00:00+09:00"}`)
       } else {
-        register(sato, "ann", 2, shelf: 2)
+        register(sato, 2, shelf: 2, resident: "ann")
       }
     })
 
     worlds.also_get(["/cars/2"])
-    for action in ["pickup", "pickup/late"] { _ = bo.post("/cars/2/{action}", at("07:00:00")) }
-    for action in ["pickup/collected", "parking"] { _ = bo.post("/cars/2/{action}", "") }
-    for action in ["pickup", "parking", "routine"] { _ = bo.delete("/cars/2/{action}") }
-    _ = bo.put("/cars/2/routine", weekdays)
-    _ = bo.put("/cars/2/extra_time", extra(120))
-    _ = bo.patch("/cars/2", `{"resident":"bo"}`)
+    for action in ["pickup", "pickup/late"] {
+      _ = bob.post("/cars/2/{action}", `{"at":"2027-03-02T07:00:00+09:00"}`)
+    }
+
+    for action in ["pickup/collected", "parking"] { _ = bob.post("/cars/2/{action}", "") }
+    for action in ["pickup", "parking", "routine"] { _ = bob.delete("/cars/2/{action}") }
+    _ = bob.put("/cars/2/routine", weekdays)
+    _ = bob.put("/cars/2/extra_time", extra(120))
+    _ = bob.patch("/cars/2", `{"resident":"bob"}`)
   }, except)
 }
 
 // The next two tests find every route by themselves, given one request that works for each.
 fn with_tower(scene: fn()) {
-  with_server(() => {
-    _ = build_tower(levels: 8)
+  with_clock_untouched(() => {
+    _ = build_tower(up_to(8))
     scene()
   })
 }
@@ -518,10 +562,9 @@ fn set_up_resident(name: Str) -> Customer {
   sato = log_in("sato")
   car = 1 + sato.get("/cars").int_at("cars.size")
   (resident, spare) = (move_in(sato, name, car), log_in(name))
-  second_car = json.object().put("number", car + 1).put("resident", name).put("height_mm", sedan)
-  expect sato.post("/cars", second_car.finish()).status() == 201
+  expect register(sato, car + 1, shelf: none, resident: name).status() == 201
 
-  expect sato.patch("/cars/{car}", `{"height_mm":1500}`).status() == 200
+  expect sato.patch("/cars/{car}", `{"height_mm":1450}`).status() == 200
   expect resident.put("/cars/{car}/extra_time", extra(30)).status() == 200
 
   // The second car has to wait while the first is fetched.
@@ -537,9 +580,11 @@ fn set_up_resident(name: Str) -> Customer {
   // An earlier departure rightly takes the lower shelf, which the other resident can see in their
   // own car's movements. So all of the second resident's times are after the first's.
   hour = 6 + car
-  (on_time, late) = (at("{hour.zero_pad(2)}:00:00"), at("{(hour + 1).zero_pad(2)}:00:00"))
-  expect resident.post("/cars/{car}/pickup", on_time).status() == 201
-  expect resident.post("/cars/{car}/pickup/late", late).status() == 200
+  for (action, wanted, status) in [("pickup", hour, 201), ("pickup/late", hour + 1, 200)] {
+    body = json.object().put("at", "2027-03-02T{wanted.zero_pad(2)}:00:00+09:00").finish()
+    expect resident.post("/cars/{car}/{action}", body).status() == status
+  }
+
   routine = json.object()
     .put("times", daily_at(hour).times)
     .put("skip", ["2027-03-03", "2027-03-04"])
@@ -569,27 +614,18 @@ test "no sequence of requests breaks a rule" (seed: request_search.Seed) with sc
 
 // Routines
 
+// These scenes begin on the 8th, so a routine has a weekend to pass over.
+const friday = 8
+
 const weekdays = `{"times":{"mon":"07:00","tue":"07:00","wed":"07:00","thu":"07:00","fri":"07:00"}}`
 
 fn weekdays_but(dates: List<Text>) -> Text {
   weekdays.replace(`}}`, `},"skip":` + json.encode(dates) + `}`)
 }
 
-fn january(date: Int, clock: Str) -> Text { "2027-01-{date.zero_pad(2)}T{clock}+09:00" }
-
-// It's 20:00 on Friday 8 January. Ann's car 7 is on shelf 1, and Bob's car 8 is on shelf 2. Returns
-// Sato, Ann and Bob.
-fn friday_evening() -> (TestClient, TestClient, TestClient) {
-  move_clock_to(january(8, "20:00:00"))
-  (sato, ann, bob) = (build_tower(levels: 2), sign_up("ann"), sign_up("bob"))
-  expect register(sato, "ann", 7, shelf: 1).status() == 201
-  expect register(sato, "bob", 8, shelf: 2).status() == 201
-  (sato, ann, bob)
-}
-
 test "a routine survives a crash, and goes when it or its car is removed" with scenarios {
-  with_server(() => {
-    (sato, ann, _) = friday_evening()
+  with_server(date: friday, () => {
+    (sato, ann, _) = ann_and_bob()
     expect sato.put("/cars/7/routine", weekdays).status() == 200
     kill()
     start([])
@@ -599,7 +635,7 @@ test "a routine survives a crash, and goes when it or its car is removed" with s
       expect ann.delete("/cars/7/routine").status() == 200
     } else {
       expect sato.delete("/cars/7").status() == 204
-      expect register(sato, "ann", 7, shelf: 1).status() == 201
+      expect register(sato, 7, shelf: 1, resident: "ann").status() == 201
     }
 
     expect not ann.get("/cars/7").contains("routine")
@@ -608,8 +644,8 @@ test "a routine survives a crash, and goes when it or its car is removed" with s
 }
 
 test "a routine that's malformed, or is sent by a neighbour, changes nothing" with scenarios {
-  with_server(() => {
-    (_, ann, bob) = friday_evening()
+  with_server(date: friday, () => {
+    (_, ann, bob) = ann_and_bob()
     car = ann.put("/cars/7/routine", weekdays)
     malformed: List<Text> = [
       `{}`,
@@ -642,22 +678,20 @@ test "a routine that's malformed, or is sent by a neighbour, changes nothing" wi
 
 fn expect_routine_pickup(car: Reply, date: Int, promised: Str = "07:00:00", status: Int = 200) {
   expect car.status() == status and car.json_at("pickup.from_routine") == "true"
-  expect car.text_at("pickup.promised") == january(date, promised)
+  expect car.text_at("pickup.promised") == timestamp(promised, date)
 }
 
 fn expect_no_pickup(car: Reply) { expect car.status() == 200 and not car.contains("promised") }
 
-fn booking(date: Int, clock: Str) -> Text { json.object().put("at", january(date, clock)).finish() }
-
 test "a routine books when it's set, and again when the car comes home" with scenarios {
-  with_server(() => {
-    (sato, ann, _) = friday_evening()
+  with_server(date: friday, () => {
+    (sato, ann, _) = ann_and_bob()
     car = ann.put("/cars/7/routine", weekdays)
     expect car.json_at("routine") == weekdays_but([])
     expect_routine_pickup(car, 11)
     expect sato.get("/schedule").json_at("pickups.0") == car.json_at("pickup")
 
-    move_clock_to(january(11, "07:00:30"))
+    set_clock("07:00:30")
     gone = ann.post("/cars/7/pickup/collected", "")
     expect gone.text_at("place") == "away"
     expect_no_pickup(gone)
@@ -665,7 +699,7 @@ test "a routine books when it's set, and again when the car comes home" with sce
 
     kill()
     start([])
-    move_clock_to(january(11, "18:00:00"))
+    set_clock("18:00:00")
     home = ann.post("/cars/7/parking", "")
     expect home.text_at("place") == "waiting"
     expect_routine_pickup(home, 12, status: 201)
@@ -678,9 +712,9 @@ test "a routine books when it's set, and again when the car comes home" with sce
 
 test "a routine has no priority, and keeps its promise through a change that spares it"
     with scenarios {
-  with_server(() => {
-    (_, ann, bob) = friday_evening()
-    promise = bob.post("/cars/8/pickup", booking(11, "07:00:00")).json_at("pickup")
+  with_server(date: friday, () => {
+    (_, ann, bob) = ann_and_bob()
+    promise = bob.post("/cars/8/pickup", at("07:00:00")).json_at("pickup")
     expect_routine_pickup(ann.put("/cars/7/routine", weekdays), 11, "07:01:16")
     expect bob.get("/cars/8").json_at("pickup") == promise and not promise.contains("from_routine")
 
@@ -697,25 +731,25 @@ test "a routine has no priority, and keeps its promise through a change that spa
 }
 
 test "a missed pickup pauses the routine until the car comes home" with scenarios {
-  with_server(() => {
-    (sato, ann, _) = friday_evening()
+  with_server(date: friday, () => {
+    (sato, ann, _) = ann_and_bob()
     _ = ann.put("/cars/7/routine", weekdays)
-    move_clock_to(january(11, "12:00:00"))
+    set_clock("12:00:00")
     var replies: List<Reply> = [ann.get("/cars/7")]
     if each(false, true) { replies.push(ann.delete("/cars/7/routine")) }
     replies.push(ann.put("/cars/7/routine", weekdays))
     for date in [12, 13] {
-      move_clock_to(january(date, "07:00:00"))
+      set_clock("07:00:00", date)
       expect sato.get("/schedule").int_at("movements.size") == 0
       replies.push(ann.get("/cars/7"))
     }
 
     for car in replies {
       expect_no_pickup(car)
-      expect car.text_at("missed_pickup") == january(11, "07:00:00")
+      expect car.text_at("missed_pickup") == timestamp("07:00:00")
     }
 
-    move_clock_to(january(13, "18:00:00"))
+    set_clock("18:00:00", date: 13)
     home = ann.post("/cars/7/parking", "")
     expect not home.contains("missed_pickup")
     expect_routine_pickup(home, 14, status: 201)
@@ -723,8 +757,8 @@ test "a missed pickup pauses the routine until the car comes home" with scenario
 }
 
 test "canceling a routine pickup skips its date, and books the next" with scenarios {
-  with_server(() => {
-    (_, ann, _) = friday_evening()
+  with_server(date: friday, () => {
+    (_, ann, _) = ann_and_bob()
     _ = ann.put("/cars/7/routine", weekdays_but(["2027-01-13"]))
     expect_routine_pickup(ann.delete("/cars/7/pickup"), 12)
     car = ann.delete("/cars/7/pickup")
@@ -735,8 +769,8 @@ test "canceling a routine pickup skips its date, and books the next" with scenar
 
 test "whatever fails, a cancellation that's retried with its key skips just one day"
     with scenarios {
-  with_server(() => {
-    (_, ann, _) = friday_evening()
+  with_server(date: friday, () => {
+    (_, ann, _) = ann_and_bob()
     _ = ann.put("/cars/7/routine", weekdays)
     keyed = ann.with_header("idempotency-key", "monday-off")
     _ = simulate(() => keyed.delete("/cars/7/pickup"))
@@ -747,15 +781,15 @@ test "whatever fails, a cancellation that's retried with its key skips just one 
 
 fn expect_ordinary_pickup(car: Reply, date: Int, promised: Str, status: Int = 200) {
   expect car.status() == status and not car.contains("from_routine")
-  expect car.text_at("pickup.promised") == january(date, promised)
+  expect car.text_at("pickup.promised") == timestamp(promised, date)
 }
 
 test "reporting late for a routine pickup skips its date, and makes it an ordinary one"
     with scenarios {
-  with_server(() => {
-    (_, ann, _) = friday_evening()
+  with_server(date: friday, () => {
+    (_, ann, _) = ann_and_bob()
     _ = ann.put("/cars/7/routine", weekdays)
-    late = ann.post("/cars/7/pickup/late", booking(11, "08:00:00"))
+    late = ann.post("/cars/7/pickup/late", at("08:00:00"))
     expect_ordinary_pickup(late, 11, "08:00:00")
     expect late.json_at("routine.skip") == `["2027-01-11"]`
 
@@ -767,36 +801,36 @@ test "reporting late for a routine pickup skips its date, and makes it an ordina
 }
 
 test "an errand ahead of a routine pickup replaces it until the car is home" with scenarios {
-  with_server(() => {
-    (_, ann, _) = friday_evening()
+  with_server(date: friday, () => {
+    (_, ann, _) = ann_and_bob()
     _ = ann.put("/cars/7/routine", weekdays)
     canceled = ann.delete("/cars/7/pickup")
     expect canceled.json_at("routine.skip") == `["2027-01-11"]`
     expect_routine_pickup(canceled, 12)
 
-    expect_ordinary_pickup(ann.post("/cars/7/pickup", booking(9, "10:00:00")), 9, "10:00:00", 201)
-    move_clock_to(january(9, "10:00:00"))
+    expect_ordinary_pickup(ann.post("/cars/7/pickup", at("10:00:00", date: 9)), 9, "10:00:00", 201)
+    set_clock("10:00:00", date: 9)
     expect_no_pickup(ann.post("/cars/7/pickup/collected", ""))
-    move_clock_to(january(9, "15:00:00"))
+    set_clock("15:00:00", date: 9)
     expect_routine_pickup(ann.post("/cars/7/parking", ""), 12, status: 201)
 
-    move_clock_to(january(11, "23:59:59"))
+    set_clock("23:59:59")
     expect ann.get("/cars/7").json_at("routine.skip") == `["2027-01-11"]`
-    move_clock_to(january(12, "00:00:00"))
+    set_clock("00:00:00", date: 12)
     expect ann.get("/cars/7").json_at("routine.skip") == "[]"
   })
 }
 
 test "a booking by hand replaces that day's routine pickup, until it's canceled" with scenarios {
-  with_server(() => {
-    (_, ann, _) = friday_evening()
+  with_server(date: friday, () => {
+    (_, ann, _) = ann_and_bob()
     _ = ann.put("/cars/7/routine", weekdays)
-    expect refusal_in(ann.post("/cars/7/pickup", booking(12, "09:00:00"))) == "409 already_booked"
-    expect refusal_in(ann.post("/cars/7/pickup", booking(7, "09:00:00"))) == "400 in_the_past"
+    expect refusal_in(ann.post("/cars/7/pickup", at("09:00:00", date: 12))) == "409 already_booked"
+    expect refusal_in(ann.post("/cars/7/pickup", at("09:00:00", date: 7))) == "400 in_the_past"
     expect_routine_pickup(ann.get("/cars/7"), 11)
 
-    expect_ordinary_pickup(ann.post("/cars/7/pickup", booking(11, "09:00:00")), 11, "09:00:00", 201)
-    expect refusal_in(ann.post("/cars/7/pickup", booking(11, "08:00:00"))) == "409 already_booked"
+    expect_ordinary_pickup(ann.post("/cars/7/pickup", at("09:00:00")), 11, "09:00:00", 201)
+    expect refusal_in(ann.post("/cars/7/pickup", at("08:00:00"))) == "409 already_booked"
     expect_ordinary_pickup(ann.put("/cars/7/routine", weekdays), 11, "09:00:00")
     canceled = ann.delete("/cars/7/pickup")
     expect_routine_pickup(canceled, 11)
@@ -806,39 +840,39 @@ test "a booking by hand replaces that day's routine pickup, until it's canceled"
 
 test "booking the routine's own time by hand is a new booking, and may be promised sooner"
     with scenarios {
-  with_server(() => {
-    (_, ann, bob) = friday_evening()
+  with_server(date: friday, () => {
+    (_, ann, bob) = ann_and_bob()
     _ = bob.put("/cars/8/routine", weekdays)
     expect_routine_pickup(ann.put("/cars/7/routine", weekdays), 11, "07:01:16")
     _ = bob.delete("/cars/8/routine")
-    expect_ordinary_pickup(ann.post("/cars/7/pickup", booking(11, "07:00:00")), 11, "07:00:00", 201)
+    expect_ordinary_pickup(ann.post("/cars/7/pickup", at("07:00:00")), 11, "07:00:00", 201)
   })
 }
 
 test "a routine needs 30 minutes' notice, and its pickup stands once the fetch has begun"
     with scenarios {
-  with_server(() => {
-    (_, ann, bob) = friday_evening()
-    move_clock_to(january(11, "06:30:00"))
+  with_server(date: friday, () => {
+    (_, ann, bob) = ann_and_bob()
+    set_clock("06:30:00")
     car = ann.put("/cars/7/routine", weekdays)
     expect_routine_pickup(car, 11)
-    expect car.text_at("movements.0.start") == january(11, "06:59:46")
-    move_clock_to(january(11, "06:30:01"))
+    expect car.text_at("movements.0.start") == timestamp("06:59:46")
+    set_clock("06:30:01")
     expect_routine_pickup(bob.put("/cars/8/routine", weekdays), 12)
     expect_no_pickup(bob.delete("/cars/8/routine"))
 
-    move_clock_to(january(11, "06:59:50"))
-    expect refusal_in(ann.post("/cars/7/pickup", booking(11, "09:00:00"))) == "409 already_booked"
+    set_clock("06:59:50")
+    expect refusal_in(ann.post("/cars/7/pickup", at("09:00:00"))) == "409 already_booked"
     expect_routine_pickup(ann.delete("/cars/7/routine"), 11)
   })
 }
 
 test "whichever request arrives first, a booking by hand wins, and a neighbour keeps their promise"
     with scenarios {
-  with_server(() => {
-    (sato, ann, bob) = friday_evening()
+  with_server(date: friday, () => {
+    (sato, ann, bob) = ann_and_bob()
     replies = simulate(only: [], () => tasks.map_index(3, i => match i {
-      0 => ann.post("/cars/7/pickup", booking(11, "07:00:00"))
+      0 => ann.post("/cars/7/pickup", at("07:00:00"))
       1 => bob.put("/cars/8/routine", weekdays)
       else => sato.put("/cars/7/routine", weekdays)
     }))
@@ -856,15 +890,15 @@ fn extra(seconds: Int) -> Text { json.object().put("seconds", seconds).finish() 
 // A car's handover is the last of its movements.
 fn expect_handover(car: Reply, date: Int, from: Str, until: Str) {
   last = "movements.{car.int_at("movements.size") - 1}"
-  expect car.text_at("pickup.promised") == january(date, from)
+  expect car.text_at("pickup.promised") == timestamp(from, date)
   expect car.text_at("{last}.action") == "hand_over"
-  expect car.text_at("{last}.start") == january(date, from)
-  expect car.text_at("{last}.end") == january(date, until)
+  expect car.text_at("{last}.start") == timestamp(from, date)
+  expect car.text_at("{last}.end") == timestamp(until, date)
 }
 
 test "extra time is shown with its car unless it's 0, and survives a crash" with scenarios {
   with_server(() => {
-    (sato, ann, _) = friday_evening()
+    (sato, ann, _) = ann_and_bob()
     plain = ann.get("/cars/7").body
     expect ann.put("/cars/7/extra_time", extra(1)).int_at("extra_seconds") == 1
     kill()
@@ -876,7 +910,7 @@ test "extra time is shown with its car unless it's 0, and survives a crash" with
 
 test "extra time that's malformed, or is sent by a neighbour, changes nothing" with scenarios {
   with_server(() => {
-    (sato, ann, bob) = friday_evening()
+    (sato, ann, bob) = ann_and_bob()
     expect sato.put("/cars/7/extra_time", extra(600)).status() == 200
     malformed: List<Text> = [
       `{}`,
@@ -895,10 +929,10 @@ test "extra time that's malformed, or is sent by a neighbour, changes nothing" w
 test "extra time can't be set while the car is on the lift, and goes when the car is removed"
     with scenarios {
   with_server(() => {
-    (sato, ann, _) = friday_evening()
-    _ = ann.post("/cars/7/pickup", booking(11, "07:00:00"))
+    (sato, ann, _) = ann_and_bob()
+    _ = ann.post("/cars/7/pickup", at("07:00:00"))
     for clock in ["06:59:50", "07:00:10"] {
-      move_clock_to(january(11, clock))
+      set_clock(clock)
       expect refusal_in(ann.put("/cars/7/extra_time", extra(120))) == "409 on_the_lift"
       expect_handover(ann.get("/cars/7"), 11, from: "07:00:00", until: "07:01:00")
     }
@@ -906,7 +940,7 @@ test "extra time can't be set while the car is on the lift, and goes when the ca
     expect ann.post("/cars/7/pickup/collected", "").status() == 200
     expect ann.put("/cars/7/extra_time", extra(120)).status() == 200
     expect sato.delete("/cars/7").status() == 204
-    again = register(sato, "ann", 7, shelf: 1)
+    again = register(sato, 7, shelf: 1, resident: "ann")
     expect again.status() == 201 and not again.contains("extra_seconds")
   })
 }
@@ -914,10 +948,10 @@ test "extra time can't be set while the car is on the lift, and goes when the ca
 test "a handover lasts for its car's extra time, and the next booking waits for that"
     with scenarios {
   with_server(() => {
-    (_, ann, bob) = friday_evening()
+    (_, ann, bob) = ann_and_bob()
     car = ann.put("/cars/7/extra_time", extra(120))
     expect car.status() == 200 and car.int_at("extra_seconds") == 120
-    at_seven = booking(11, "07:00:00")
+    at_seven = at("07:00:00")
     expect_handover(ann.post("/cars/7/pickup", at_seven), 11, from: "07:00:00", until: "07:03:00")
     second = bob.post("/cars/8/pickup", at_seven)
     expect_handover(second, 11, from: "07:03:22", until: "07:04:22")
@@ -932,21 +966,21 @@ test "a handover lasts for its car's extra time, and the next booking waits for 
 
 test "extra time applies to a routine's pickups, and not to driving in" with scenarios {
   with_server(() => {
-    (_, ann, _) = friday_evening()
+    (_, ann, _) = ann_and_bob()
     _ = ann.put("/cars/7/routine", weekdays)
     car = ann.put("/cars/7/extra_time", extra(120))
     expect_routine_pickup(car, 11)
     expect_handover(car, 11, from: "07:00:00", until: "07:03:00")
-    move_clock_to(january(11, "07:02:30"))
+    set_clock("07:02:30")
     expect ann.post("/cars/7/pickup/collected", "").status() == 200
 
     kill()
     start([])
-    move_clock_to(january(11, "18:00:00"))
+    set_clock("18:00:00")
     home = ann.post("/cars/7/parking", "")
     expect home.text_at("movements.0.action") == "park"
-    expect home.text_at("movements.0.start") == january(11, "18:00:00")
-    expect home.text_at("movements.0.end") == january(11, "18:01:14")
+    expect home.text_at("movements.0.start") == timestamp("18:00:00")
+    expect home.text_at("movements.0.end") == timestamp("18:01:14")
     expect_handover(home, 12, from: "07:00:00", until: "07:03:00")
   })
 }
@@ -954,12 +988,12 @@ test "extra time applies to a routine's pickups, and not to driving in" with sce
 test "a late driver keeps their extra time, and frees the lift as soon as they leave"
     with scenarios {
   with_server(() => {
-    (_, ann, bob) = friday_evening()
+    (_, ann, bob) = ann_and_bob()
     _ = ann.put("/cars/7/extra_time", extra(120))
-    _ = ann.post("/cars/7/pickup", booking(11, "07:00:00"))
-    late = ann.post("/cars/7/pickup/late", booking(11, "08:00:00"))
+    _ = ann.post("/cars/7/pickup", at("07:00:00"))
+    late = ann.post("/cars/7/pickup/late", at("08:00:00"))
     expect_handover(late, 11, from: "08:00:00", until: "08:03:00")
-    move_clock_to(january(11, "08:00:30"))
+    set_clock("08:00:30")
     expect ann.post("/cars/7/pickup/collected", "").status() == 200
     expect_ordinary_pickup(bob.post("/cars/8/pickup", `{}`), 11, "08:00:52", 201)
   })
@@ -967,31 +1001,31 @@ test "a late driver keeps their extra time, and frees the lift as soon as they l
 
 test "the lift waits out the extra time too, and setting it leaves a missed pickup" with scenarios {
   with_server(() => {
-    (_, ann, _) = friday_evening()
+    (_, ann, _) = ann_and_bob()
     _ = ann.put("/cars/7/extra_time", extra(120))
-    _ = ann.post("/cars/7/pickup", booking(11, "07:00:00"))
-    move_clock_to(january(11, "07:07:59"))
+    _ = ann.post("/cars/7/pickup", at("07:00:00"))
+    set_clock("07:07:59")
     overdue = ann.get("/cars/7")
     expect overdue.text_at("place") == "entrance"
     expect_ordinary_pickup(overdue, 11, "07:00:00")
-    move_clock_to(january(11, "07:08:00"))
-    expect ann.get("/cars/7").text_at("missed_pickup") == january(11, "07:00:00")
+    set_clock("07:08:00")
+    expect ann.get("/cars/7").text_at("missed_pickup") == timestamp("07:00:00")
 
-    move_clock_to(january(11, "12:00:00"))
+    set_clock("12:00:00")
     car = ann.put("/cars/7/extra_time", extra(60))
     expect car.status() == 200 and car.int_at("extra_seconds") == 60
-    expect car.text_at("missed_pickup") == january(11, "07:00:00")
+    expect car.text_at("missed_pickup") == timestamp("07:00:00")
   })
 }
 
 test "of extra time and a neighbour's booking that compete, the first to arrive stands"
     with scenarios {
   with_server(() => {
-    (_, ann, bob) = friday_evening()
-    before = ann.post("/cars/7/pickup", booking(11, "07:00:00"))
+    (_, ann, bob) = ann_and_bob()
+    before = ann.post("/cars/7/pickup", at("07:00:00"))
     replies = simulate(only: [], () => tasks.map_index(2, i => match i {
       0 => ann.put("/cars/7/extra_time", extra(120))
-      else => bob.post("/cars/8/pickup", booking(11, "07:00:00"))
+      else => bob.post("/cars/8/pickup", at("07:00:00"))
     }))
 
     expect bob.get("/cars/8").body == replies[1].body
@@ -1007,32 +1041,6 @@ test "of extra time and a neighbour's booking that compete, the first to arrive 
 }
 
 // Corrections, and late drivers
-
-// It's 20:00 on Sunday 10 January. Each shelf is on the level of its number, and takes 2,000 mm
-// unless it's `short`. Returns Sato.
-fn sunday_evening(shelves: [Int], short: Int? = none) -> TestClient {
-  move_clock_to(january(10, "20:00:00"))
-  sato = build_tower(levels: 0)
-  for level in shelves {
-    shelf = sample_shelf(level, if short == level { sedan } else { 2_000 })
-    expect sato.put("/shelves/{level}", json.encode(shelf)).status() == 200
-  }
-
-  sato
-}
-
-// Registers a car, which is away if it has no shelf.
-fn add_car(sato: TestClient, car: Int, shelf: Int?, height: Int = 1_500, resident: Str = "sato") {
-  var fields = json.object().put("number", car).put("resident", resident).put("height_mm", height)
-  if shelf is some(number) { fields = fields.put("shelf", number) }
-  expect sato.post("/cars", fields.finish()).status() == 201
-}
-
-fn book_monday(driver: TestClient, cars: [Int], clock: Str) {
-  for car in cars {
-    expect driver.post("/cars/{car}/pickup", booking(11, clock)).status() == 201
-  }
-}
 
 // Each car's promised time on Monday.
 fn promised_times(sato: TestClient, cars: [Int]) -> List<Text> {
@@ -1055,10 +1063,9 @@ fn listed(sato: TestClient, action: Str) -> List<(Int, Int)> {
 test "a vacant shelf can't be corrected if a promise would then need a car to be raised"
     with scenarios {
   with_server(() => {
-    sato = sunday_evening([1, 2, 20], short: 1)
-    add_car(sato, 7, shelf: 2)
-    add_car(sato, 8, shelf: 20, height: 1_900)
-    book_monday(sato, [7, 8], "07:00:00")
+    sato = build_tower([1, 2, 20], short: [1], cars: [(7, 2)])
+    expect register(sato, 8, shelf: 20, height: 1_900).status() == 201
+    book(sato, [7, 8], "07:00:00")
     expect promised_times(sato, [8]) == ["07:01:22"]
 
     // It would be above Ann's shelf, or level with it.
@@ -1076,23 +1083,20 @@ test "a vacant shelf can't be corrected if a promise would then need a car to be
 // Ann's car 7 is on shelf 2, Bob's 8 on 3 and Cy's 9 on 10. Ann books 07:00, and the others book
 // `later`, which takes lowering Cy's car to shelf 1. It's then 06:59. Returns Sato.
 fn book_behind_ann(later: Str, high_shelves: [Int], away: [Int]) -> TestClient {
-  sato = sunday_evening([1, 2, 3, 10] + high_shelves)
-  for (car, shelf) in [(7, 2), (8, 3), (9, 10)] { add_car(sato, car, shelf) }
-  for car in away { add_car(sato, car, none) }
-  set_monday_clock("06:59:00")
-  book_monday(sato, [7], "07:00:00")
-  book_monday(sato, [8, 9], later)
+  sato = build_tower([1, 2, 3, 10] + high_shelves, cars: [(7, 2), (8, 3), (9, 10)])
+  for car in away { expect register(sato, car, shelf: none).status() == 201 }
+  set_clock("06:59:00")
+  book(sato, [7], "07:00:00")
+  book(sato, [8, 9], later)
   sato
 }
-
-fn set_monday_clock(clock: Str) { move_clock_to(january(11, clock)) }
 
 // Ann has until 07:09 to drive out, and Dee's car 4 may have come home at 07:00.
 fn ann_takes_her_time(is_dee_home: Bool = true) -> TestClient {
   sato = book_behind_ann("07:14:00", high_shelves: [20], away: [4])
   expect promised_times(sato, [9]) == ["07:15:16"]
   expect sato.put("/cars/7/extra_time", extra(480)).status() == 200
-  set_monday_clock("07:00:00")
+  set_clock("07:00:00")
   if is_dee_home { expect sato.post("/cars/4/parking", "").status() == 201 }
   sato
 }
@@ -1100,11 +1104,11 @@ fn ann_takes_her_time(is_dee_home: Bool = true) -> TestClient {
 test "after a late driver, a neighbour's parking waits for the promised pickups" with scenarios {
   with_server(() => {
     sato = ann_takes_her_time()
-    set_monday_clock("07:11:00")
+    set_clock("07:11:00")
     reply = match each("collect", "cancel", "late") {
       "collect" => sato.post("/cars/7/pickup/collected", "")
       "cancel" => sato.delete("/cars/7/pickup")
-      else => sato.post("/cars/7/pickup/late", booking(11, "08:00:00"))
+      else => sato.post("/cars/7/pickup/late", at("08:00:00"))
     }
 
     expect reply.status() == 200
@@ -1117,7 +1121,7 @@ test "a driver who never comes costs the same, whether or not a neighbour is wai
     with scenarios {
   with_server(() => {
     sato = ann_takes_her_time(is_dee_home: each(true, false))
-    set_monday_clock("07:14:01")
+    set_clock("07:14:01")
     expect promised_times(sato, [8, 9]) == ["07:14:42", "07:16:52"]
   })
 }
@@ -1126,9 +1130,9 @@ test "after a late driver, a whole queue of cars waits for the promised pickups"
   with_server(() => {
     sato = book_behind_ann("07:15:00", high_shelves: [17, 18, 19, 20], away: [4, 1, 2, 3])
     expect promised_times(sato, [9]) == ["07:16:16"]
-    set_monday_clock("07:00:00")
+    set_clock("07:00:00")
     for car in [4, 1, 2, 3] { expect sato.post("/cars/{car}/parking", "").status() == 201 }
-    set_monday_clock("07:04:00")
+    set_clock("07:04:00")
     expect sato.post("/cars/7/pickup/collected", "").status() == 200
     expect promised_times(sato, [9]) == ["07:16:16"]
     expect listed(sato, "park") == [(4, 20), (1, 19), (2, 18), (3, 17)]
@@ -1137,15 +1141,15 @@ test "after a late driver, a whole queue of cars waits for the promised pickups"
 
 test "after late drivers, no promise slips for a lowering that nobody needs" with scenarios {
   with_server(() => {
-    sato = sunday_evening([1, 2, 3, 4, 5, 6, 7, 10, 15, 20, 30])
-    for car in [5, 6, 7, 10, 15, 20, 30] { add_car(sato, car, shelf: car) }
-    set_monday_clock("06:59:00")
-    book_monday(sato, [5, 6, 7], "07:00:00")
-    book_monday(sato, [10, 30], "07:21:00")
-    book_monday(sato, [15], "07:25:00")
-    book_monday(sato, [20], "07:30:00")
+    sato = build_tower([1, 2, 3, 4, 5, 6, 7, 10, 15, 20, 30])
+    for car in [5, 6, 7, 10, 15, 20, 30] { expect register(sato, car, shelf: car).status() == 201 }
+    set_clock("06:59:00")
+    book(sato, [5, 6, 7], "07:00:00")
+    book(sato, [10, 30], "07:21:00")
+    book(sato, [15], "07:25:00")
+    book(sato, [20], "07:30:00")
     for (car, clock) in [(5, "07:04:18"), (6, "07:10:46"), (7, "07:16:08")] {
-      set_monday_clock(clock)
+      set_clock(clock)
       expect sato.post("/cars/{car}/pickup/collected", "").status() == 200
     }
 
@@ -1156,15 +1160,15 @@ test "after late drivers, no promise slips for a lowering that nobody needs" wit
 
 test "correcting a car's resident leaves it on its shelf, with all that it had" with scenarios {
   with_server(() => {
-    (sato, ann, ann2) = (sunday_evening([1, 3]), sign_up("ann"), sign_up("ann2"))
-    add_car(sato, 7, shelf: 1, resident: "ann")
-    add_car(sato, 8, shelf: 3)
+    (sato, ann, ann2) = (build_tower([1, 3]), sign_up("ann"), sign_up("ann2"))
+    expect register(sato, 7, shelf: 1, resident: "ann").status() == 201
+    expect register(sato, 8, shelf: 3).status() == 201
     mondays = `{"times":{"mon":"09:00"},"skip":[]}`
     expect ann.put("/cars/7/extra_time", extra(120)).status() == 200
     expect ann.put("/cars/7/routine", mondays).status() == 200
-    book_monday(sato, [8], "07:00:00")
+    book(sato, [8], "07:00:00")
 
-    set_monday_clock("06:00:00")
+    set_clock("06:00:00")
     car = sato.patch("/cars/7", `{"resident":"ann2"}`)
     expect_routine_pickup(car, 11, "09:00:00")
     expect car.text_at("resident") == "ann2" and car.int_at("shelf") == 1
@@ -1180,23 +1184,21 @@ test "correcting a car's resident leaves it on its shelf, with all that it had" 
     expect_no_pickup(away)
     expect away.text_at("place") == "away" and away.text_at("resident") == "ann2"
     expect away.json_at("routine") == mondays and away.int_at("extra_seconds") == 120
-    set_monday_clock("08:00:00")
+    set_clock("08:00:00")
     expect_routine_pickup(ann2.post("/cars/7/parking", ""), 11, "09:00:00", status: 201)
   })
 }
 
 test "a misplaced car is recorded on its real shelf, though a promise needed that" with scenarios {
   with_server(() => {
-    sato = sunday_evening([1, 2, 20])
-    add_car(sato, 7, none)
-    for (car, shelf) in [(8, 2), (9, 20)] { add_car(sato, car, shelf) }
-    book_monday(sato, [8, 9], "07:00:00")
+    sato = build_tower([1, 2, 20], cars: [(7, none), (8, 2), (9, 20)])
+    book(sato, [8, 9], "07:00:00")
     expect promised_times(sato, [9]) == ["07:01:16"] and listed(sato, "lower") == [(9, 1)]
 
     // Registering a car never moves a promise, so it has to be registered as away first.
     expect sato.delete("/cars/7").status() == 204
-    expect refusal_in(register(sato, "sato", 7, shelf: 1)) == "409 promise_at_risk"
-    add_car(sato, 7, none)
+    expect refusal_in(register(sato, 7, shelf: 1)) == "409 promise_at_risk"
+    expect register(sato, 7, shelf: none).status() == 201
 
     car = sato.patch("/cars/7", `{"shelf":1}`)
     expect car.status() == 200 and car.int_at("shelf") == 1
@@ -1208,9 +1210,8 @@ test "a misplaced car is recorded on its real shelf, though a promise needed tha
 test "a car's real height is recorded, though it no longer fits the shelf that it was to have"
     with scenarios {
   with_server(() => {
-    sato = sunday_evening([1, 2, 20], short: 1)
-    for (car, shelf) in [(7, 2), (8, 20)] { add_car(sato, car, shelf) }
-    book_monday(sato, [7, 8], "07:00:00")
+    sato = build_tower([1, 2, 20], short: [1], cars: [(7, 2), (8, 20)])
+    book(sato, [7, 8], "07:00:00")
     expect promised_times(sato, [8]) == ["07:01:16"] and listed(sato, "lower") == [(8, 1)]
 
     car = sato.patch("/cars/8", `{"height_mm":1900}`)
@@ -1223,10 +1224,10 @@ test "a car's real height is recorded, though it no longer fits the shelf that i
 test "a correction is refused as registering or removing is, and then changes nothing"
     with scenarios {
   with_server(() => {
-    (sato, ann, _) = (sunday_evening([1, 2, 3], short: 1), sign_up("ann"), sign_up("bob"))
-    add_car(sato, 7, shelf: 1, resident: "ann")
-    add_car(sato, 8, none, height: 1_900, resident: "bob")
-    add_car(sato, 9, shelf: 3)
+    (sato, ann, _) = (build_tower([1, 2, 3], short: [1]), sign_up("ann"), sign_up("bob"))
+    expect register(sato, 7, shelf: 1, resident: "ann").status() == 201
+    expect register(sato, 8, shelf: none, height: 1_900, resident: "bob").status() == 201
+    expect register(sato, 9, shelf: 3).status() == 201
     before = ann.get("/cars/7").body
     refusals = [
       (`{"resident":"bob","shelf":3}`, "409 shelf_taken"),
@@ -1251,9 +1252,9 @@ test "a correction is refused as registering or removing is, and then changes no
     expect ann.get("/cars/7").body == before
     for body in [`{"shelf":1}`, `{}`] { expect sato.patch("/cars/7", body).body == before }
 
-    book_monday(ann, [7], "07:00:00")
+    book(ann, [7], "07:00:00")
     for clock in ["06:59:50", "07:00:10"] {
-      set_monday_clock(clock)
+      set_clock(clock)
       for body in [`{"resident":"bob"}`, `{"height_mm":1400}`, `{"shelf":1}`, `{"shelf":null}`] {
         expect refusal_in(sato.patch("/cars/7", body)) == "409 on_the_lift"
       }
@@ -1266,7 +1267,7 @@ test "a correction is refused as registering or removing is, and then changes no
 test "a waiting car that's recorded on a shelf leaves the queue" with scenarios {
   with_server(() => {
     sato = ann_takes_her_time()
-    set_monday_clock("07:01:00")
+    set_clock("07:01:00")
     car = sato.patch("/cars/4", `{"shelf":20}`)
     expect car.status() == 200 and car.int_at("shelf") == 20
     expect listed(sato, "park").is_empty()
@@ -1277,13 +1278,12 @@ test "a waiting car that's recorded on a shelf leaves the queue" with scenarios 
 test "whichever request arrives first, no car is sent to the shelf of one that's being corrected"
     with scenarios {
   with_server(() => {
-    (sato, _) = (sunday_evening([1, 2, 3, 20]), sign_up("ann2"))
-    for (car, shelf) in [(7, 20), (8, 3)] { add_car(sato, car, shelf) }
-    add_car(sato, 4, none)
+    sato = build_tower([1, 2, 3, 20], cars: [(7, 20), (8, 3), (4, none)])
+    _ = sign_up("ann2")
     replies = simulate(only: [], () => tasks.map_index(3, i => match i {
       0 => sato.patch("/cars/7", `{"resident":"ann2","height_mm":1900}`)
       1 => sato.post("/cars/4/parking", "")
-      else => sato.post("/cars/8/pickup", booking(11, "07:00:00"))
+      else => sato.post("/cars/8/pickup", at("07:00:00"))
     }))
 
     expect replies.map(reply => reply.status()) == [200, 201, 201]

@@ -2,11 +2,32 @@
 import tasks
 import server/scenarios { Reply, TestClient, day, kill, move_clock, start, wait }
 import ./helpers {
-  ann_and_bob, at, book, build_tower, log_in, move_in, refusal_in, register, set_clock, sign_up,
-  timestamp, up_to, with_server,
+  ann_and_bob, at, book, build_tower, listed, log_in, move_in, refusal_in, register, set_clock,
+  sign_up, timestamp, up_to, with_server,
 }
 
 with scenarios
+
+test "a car is lowered in the night, and fetched just in time for its driver" {
+  with_server(() => {
+    sato = build_tower([1, 20], short: [1])
+    book(move_in(sato, "ann", 7, shelf: 20), [7], "07:00:00")
+    movements = [
+      ("empty", "00:59:20", "01:00:00"),
+      ("lower", "01:00:00", "01:01:36"),
+      ("fetch", "06:59:46", "07:00:00"),
+      ("hand_over", "07:00:00", "07:01:00"),
+    ]
+
+    schedule = sato.get("/schedule")
+    expect schedule.int_at("movements.size") == 4 and listed(sato, "lower") == [(7, 1)]
+    for i, (action, from, until) in movements {
+      expect schedule.text_at("movements.{i}.action") == action
+      expect schedule.text_at("movements.{i}.start") == timestamp(from)
+      expect schedule.text_at("movements.{i}.end") == timestamp(until)
+    }
+  })
+}
 
 test "a booked car comes down for its driver, even across a crash" {
   with_server(() => {
@@ -49,6 +70,20 @@ test "a booking's time may be left out, but can't be past, far off or malformed"
     expect ann.post("/cars/1/pickup", `{}`)
       .text_at("pickup.promised")
       .starts_with("2027-01-10T20:00:")
+  })
+}
+
+test "a booking is rounded up to a whole second, and may be just 366 days ahead" {
+  with_server(() => {
+    ann = move_in(build_tower([1]), "ann", 7, shelf: 1)
+    car = ann.post("/cars/7/pickup", at("07:00:00.001"))
+    expect car.text_at("pickup.wanted") == timestamp("07:00:01")
+    expect car.text_at("pickup.promised") == timestamp("07:00:01")
+    expect ann.delete("/cars/7/pickup").status() == 200
+
+    expect refusal_in(ann.post("/cars/7/pickup", `{"at":"2028-01-11T20:00:01+09:00"}`))
+      == "400 too_far_ahead"
+    expect ann.post("/cars/7/pickup", `{"at":"2028-01-11T20:00:00+09:00"}`).status() == 201
   })
 }
 

@@ -1,9 +1,10 @@
 // The attendant corrects a car's resident, height or shelf.
+import json
 import tasks
 import server/scenarios { kill, start }
 import ./helpers {
-  ann_takes_her_time, at, book, build_tower, expect_no_pickup, expect_routine_pickup, extra, listed,
-  promised_times, refusal_in, register, set_clock, sign_up, with_server,
+  ann_and_bob, ann_takes_her_time, at, book, build_tower, expect_no_pickup, expect_routine_pickup,
+  extra, listed, move_in, promised_times, refusal_in, register, set_clock, sign_up, with_server,
 }
 
 with scenarios
@@ -67,6 +68,55 @@ test "a car's real height is recorded, though it no longer fits the shelf that i
     expect car.status() == 200 and car.int_at("height_mm") == 1_900
     expect listed(sato, "lower") == [(7, 1), (8, 2)]
     expect promised_times(sato, [7, 8]) == ["07:00:00", "07:01:22"]
+  })
+}
+
+test "a correction delays the promises as little as it can in all, and undoing it moves none back" {
+  with_server(() => {
+    sato = build_tower([1, 2, 3, 4, 20], short: [3, 4], cars: [(7, 3), (8, 4), (4, none)])
+    expect register(sato, 9, shelf: 20, height: 1_900).status() == 201
+    book(sato, [7, 8, 9], "07:00:00")
+    expect promised_times(sato, [7, 8, 9]) == ["07:00:00", "07:01:16", "07:02:38"]
+
+    // This costs 36 s. Giving shelf 2 to car 8 would have it ready sooner, but would cost 120 s.
+    expect sato.patch("/cars/4", `{"shelf":1}`).status() == 200
+    expect listed(sato, "lower") == [(9, 2)]
+    delayed = promised_times(sato, [7, 8, 9])
+    expect delayed == ["07:00:00", "07:01:34", "07:02:56"]
+
+    expect sato.patch("/cars/4", `{"shelf":null}`).status() == 200
+    expect promised_times(sato, [7, 8, 9]) == delayed
+  })
+}
+
+test "two cars that have swapped shelves are corrected by way of a vacant one" {
+  with_server(() => {
+    (sato, ann, bob) = ann_and_bob([1, 2, 3])
+    book(ann, [7], "07:00:00")
+    book(bob, [8], "08:00:00")
+    for (car, shelf) in [(7, 3), (8, 1), (7, 2)] {
+      expect sato.patch("/cars/{car}", json.object().put("shelf", shelf).finish()).status() == 200
+    }
+
+    tower = sato.get("/tower")
+    expect tower.int_at("shelves.0.car") == 8 and tower.int_at("shelves.1.car") == 7
+    expect not tower.json_at("shelves.2").contains("car")
+    expect promised_times(sato, [7, 8]) == ["07:00:00", "08:00:00"]
+  })
+}
+
+test "a car whose resident has deleted their account can be corrected, and given to another" {
+  with_server(() => {
+    sato = build_tower([1])
+    (ann, bob) = (move_in(sato, "ann", 7, shelf: 1), sign_up("bob"))
+    book(ann, [7], "07:00:00")
+    expect ann.delete("/me").status() == 204
+    car = sato.patch("/cars/7", `{"height_mm":1600}`)
+    expect car.status() == 200 and car.int_at("height_mm") == 1_600 and not car.contains("resident")
+
+    expect sato.patch("/cars/7", `{"resident":"bob"}`).status() == 200
+    expect promised_times(bob, [7]) == ["07:00:00"]
+    expect bob.delete("/cars/7/pickup").status() == 200
   })
 }
 

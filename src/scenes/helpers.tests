@@ -133,9 +133,9 @@ pub fn ann_takes_her_time(is_dee_home: Bool = true) -> TestClient {
 pub fn refusal_in(reply: Reply) -> Text { "{reply.status()} {reply.text_at("error")}" }
 
 // Each car's promised time on Monday.
-pub fn promised_times(sato: TestClient, cars: [Int]) -> List<Text> {
+pub fn promised_times(caller: TestClient, cars: [Int]) -> List<Text> {
   cars.map(car => {
-    promised = sato.get("/cars/{car}").text_at("pickup.promised")
+    promised = caller.get("/cars/{car}").text_at("pickup.promised")
     promised.trim_prefix("2027-01-11T").trim_suffix("+09:00")
   })
 }

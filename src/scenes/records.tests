@@ -9,6 +9,13 @@ import ./helpers {
 
 with scenarios
 
+test "before there's a lift, the service is ready, and a resident has no cars" {
+  with_server(() => {
+    expect anonymous().get("/healthz").status() == 200
+    expect sign_up("ann").get("/cars").body == `{"cars":[]}`
+  })
+}
+
 test "only the attendant records the lift, and its speeds have to make sense" {
   with_server(() => {
     (sato, lift) = (log_in("sato"), json.encode(sample_lift))

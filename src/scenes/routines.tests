@@ -1,7 +1,7 @@
 // Commuters set weekly routines, which book for them.
 import json
 import tasks
-import server/scenarios { Reply, kill, start }
+import server/scenarios { Reply, TestClient, kill, start }
 import ./helpers {
   ann_and_bob, at, expect_no_pickup, expect_ordinary_pickup, expect_routine_pickup, refusal_in,
   register, set_clock, timestamp, weekdays, with_server,
@@ -9,7 +9,7 @@ import ./helpers {
 
 with scenarios
 
-// These scenes begin on the 8th, so a routine has a weekend to pass over.
+// Most of these scenes begin on the 8th, so a routine has a weekend to pass over.
 const friday = 8
 
 fn weekdays_but(dates: List<Text>) -> Text {
@@ -96,6 +96,35 @@ test "a routine books when it's set, and again when the car comes home" {
   })
 }
 
+test "a commuter's week goes as README.md shows" {
+  with_server(date: friday, () => {
+    (_, ann, _) = ann_and_bob()
+    routine = weekdays_but(["2027-01-13"]).replace(`"fri":"07:00"`, `"fri":"07:30"`)
+    expect_routine_pickup(ann.put("/cars/7/routine", routine), 11)
+    for (date, next) in [(11, 12), (12, 14)] {
+      expect_routine_pickup(commute(ann, date, leaves: "07:00:30"), next, status: 201)
+    }
+
+    set_clock("12:00:00", date: 13)
+    canceled = ann.delete("/cars/7/pickup")
+    expect canceled.json_at("routine.skip") == `["2027-01-13","2027-01-14"]`
+    expect_routine_pickup(canceled, 15, "07:30:00")
+
+    set_clock("12:00:00", date: 14)
+    by_hand = ann.post("/cars/7/pickup", at("09:00:00", date: 15))
+    expect_ordinary_pickup(by_hand, 15, "09:00:00", status: 201)
+    expect_routine_pickup(commute(ann, 15, leaves: "09:00:30"), 18, status: 201)
+  })
+}
+
+// Ann collects her car, and asks to park at 18:00. Returns the reply to that.
+fn commute(ann: TestClient, date: Int, leaves: Str) -> Reply {
+  set_clock(leaves, date)
+  expect_no_pickup(ann.post("/cars/7/pickup/collected", ""))
+  set_clock("18:00:00", date)
+  ann.post("/cars/7/parking", "")
+}
+
 test "a routine has no priority, and keeps its promise through a change that spares it" {
   with_server(date: friday, () => {
     (_, ann, bob) = ann_and_bob()
@@ -138,6 +167,21 @@ test "a missed pickup pauses the routine until the car comes home" {
     home = ann.post("/cars/7/parking", "")
     expect not home.contains("missed_pickup")
     expect_routine_pickup(home, 14, status: 201)
+  })
+}
+
+test "a paused routine carries on when a booking by hand is canceled" {
+  with_server(() => {
+    (_, ann, _) = ann_and_bob()
+    _ = ann.put("/cars/7/routine", weekdays)
+    set_clock("12:00:00")
+    by_hand = ann.post("/cars/7/pickup", at("15:00:00"))
+    expect_ordinary_pickup(by_hand, 11, "15:00:00", status: 201)
+    expect not by_hand.contains("missed_pickup")
+
+    canceled = ann.delete("/cars/7/pickup")
+    expect_routine_pickup(canceled, 12)
+    expect canceled.json_at("routine.skip") == "[]"
   })
 }
 

@@ -1,11 +1,8 @@
-// A sample tower for the tests.
-import server/members
-import server/saved_state { Tx }
+// Sample towers for the tests.
 import ./calendar { ClockTime }
 import ./layout { Height, Shelf }
 import ./lift { Lift }
 import ./routine { Routine, Week }
-import ./state { attendant_role, database }
 import ./tower { Tower }
 
 pub const sample_lift = Lift {
@@ -30,15 +27,22 @@ pub fn sample_tower(levels: Int, cars_on: [Int]) -> Tower {
   tower
 }
 
+pub const seven = 7 * 3_600
+
+// Every shelf has a car, whose number is its level. Once the lift is at the entrance, bringing a
+// car takes 6 s a level and 10 s more.
+pub fn full_tower() -> Tower { sample_tower(20, cars_on: List.filled_by(20, i => i + 1)) }
+
+// Cars 1 and 2 are booked. Car 3 is booked too, but is waiting to drive in.
+pub fn tower_with_a_queue() -> Tower {
+  var tower = sample_tower(4, cars_on: [1, 2])
+  tower.add_car(3, sedan, none)
+  tower.park(3)
+  for car in 1..=3 { tower.book(car, seven + 600 * car) }
+  tower
+}
+
 pub fn daily_at(hour: Int, minute: Int = 0) -> Routine {
   at = ClockTime { hour, minute }
   Routine { times: Week { mon: at, tue: at, wed: at, thu: at, fri: at, sat: at, sun: at } }
-}
-
-// A change that Ann makes, with this role, while Sato has an attendant's account.
-pub fn sample_tx(now: Moment, role: Int) -> Tx {
-  var tx = saved_state.fake_tx("ann", now, role)
-  sato = members.add_account(edit tx, "sato", members.no_password(), database)
-  members.set_role(edit tx, sato.id, attendant_role, members.allowed_by_app(), database)
-  tx
 }

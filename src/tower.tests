@@ -1,7 +1,7 @@
-import server/saved_state
 import ./layout { Place }
-import ./samples { daily_at, sample_lift, sample_shelf, sample_tower, sample_tx, sedan }
-import ./state { attendant_role, State }
+import ./samples {
+  daily_at, full_tower, sample_lift, sample_shelf, sample_tower, sedan, seven, tower_with_a_queue,
+}
 import ./views
 
 const minivan = 2_000
@@ -19,15 +19,9 @@ test "nothing may take the last shelf that a car that's out would fit" {
   expect tower.add_car(4, sedan, none) fails :no_room
 }
 
-const seven = 7 * 3_600
-
 fn Tower.promised(self, car: CarNumber) -> Int {
   @pickup(car)?.promised else panic("the car isn't booked")
 }
-
-// Every shelf has a car, whose number is its level. Once the lift is at the entrance, bringing a
-// car takes 6 s a level and 10 s more.
-fn full_tower() -> Tower { sample_tower(20, cars_on: List.filled_by(20, i => i + 1)) }
 
 test "a free lift has the car ready when it's wanted" {
   var tower = full_tower()
@@ -199,9 +193,9 @@ test "a waiting car drives in ahead of its turn, if it would otherwise miss its 
 }
 
 // Plans these lowerings and parkings, which have to keep these promises.
-fn Tower.arrange(edit self, promises: [(CarNumber, Time)], chores: [Chore]) {
+fn Tower.arrange(edit self, promises: [(CarNumber, Time)], chores: [Chore], raises: Bool = false) {
   pickups = promises.map(((car, at)) => Pickup { car, wanted: at, promised: at })
-  @adopt(@plan(Work { pickups, chores }, :as_before) else panic("its shelves are usable"))
+  @adopt(@plan(Work { pickups, chores, raises }, :as_before) else panic("its shelves are usable"))
   expect @pickups == pickups
 }
 
@@ -421,8 +415,9 @@ fn Tower.book_in_turn(edit self, rush: [(StoredCar, Seconds)]) {
 
 // When the car would drive in, if it came home now.
 fn Tower.turn_for(self, car: CarNumber) -> Int {
-  movements = @changed(tower => tower.park(car)).movements()
-  movements.first_where(step => step.action.car() == car)?.start else panic("it's waiting")
+  var tower = copy self
+  tower.park(car)
+  tower.movements().first_where(step => step.action.car() == car)?.start else panic("it's waiting")
 }
 
 test "whatever the rush, lone pickups on other days keep no car waiting to drive in" (
@@ -640,7 +635,6 @@ test "a driver's word that they left is taken while an overdue neighbour holds t
   if each(true, false) { tower.park(1) } else { tower.collect(1) }
   expect tower.place(1) == :outside and tower.place(2) == :entrance(2)
   expect tower.pickups == before.pickups
-  expect rule_broken_by(before, tower, role: 0) is none
 }
 
 test "the shelf of a car that left unreported is lent only if the car could do without it" {
@@ -660,27 +654,59 @@ test "the shelf of a car that left unreported is lent only if the car could do w
   expect tower.place(2) == :shelf(if height == sedan { 2 } else { 1 })
 }
 
-// Cars 1 and 2 are booked. Car 3 is booked too, but is waiting to drive in.
-fn tower_with_a_queue() -> Tower {
-  var tower = sample_tower(4, cars_on: [1, 2])
-  tower.add_car(3, sedan, none)
-  tower.park(3)
-  for car in 1..=3 { tower.book(car, seven + 600 * car) }
+// What a faulty route might leave behind. The tests of the store's rules use these too, and they're
+// here because only this module can spoil a Tower.
+pub type Fault =
+  | no_timetable
+  | no_pickups
+  | nothing_under_way
+  | clock(Time)
+  | layout(Layout)
+  | routine_for(CarNumber)
+  | extra_movement(action: Action, from_level: Int, to_level: Int)
+  | moved_promise(car: CarNumber, by: Int)  // along with its movements
+
+pub fn spoiled(sound: Tower, fault: Fault) -> Tower {
+  var tower = copy sound
+  match fault {
+    :no_timetable => tower.timetable = Timetable(sample_lift)
+    :no_pickups => tower.pickups = []
+    :nothing_under_way => tower.under_way = none
+    :clock(now) => tower.now = now
+    :layout(layout) => tower.layout = layout
+    :routine_for(car) => tower.routines[car] = daily_at(7)
+    :extra_movement(action, from, to) =>
+      tower.timetable.add(action, 2_000 * from, 2_000 * to, not_before: 0)
+    :moved_promise(car, by) => {
+      var work = tower.work()
+      for edit pickup in work.pickups {
+        if pickup.car == car { pickup = Pickup { ..pickup, promised: pickup.promised + by } }
+      }
+
+      tower.revise(work, :fact)
+    }
+  }
+
   tower
 }
 
-fn Tower.with_movement(self, action: Action, from_level: Int, to_level: Int) -> Tower {
-  var timetable = copy @timetable
-  timetable.add(action, 2_000 * from_level, 2_000 * to_level, not_before: 0)
-  Tower { ..self, timetable }
+// As an older version could save it. Car 1 is to go up to shelf 1, so that car 2 can have shelf 2.
+pub fn tower_with_a_raised_car() -> Tower {
+  var tower = sample_tower(2, cars_on: [2])
+  tower.set_shelf(1, sample_shelf(30))
+  tower.set_shelf(20, sample_shelf(20))
+  tower.add_car(2, sedan, 20)
+  promises: List<(CarNumber, Time)> = [(1, seven), (2, seven + 82)]
+  tower.arrange(promises, [:lower(1, 1, 3_600), :lower(2, 2, 3_600)], raises: true)
+  tower
 }
 
 test "a saved timetable that can't be followed is replaced, and the stored cars still come" {
   good = tower_with_a_queue()
   var tower = each(
-    Tower { ..good, timetable: Timetable(sample_lift) },
-    good.with_movement(:fetch(9, 3), 3, 0),
-    good.with_movement(:park(1, 1), 0, 1),
+    spoiled(good, :no_timetable),
+    spoiled(good, :extra_movement(:fetch(9, 3), 3, 0)),
+    spoiled(good, :extra_movement(:park(1, 1), 0, 1)),
     Tower { ..good, pickups: good.pickups + [Pickup { car: 9, wanted: 0, promised: 2 * seven }] },
   )
 
@@ -710,10 +736,10 @@ test "whatever is added to a saved timetable, every later read passes the audit"
   var saved = tower_with_a_queue()
   for mistake in mistakes {
     saved = match mistake {
-      :fetch(car, from) => saved.with_movement(:fetch(car, from), from, 0)
-      :hand_over(car) => saved.with_movement(:hand_over(car), 0, 0)
-      :park(car, to) => saved.with_movement(:park(car, to), 0, to)
-      :lower(car, from, to) => saved.with_movement(:lower(car, from, to), from, to)
+      :fetch(car, from) => spoiled(saved, :extra_movement(:fetch(car, from), from, 0))
+      :hand_over(car) => spoiled(saved, :extra_movement(:hand_over(car), 0, 0))
+      :park(car, to) => spoiled(saved, :extra_movement(:park(car, to), 0, to))
+      :lower(car, from, to) => spoiled(saved, :extra_movement(:lower(car, from, to), from, to))
     }
   }
 
@@ -723,178 +749,6 @@ test "whatever is added to a saved timetable, every later read passes the audit"
     expect tower.passes_audit()
     expect (tower.plan_discarded_at is none) == saved.passes_audit()
   }
-}
-
-// These are here, and not in state.tests, since only this module can spoil a Tower.
-
-// Returns the rule that's broken by this change. Each car is Ann's, but for car 2, which is Bo's.
-fn rule_broken_by(before: Tower?, after: Tower, role: Int = attendant_role) -> Text? {
-  now = Moment.from_seconds(before?.now else 0)
-  var tx = sample_tx(now, role)
-  saved_state.run_rules(state_with(before), state_with(after), edit tx)
-  tx.broken_rule.map(broken => "{broken.text()}")
-}
-
-fn state_with(tower: Tower?) -> State {
-  var state = State { tower }
-  for car in tower?.layout.cars.keys() else [] {
-    state.owners.insert(car, if car == 2 { "bo" } else { "ann" })
-  }
-
-  state
-}
-
-fn Tower.changed(self, change: fn(edit Tower) fails Refusal) -> Tower {
-  var tower = copy self
-  change(edit tower)
-  tower
-}
-
-// Moves a promise and its movements, as a faulty route might.
-fn Tower.move_promise(edit self, car: CarNumber, by: Int) {
-  var work = @work()
-  for edit pickup in work.pickups {
-    if pickup.car == car { pickup = Pickup { ..pickup, promised: pickup.promised + by } }
-  }
-
-  @revise(work, :fact)
-}
-
-test "the store refuses movements that are impossible, overdue, or miss a promise" {
-  var tower = sample_tower(1, cars_on: [1])
-  tower.book(1, seven)
-  expect rule_broken_by(none, tower) is none
-  expect rule_broken_by(none, Tower { ..tower, pickups: [] }) == "the movements keep every promise"
-  expect rule_broken_by(none, Tower { ..tower, layout: sample_tower(2, cars_on: [2]).layout })
-    == "the lift can make its movements, and there's a shelf for every car"
-  expect rule_broken_by(none, Tower { ..tower, now: seven })
-    == "no movement is planned for the past"
-}
-
-test "the store refuses a lowering that doesn't take its car down" {
-  var before = sample_tower(3, cars_on: [2])
-  before.set_shelf(4, sample_shelf(2))
-  (shelf, level) = each((1, 1), (4, 2), (3, 3))
-  expect rule_broken_by(before, before.with_movement(:lower(1, 2, shelf), 2, level))
-    == if level == 1 { none } else { some("a lowering takes its car down") }
-}
-
-test "a promise that an older version kept by raising a car still stands" {
-  var saved = sample_tower(2, cars_on: [2])
-  saved.set_shelf(1, sample_shelf(30))
-  saved.set_shelf(20, sample_shelf(20))
-  saved.add_car(2, sedan, 20)
-  promises = [(1, seven), (2, seven + 82)]
-  pickups = promises.map(((car, at)) => Pickup { car, wanted: at, promised: at })
-  work = Work { pickups, chores: [:lower(1, 1, 3_600), :lower(2, 2, 3_600)], raises: true }
-  saved.adopt(saved.plan(work, :as_before) else panic("its shelves are usable"))
-
-  var tower = copy saved
-  tower.advance(0)
-  tower.set_extra_time(2, 60)
-  expect tower.pickups == pickups and rule_broken_by(saved, tower) is none
-  tower.cancel(2)
-  expect tower.lowerings().is_empty()
-}
-
-// Cars 1 and 2 are booked, and car 2 is promised later than it was wanted. Car 3 is on its shelf,
-// and car 4 is out. Car 1 is on its way down.
-fn busy_tower() -> Tower {
-  var tower = sample_tower(6, cars_on: [1, 2, 3])
-  tower.add_car(4, sedan, none)
-  tower.book(1, seven)
-  tower.book(2, seven + 1)
-  tower.move_promise(2, by: 100)
-  tower.advance(seven - 5)
-  tower
-}
-
-// Changes that give no excuse for touching car 2's promise.
-type Errand = book | park | add_car | add_shelf | faster_lift
-
-fn Tower.run(edit self, errand: Errand) {
-  match errand {
-    :book => @book(3, 2 * seven)
-    :park => @park(4)
-    :add_car => @add_car(5, sedan, none)
-    :add_shelf => @set_shelf(7, sample_shelf(7))
-    :faster_lift => @set_lift(Lift { ..sample_lift, transfer_seconds: 9 })
-  }
-}
-
-test "the store refuses a change that moves or drops someone else's promise" {
-  (before, errand) = (busy_tower(), each(Errand.all))
-  fair = before.changed(tower => tower.run(errand))
-  expect rule_broken_by(before, fair) is none
-  expect rule_broken_by(before, fair.changed(tower => tower.move_promise(2, by: 1)))
-    == "a promise moves later only with cause"
-  expect rule_broken_by(before, fair.changed(tower => tower.move_promise(2, by: -1)))
-    == "no promise moves earlier"
-  expect rule_broken_by(before, fair.changed(tower => tower.cancel(2))) == "a change does one thing"
-}
-
-test "the store lets a late driver delay another only once their car has left its shelf" {
-  var before = sample_tower(2, cars_on: [1, 2])
-  for car in [1, 2] { before.book(car, seven) }
-  has_left = each(false, true)
-  before.advance(if has_left { seven - 13 } else { seven - 14 })
-  after = before.changed(tower => {
-    if each(true, false) { tower.cancel(1) } else { tower.report_late(1, 2 * seven) }
-    tower.move_promise(2, by: 1)
-  })
-
-  expect rule_broken_by(before, after)
-    == if has_left { none } else { some("a promise moves later only with cause") }
-}
-
-test "the store refuses a change to the movement under way, or to the clock" {
-  before = busy_tower()
-  after =
-    each(Tower { ..before, under_way: none }, before.changed(tower => tower.advance(seven - 4)))
-
-  expect rule_broken_by(before, after) == "only time passing moves the lift"
-}
-
-test "the store lets a resident book, cancel and park only their own car" {
-  var idle = sample_tower(2, cars_on: [])
-  for car in [1, 2] { idle.add_car(car, sedan, none) }
-  car = each(1, 2)
-  waiting = idle.changed(tower => tower.park(car))
-  booked = waiting.changed(tower => tower.book(car, seven))
-  late = booked.changed(tower => tower.report_late(car, 2 * seven))
-  (before, after, rule) = each(
-    (waiting, booked, "a resident books only their own car"),
-    (booked, late, "a resident books only their own car"),
-    (booked, waiting, "a resident books only their own car"),
-    (idle, waiting, "a resident acts only for their own car"),
-    (waiting, idle, "a resident acts only for their own car"),
-  )
-
-  expect rule_broken_by(before, after, role: attendant_role) is none
-  expect rule_broken_by(before, after, role: 0) == if car == 1 { none } else { some(rule) }
-}
-
-test "the store accepts the first change after a saved timetable has gone bad" {
-  bad = Tower { ..tower_with_a_queue(), timetable: Timetable(sample_lift) }
-  expect rule_broken_by(bad, bad, role: 0) is none
-  after = bad.changed(tower => {
-    tower.advance(0)
-    tower.cancel(1)
-  })
-
-  expect rule_broken_by(bad, after, role: 0) is none
-}
-
-test "the store refuses a routine for a neighbour's car, or for one that isn't registered" {
-  before = sample_tower(2, cars_on: [1, 2])
-  (car, rule): (CarNumber, Text?) = each(
-    (1, none),
-    (2, some("a resident acts only for their own car")),
-    (3, some("only a registered car has a routine")),
-  )
-
-  after = before.changed(tower => tower.routines[car] = daily_at(7))
-  expect rule_broken_by(before, after, role: 0) == rule
 }
 
 // Routines
@@ -932,7 +786,7 @@ test "a routine that has no time to book is accepted, and its car can still come
 }
 
 test "a routine carries on when a car that lost its turn to a bad timetable asks to park again" {
-  var tower = Tower { ..tower_with_a_queue(), timetable: Timetable(sample_lift) }
+  var tower = spoiled(tower_with_a_queue(), :no_timetable)
   tower.advance(0)
   tower.set_routine(3, daily_at(7))
   expect tower.missed.has(3)
@@ -969,23 +823,7 @@ test "a routine pickup that's promised after midnight counts for the day that it
   expect tower.promised(20) == midnight - 60 + 86_400
 }
 
-test "the store refuses to move a routine pickup's promise, as it does any other" {
-  var before = full_tower()
-  before.set_routine(1, daily_at(7))
-  before.move_promise(1, by: 100)
-  (by, rule) = each((-1, "no promise moves earlier"), (1, "a promise moves later only with cause"))
-  expect rule_broken_by(before, before.changed(tower => tower.move_promise(1, by))) == rule
-}
-
 // Extra time
-
-test "the store lets a resident set the extra time of only their own car" {
-  (before, car) = (sample_tower(2, cars_on: [1, 2]), each(1, 2))
-  after = before.changed(tower => tower.set_extra_time(car, 120))
-  expect rule_broken_by(before, after, role: attendant_role) is none
-  expect rule_broken_by(before, after, role: 0)
-    == if car == 1 { none } else { some("a resident sets only their own extra time") }
-}
 
 test "extra time can be set in the queue, but not while the car is being parked or lowered" {
   var tower = sample_tower(2, cars_on: [])
@@ -1044,18 +882,6 @@ test "setting extra time doesn't make a routine book, even if it has a time to" 
 }
 
 // Corrections
-
-test "the store lets only the attendant correct a car, and only then lets a promise move" {
-  before = busy_tower()
-  (height, shelf): (Height?, ShelfNumber??) = each((sedan - 1, none), (none, some(5)))
-  after = before.changed(tower => tower.correct_car(3, height, shelf))
-  expect rule_broken_by(before, after, role: 0) == "only the attendant corrects a car"
-  expect rule_broken_by(before, after.changed(tower => tower.move_promise(2, by: 1))) is none
-
-  away = before.changed(tower => tower.correct_car(3, none, some(none)))
-  expect rule_broken_by(before, away.changed(tower => tower.move_promise(2, by: 1)))
-    == "a promise moves later only with cause"
-}
 
 test "a corrected car keeps its missed pickup unless it's away, and its routine books nothing" {
   var tower = sample_tower(2, cars_on: [1])

@@ -94,6 +94,7 @@ test "two cars that have swapped shelves are corrected by way of a vacant one" {
     (sato, ann, bob) = ann_and_bob([1, 2, 3])
     book(ann, [7], "07:00:00")
     book(bob, [8], "08:00:00")
+    expect refusal_in(sato.patch("/cars/7", `{"shelf":2}`)) == "409 shelf_taken"
     for (car, shelf) in [(7, 3), (8, 1), (7, 2)] {
       expect sato.patch("/cars/{car}", json.object().put("shelf", shelf).finish()).status() == 200
     }

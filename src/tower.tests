@@ -6,6 +6,34 @@ import ./views
 
 const minivan = 2_000
 
+type Level = Int where 1 <= it <= 4
+
+type Seconds = Int where 0 <= it <= 400
+
+fn Tower.promised(self, car: CarNumber) -> Int {
+  @pickup(car)?.promised else panic("the car isn't booked")
+}
+
+fn Tower.place(self, car: CarNumber) -> Place? { @layout.cars.get(car)?.place }
+
+// When the plan has the lift do this.
+fn Tower.start_of(self, action: Action) -> Int? {
+  @movements().first_where(step => step.action == action)?.start
+}
+
+fn Tower.lowerings(self) -> List<Action> {
+  @movements().map(step => step.action).filter(action => action is :lower(_, _, _))
+}
+
+// Plans these lowerings and parkings, which have to keep these promises.
+fn Tower.arrange(edit self, promises: [(CarNumber, Time)], chores: [Chore], raises: Bool = false) {
+  pickups = promises.map(((car, at)) => Pickup { car, wanted: at, promised: at })
+  @adopt(@plan(Work { pickups, chores, raises }, :as_before) else panic("its shelves are usable"))
+  expect @pickups == pickups
+}
+
+// The lift and the shelves
+
 test "nothing may take the last shelf that a car that's out would fit" {
   var tower = sample_tower(2, cars_on: [2])
   expect tower.add_car(2, minivan, none) fails :no_room
@@ -19,9 +47,59 @@ test "nothing may take the last shelf that a car that's out would fit" {
   expect tower.add_car(4, sedan, none) fails :no_room
 }
 
-fn Tower.promised(self, car: CarNumber) -> Int {
-  @pickup(car)?.promised else panic("the car isn't booked")
+test "a new shelf isn't used, and an old one isn't removed, at the cost of a promise" {
+  var tower = sample_tower(1, cars_on: [])
+  tower.add_car(1, sedan, none)
+  tower.park(1)
+  tower.book(1, 0)
+  tower.set_shelf(9, sample_shelf(9))
+  expect tower.start_of(:park(1, 1)) == 0
+  expect tower.remove_shelf(1) fails :promise_at_risk
 }
+
+test "a slower lift moves only the promises that it can't keep, and a faster one moves none" {
+  var tower = full_tower()
+  for car in [1, 2] { tower.book(car, seven) }
+  tower.book(3, seven + 600)
+  tower.set_lift(Lift { ..sample_lift, transfer_seconds: 30 })
+  tower.set_lift(sample_lift)
+  expect [1, 2, 3].map(car => tower.promised(car) - seven) == [0, 102, 600]
+}
+
+test "a lift that's slower in any one way is accepted, though a promise has to move" {
+  var tower = full_tower()
+  for car in [1, 20] { tower.book(car, seven) }
+  tower.set_lift(
+    each(
+      Lift { ..sample_lift, loaded_mm_per_second: 499 },
+      Lift { ..sample_lift, empty_mm_per_second: 999 },
+      Lift { ..sample_lift, transfer_seconds: 11 },
+      Lift { ..sample_lift, boarding_seconds: 61 },
+    )
+  )
+  expect tower.promised(20) == seven + 191
+}
+
+test "with a slower lift too, a neighbour's parking waits for the promised pickups" {
+  var tower = sample_tower(3, cars_on: [])
+  for car in [1, 2] { tower.add_car(car, sedan, none) }
+  for car in [1, 2] { tower.park(car) }
+  tower.book(2, 0)
+  promise = tower.promised(2)
+  tower.set_lift(Lift { ..sample_lift, transfer_seconds: 11 })
+  expect tower.promised(2) == promise and tower.is_waiting(1)
+}
+
+test "a shorter boarding time applies at once, even to the driver at the entrance" {
+  var tower = full_tower()
+  tower.book(1, seven)
+  tower.advance(seven + 330)
+  tower.set_lift(Lift { ..sample_lift, boarding_seconds: 30 })
+  tower.advance(tower.now)
+  expect tower.missed.get(1) == seven
+}
+
+// Booking and collecting
 
 test "a free lift has the car ready when it's wanted" {
   var tower = full_tower()
@@ -73,31 +151,6 @@ test "a booking needs a parked car that isn't booked, and a time in the coming y
   expect tower.book(1, seven + 600) fails :already_booked
 }
 
-test "a slower lift moves only the promises that it can't keep, and a faster one moves none" {
-  var tower = full_tower()
-  for car in [1, 2] { tower.book(car, seven) }
-  tower.book(3, seven + 600)
-  tower.set_lift(Lift { ..sample_lift, transfer_seconds: 30 })
-  tower.set_lift(sample_lift)
-  expect [1, 2, 3].map(car => tower.promised(car) - seven) == [0, 102, 600]
-}
-
-test "a lift that's slower in any one way is accepted, though a promise has to move" {
-  var tower = full_tower()
-  for car in [1, 20] { tower.book(car, seven) }
-  tower.set_lift(
-    each(
-      Lift { ..sample_lift, loaded_mm_per_second: 499 },
-      Lift { ..sample_lift, empty_mm_per_second: 999 },
-      Lift { ..sample_lift, transfer_seconds: 11 },
-      Lift { ..sample_lift, boarding_seconds: 61 },
-    )
-  )
-  expect tower.promised(20) == seven + 191
-}
-
-fn Tower.place(self, car: CarNumber) -> Place? { @layout.cars.get(car)?.place }
-
 test "a car can be collected from its promised time, and is then outside" {
   var tower = full_tower()
   tower.book(20, seven)
@@ -125,6 +178,222 @@ test "a booking waits for the journey that the lift has begun" {
   tower.book(1, tower.now)
   expect tower.promised(1) == seven - 90 + 38 + 14
 }
+
+test "a driver who leaves early doesn't bring anyone's time forward" {
+  var tower = full_tower()
+  for car in [1, 2] { tower.book(car, seven) }
+  tower.advance(seven + 5)
+  tower.collect(1)
+  expect tower.promised(2) == seven + 82
+}
+
+test "a clock that's set back undoes nothing" {
+  var tower = full_tower()
+  tower.book(1, seven)
+  tower.advance(seven)
+  before = copy tower
+  tower.advance(seven - 3_600)
+  expect tower == before
+}
+
+// Parking
+
+test "a car that comes home goes to the highest shelf that a taller car won't need" {
+  var tower = sample_tower(3, cars_on: [])
+  tower.set_shelf(4, sample_shelf(4, minivan))
+  tower.add_car(1, sedan, none)
+  tower.add_car(2, minivan, none)
+  for car in [1, 2] { tower.park(car) }
+  expect tower.park(1) fails :not_away
+  tower.advance(600)
+  expect tower.place(1) == :shelf(3) and tower.place(2) == :shelf(4)
+  expect tower.park(1) fails :not_away
+}
+
+test "parking waits if it would delay a pickup" {
+  var tower = sample_tower(2, cars_on: [1])
+  tower.add_car(2, sedan, none)
+  tower.book(1, seven)
+  lead = each(94, 93)
+  tower.advance(seven - lead)
+  tower.park(2)
+  expect tower.promised(1) == seven
+  expect tower.start_of(:park(2, 2)) == if lead == 94 { seven - 94 } else { seven + 60 }
+}
+
+test "a waiting car can be booked, and loses its pickup if it leaves the queue" {
+  var tower = sample_tower(2, cars_on: [])
+  tower.add_car(1, sedan, none)
+  expect tower.cancel_parking(1) fails :not_waiting
+  tower.park(1)
+  tower.book(1, 0)
+  expect tower.promised(1) == 78 + 18
+  tower.cancel_parking(1)
+  expect tower.pickups.is_empty() and tower.movements().is_empty()
+}
+
+// Lowering
+
+test "the earliest departure is lowered to the lowest shelf, whoever booked first" {
+  var tower = sample_tower(20, cars_on: [18, 19, 20])
+  tower.book(1, seven + 600)
+  tower.book(2, seven)
+  expect tower.lowerings() == [:lower(2, 19, 1), :lower(1, 18, 2)]
+  expect tower.start_of(:lower(2, 19, 1)) == 3_600
+  tower.advance(seven - 3_600)
+  expect [1, 2, 3].map(car => tower.place(car)) == [:shelf(2), :shelf(1), :shelf(20)]
+}
+
+test "lowering gets a rush out sooner, but only if there's a quiet period to do it in" {
+  var tower = sample_tower(20, cars_on: [18, 19, 20])
+  is_short_notice = each(false, true)
+  if is_short_notice { tower.advance(seven - 600) }
+  for car in 1..=3 { tower.book(car, seven) }
+  expect [1, 2, 3].map(car => tower.promised(car) - seven)
+    == if is_short_notice { [0, 184, 374] } else { [0, 76, 158] }
+}
+
+test "the only low shelf goes to the car that would be late without it" {
+  var tower = sample_tower(1, cars_on: [])
+  for level in [19, 20] {
+    tower.set_shelf(level, sample_shelf(level))
+    tower.add_car(level, sedan, level)
+    tower.book(level, seven)
+  }
+
+  expect tower.lowerings() == [:lower(20, 20, 1)]
+  expect tower.promised(20) == seven + 76
+}
+
+test "a car isn't lowered to a shelf that's too small, or that a taller car will need" {
+  var tower = sample_tower(4, cars_on: [4])
+  for level in [2, 5] { tower.set_shelf(level, sample_shelf(level, minivan)) }
+  tower.set_shelf(1, sample_shelf(1, sedan - 1))
+  tower.add_car(2, minivan, 5)
+  tower.add_car(3, minivan, none)
+  tower.book(1, seven)
+  expect tower.lowerings() == [:lower(1, 4, 3)]
+
+  // The minivan may have it, since it leaves a shelf that's just as tall.
+  tower.book(2, seven + 600)
+  expect tower.lowerings() == [:lower(1, 4, 3), :lower(2, 5, 2)]
+}
+
+test "a booking for next week leaves the low shelf for tomorrow" {
+  var tower = sample_tower(3, cars_on: [2, 3])
+  tower.book(1, seven + 7 * 86_400)
+  tower.advance(1_800)
+  tower.book(2, seven)
+  expect tower.lowerings() == [:lower(2, 3, 1)]
+}
+
+test "a later promise that needs one low shelf doesn't stop the rush from using the others" {
+  var tower = sample_tower(20, cars_on: [16, 17, 18, 19, 20])
+  later = seven + each(3_600, 7 * 86_400)
+  for car in [1, 2] { tower.book(car, later) }
+  for car in 3..=5 { tower.book(car, seven) }
+  expect tower.promised(2) == later + 76
+  expect [3, 4, 5].map(car => tower.promised(car) - seven) == [0, 82, 170]
+  tower.advance(seven - 600)
+  expect [3, 4, 5].map(car => tower.place(car)) == [:shelf(4), :shelf(2), :shelf(3)]
+}
+
+// Parking behind lowerings
+
+test "if a car comes home to the low shelf that a promise needs, the lowering is done first" {
+  var tower = sample_tower(3, cars_on: [2, 3])
+  tower.add_car(3, sedan, none)
+  for car in [1, 2] { tower.book(car, seven) }
+  tower.park(3)
+  expect tower.promised(2) == seven + 76
+  expect tower.lowerings() == [:lower(2, 3, 1)]
+  expect tower.start_of(:park(3, 3)) == 36
+}
+
+// Only shelf 1 is vacant, and car 20 is out. Each other car is on the level above its number.
+fn tower_with_one_car_out() -> Tower {
+  var tower = sample_tower(20, cars_on: List.filled_by(19, i => i + 2))
+  tower.add_car(20, sedan, none)
+  tower
+}
+
+test "a car that comes home waits only for the lowerings that a promise needs" {
+  var tower = tower_with_one_car_out()
+  tower.book(1, seven)
+  tower.book(2, seven + 82)
+  for car in 3..=19 { tower.book(car, seven + car * 86_400) }
+  tower.park(20)
+  expect tower.lowerings() == [:lower(1, 2, 1), :lower(2, 3, 2)]
+  expect tower.start_of(:park(20, 3)) == 60
+}
+
+test "a car that comes home drives in as soon as a lowering has freed a shelf for it" {
+  var tower = sample_tower(8, cars_on: [4, 5, 6, 7, 8])
+  tower.add_car(6, sedan, none)
+  for car in 1..=4 { tower.book(car, seven) }
+  tower.park(6)
+  expect tower.start_of(:park(6, 5)) == 48
+  expect tower.start_of(:lower(3, 6, 2)) == 3_600 + 158
+}
+
+type StoredCar = Int where 1 <= it <= 19
+
+// Books each car for so many seconds after the last promise.
+fn Tower.book_in_turn(edit self, rush: [(StoredCar, Seconds)]) {
+  for (car, gap) in rush {
+    if @pickup(car) is none { @book(car, (@pickups.last()?.promised else seven) + gap) }
+  }
+}
+
+// When the car would drive in, if it came home now.
+fn Tower.turn_for(self, car: CarNumber) -> Int {
+  var tower = copy self
+  tower.park(car)
+  tower.movements().first_where(step => step.action.car() == car)?.start else panic("it's waiting")
+}
+
+test "whatever the rush, lone pickups on other days keep no car waiting to drive in" (
+  rush: List<(StoredCar, Seconds)>,
+) {
+  var tower = tower_with_one_car_out()
+  tower.book_in_turn(rush)
+  turn = tower.turn_for(20)
+  for car in 1..=19 {
+    if tower.pickup(car) is none { tower.book(car, seven + car * 86_400) }
+  }
+
+  expect tower.turn_for(20) <= turn
+}
+
+// Books the rush in a tower whose lowest shelves are vacant, and then has a car come home.
+fn expect_no_needless_wait(vacant: Level, rush: [(StoredCar, Seconds)]) {
+  var tower = sample_tower(19 + vacant, cars_on: List.filled_by(19, i => vacant + i + 1))
+  tower.add_car(20, sedan, none)
+  tower.book_in_turn(rush)
+  tower.park(20)
+  while tower.timetable.movements.first_where(step => step.action is not :empty) is some(next)
+      and next.action is :lower(_, _, _) {
+    expect tower.layout.shelves.all((shelf, _) => {
+      tower.layout.is_taken(shelf)
+        or tower.lowerings().any(action => action is :lower(_, _, to) and to == shelf)
+    })
+
+    tower.advance(next.end)
+  }
+}
+
+test "whatever the rush, no car waits for a lowering while a shelf is going spare" (
+  vacant: Level,
+  rush: List<(StoredCar, Seconds)>,
+) {
+  expect_no_needless_wait(vacant, rush)
+}
+
+test "a car that comes home takes a spare shelf, though a higher one is kept for a lowering" {
+  expect_no_needless_wait(3, [(1, 0), (3, 0), (2, 0), (5, 0), (4, 112), (6, 106)])
+}
+
+// Drivers who are late, or cancel
 
 test "a driver who is slow to leave delays those behind, until there's slack to absorb it" {
   var tower = full_tower()
@@ -192,13 +461,6 @@ test "a waiting car drives in ahead of its turn, if it would otherwise miss its 
   expect tower.start_of(:park(2, 3)) == promise + 60
 }
 
-// Plans these lowerings and parkings, which have to keep these promises.
-fn Tower.arrange(edit self, promises: [(CarNumber, Time)], chores: [Chore], raises: Bool = false) {
-  pickups = promises.map(((car, at)) => Pickup { car, wanted: at, promised: at })
-  @adopt(@plan(Work { pickups, chores, raises }, :as_before) else panic("its shelves are usable"))
-  expect @pickups == pickups
-}
-
 test "if a lowering is dropped, the car that was to have its shelf is lowered to another" {
   var tower = sample_tower(2, cars_on: [2])
   for car in 18..=20 {
@@ -221,244 +483,6 @@ test "a late pickup waits for a lowering that frees a much nearer shelf for its 
   tower.arrange([(1, 28), (3, 214)], [:lower(2, 1, 88), :park(3, 2)])
   tower.advance(188)
   expect tower.lowerings() == [:lower(2, 2, 1)] and tower.promised(3) == 314
-}
-
-test "with a slower lift too, a neighbour's parking waits for the promised pickups" {
-  var tower = sample_tower(3, cars_on: [])
-  for car in [1, 2] { tower.add_car(car, sedan, none) }
-  for car in [1, 2] { tower.park(car) }
-  tower.book(2, 0)
-  promise = tower.promised(2)
-  tower.set_lift(Lift { ..sample_lift, transfer_seconds: 11 })
-  expect tower.promised(2) == promise and tower.is_waiting(1)
-}
-
-test "a driver who leaves early doesn't bring anyone's time forward" {
-  var tower = full_tower()
-  for car in [1, 2] { tower.book(car, seven) }
-  tower.advance(seven + 5)
-  tower.collect(1)
-  expect tower.promised(2) == seven + 82
-}
-
-test "a clock that's set back undoes nothing" {
-  var tower = full_tower()
-  tower.book(1, seven)
-  tower.advance(seven)
-  before = copy tower
-  tower.advance(seven - 3_600)
-  expect tower == before
-}
-
-// When the plan has the lift do this.
-fn Tower.start_of(self, action: Action) -> Int? {
-  @movements().first_where(step => step.action == action)?.start
-}
-
-test "a car that comes home goes to the highest shelf that a taller car won't need" {
-  var tower = sample_tower(3, cars_on: [])
-  tower.set_shelf(4, sample_shelf(4, minivan))
-  tower.add_car(1, sedan, none)
-  tower.add_car(2, minivan, none)
-  for car in [1, 2] { tower.park(car) }
-  expect tower.park(1) fails :not_away
-  tower.advance(600)
-  expect tower.place(1) == :shelf(3) and tower.place(2) == :shelf(4)
-  expect tower.park(1) fails :not_away
-}
-
-test "parking waits if it would delay a pickup" {
-  var tower = sample_tower(2, cars_on: [1])
-  tower.add_car(2, sedan, none)
-  tower.book(1, seven)
-  lead = each(94, 93)
-  tower.advance(seven - lead)
-  tower.park(2)
-  expect tower.promised(1) == seven
-  expect tower.start_of(:park(2, 2)) == if lead == 94 { seven - 94 } else { seven + 60 }
-}
-
-test "a waiting car can be booked, and loses its pickup if it leaves the queue" {
-  var tower = sample_tower(2, cars_on: [])
-  tower.add_car(1, sedan, none)
-  expect tower.cancel_parking(1) fails :not_waiting
-  tower.park(1)
-  tower.book(1, 0)
-  expect tower.promised(1) == 78 + 18
-  tower.cancel_parking(1)
-  expect tower.pickups.is_empty() and tower.movements().is_empty()
-}
-
-test "a new shelf isn't used, and an old one isn't removed, at the cost of a promise" {
-  var tower = sample_tower(1, cars_on: [])
-  tower.add_car(1, sedan, none)
-  tower.park(1)
-  tower.book(1, 0)
-  tower.set_shelf(9, sample_shelf(9))
-  expect tower.start_of(:park(1, 1)) == 0
-  expect tower.remove_shelf(1) fails :promise_at_risk
-}
-
-fn Tower.lowerings(self) -> List<Action> {
-  @movements().map(step => step.action).filter(action => action is :lower(_, _, _))
-}
-
-test "the earliest departure is lowered to the lowest shelf, whoever booked first" {
-  var tower = sample_tower(20, cars_on: [18, 19, 20])
-  tower.book(1, seven + 600)
-  tower.book(2, seven)
-  expect tower.lowerings() == [:lower(2, 19, 1), :lower(1, 18, 2)]
-  expect tower.start_of(:lower(2, 19, 1)) == 3_600
-  tower.advance(seven - 3_600)
-  expect [1, 2, 3].map(car => tower.place(car)) == [:shelf(2), :shelf(1), :shelf(20)]
-}
-
-test "lowering gets a rush out sooner, but only if there's a quiet period to do it in" {
-  var tower = sample_tower(20, cars_on: [18, 19, 20])
-  is_short_notice = each(false, true)
-  if is_short_notice { tower.advance(seven - 600) }
-  for car in 1..=3 { tower.book(car, seven) }
-  expect [1, 2, 3].map(car => tower.promised(car) - seven)
-    == if is_short_notice { [0, 184, 374] } else { [0, 76, 158] }
-}
-
-test "the only low shelf goes to the car that would be late without it" {
-  var tower = sample_tower(1, cars_on: [])
-  for level in [19, 20] {
-    tower.set_shelf(level, sample_shelf(level))
-    tower.add_car(level, sedan, level)
-    tower.book(level, seven)
-  }
-
-  expect tower.lowerings() == [:lower(20, 20, 1)]
-  expect tower.promised(20) == seven + 76
-}
-
-test "a car isn't lowered to a shelf that's too small, or that a taller car will need" {
-  var tower = sample_tower(4, cars_on: [4])
-  for level in [2, 5] { tower.set_shelf(level, sample_shelf(level, minivan)) }
-  tower.set_shelf(1, sample_shelf(1, sedan - 1))
-  tower.add_car(2, minivan, 5)
-  tower.add_car(3, minivan, none)
-  tower.book(1, seven)
-  expect tower.lowerings() == [:lower(1, 4, 3)]
-
-  // The minivan may have it, since it leaves a shelf that's just as tall.
-  tower.book(2, seven + 600)
-  expect tower.lowerings() == [:lower(1, 4, 3), :lower(2, 5, 2)]
-}
-
-test "a booking for next week leaves the low shelf for tomorrow" {
-  var tower = sample_tower(3, cars_on: [2, 3])
-  tower.book(1, seven + 7 * 86_400)
-  tower.advance(1_800)
-  tower.book(2, seven)
-  expect tower.lowerings() == [:lower(2, 3, 1)]
-}
-
-test "a later promise that needs one low shelf doesn't stop the rush from using the others" {
-  var tower = sample_tower(20, cars_on: [16, 17, 18, 19, 20])
-  later = seven + each(3_600, 7 * 86_400)
-  for car in [1, 2] { tower.book(car, later) }
-  for car in 3..=5 { tower.book(car, seven) }
-  expect tower.promised(2) == later + 76
-  expect [3, 4, 5].map(car => tower.promised(car) - seven) == [0, 82, 170]
-  tower.advance(seven - 600)
-  expect [3, 4, 5].map(car => tower.place(car)) == [:shelf(4), :shelf(2), :shelf(3)]
-}
-
-test "if a car comes home to the low shelf that a promise needs, the lowering is done first" {
-  var tower = sample_tower(3, cars_on: [2, 3])
-  tower.add_car(3, sedan, none)
-  for car in [1, 2] { tower.book(car, seven) }
-  tower.park(3)
-  expect tower.promised(2) == seven + 76
-  expect tower.lowerings() == [:lower(2, 3, 1)]
-  expect tower.start_of(:park(3, 3)) == 36
-}
-
-// Only shelf 1 is vacant, and car 20 is out. Each other car is on the level above its number.
-fn tower_with_one_car_out() -> Tower {
-  var tower = sample_tower(20, cars_on: List.filled_by(19, i => i + 2))
-  tower.add_car(20, sedan, none)
-  tower
-}
-
-test "a car that comes home waits only for the lowerings that a promise needs" {
-  var tower = tower_with_one_car_out()
-  tower.book(1, seven)
-  tower.book(2, seven + 82)
-  for car in 3..=19 { tower.book(car, seven + car * 86_400) }
-  tower.park(20)
-  expect tower.lowerings() == [:lower(1, 2, 1), :lower(2, 3, 2)]
-  expect tower.start_of(:park(20, 3)) == 60
-}
-
-test "a car that comes home drives in as soon as a lowering has freed a shelf for it" {
-  var tower = sample_tower(8, cars_on: [4, 5, 6, 7, 8])
-  tower.add_car(6, sedan, none)
-  for car in 1..=4 { tower.book(car, seven) }
-  tower.park(6)
-  expect tower.start_of(:park(6, 5)) == 48
-  expect tower.start_of(:lower(3, 6, 2)) == 3_600 + 158
-}
-
-type Seconds = Int where 0 <= it <= 400
-type StoredCar = Int where 1 <= it <= 19
-
-// Books each car for so many seconds after the last promise.
-fn Tower.book_in_turn(edit self, rush: [(StoredCar, Seconds)]) {
-  for (car, gap) in rush {
-    if @pickup(car) is none { @book(car, (@pickups.last()?.promised else seven) + gap) }
-  }
-}
-
-// When the car would drive in, if it came home now.
-fn Tower.turn_for(self, car: CarNumber) -> Int {
-  var tower = copy self
-  tower.park(car)
-  tower.movements().first_where(step => step.action.car() == car)?.start else panic("it's waiting")
-}
-
-test "whatever the rush, lone pickups on other days keep no car waiting to drive in" (
-  rush: List<(StoredCar, Seconds)>,
-) {
-  var tower = tower_with_one_car_out()
-  tower.book_in_turn(rush)
-  turn = tower.turn_for(20)
-  for car in 1..=19 {
-    if tower.pickup(car) is none { tower.book(car, seven + car * 86_400) }
-  }
-
-  expect tower.turn_for(20) <= turn
-}
-
-// Books the rush in a tower whose lowest shelves are vacant, and then has a car come home.
-fn expect_no_needless_wait(vacant: Level, rush: [(StoredCar, Seconds)]) {
-  var tower = sample_tower(19 + vacant, cars_on: List.filled_by(19, i => vacant + i + 1))
-  tower.add_car(20, sedan, none)
-  tower.book_in_turn(rush)
-  tower.park(20)
-  while tower.timetable.movements.first_where(step => step.action is not :empty) is some(next)
-      and next.action is :lower(_, _, _) {
-    expect tower.layout.shelves.all((shelf, _) => {
-      tower.layout.is_taken(shelf)
-        or tower.lowerings().any(action => action is :lower(_, _, to) and to == shelf)
-    })
-
-    tower.advance(next.end)
-  }
-}
-
-test "whatever the rush, no car waits for a lowering while a shelf is going spare" (
-  vacant: Level,
-  rush: List<(StoredCar, Seconds)>,
-) {
-  expect_no_needless_wait(vacant, rush)
-}
-
-test "a car that comes home takes a spare shelf, though a higher one is kept for a lowering" {
-  expect_no_needless_wait(3, [(1, 0), (3, 0), (2, 0), (5, 0), (4, 112), (6, 106)])
 }
 
 test "a driver who gives notice of being late takes the next free time, and delays nobody" {
@@ -578,6 +602,8 @@ test "a canceled pickup is no longer fetched or lowered" {
   expect tower.cancel(1) fails :no_pickup
 }
 
+// Missed pickups
+
 test "a driver who doesn't come holds the lift for five minutes, and then loses the pickup" {
   var tower = full_tower()
   for car in [1, 2] { tower.book(car, seven) }
@@ -592,15 +618,6 @@ test "a driver who doesn't come holds the lift for five minutes, and then loses 
 
   tower.book(1, tower.now)
   expect tower.missed.is_empty()
-}
-
-test "a shorter boarding time applies at once, even to the driver at the entrance" {
-  var tower = full_tower()
-  tower.book(1, seven)
-  tower.advance(seven + 330)
-  tower.set_lift(Lift { ..sample_lift, boarding_seconds: 30 })
-  tower.advance(tower.now)
-  expect tower.missed.get(1) == seven
 }
 
 test "if nobody comes, every car ends up on its shelf again" {
@@ -653,6 +670,8 @@ test "the shelf of a car that left unreported is lent only if the car could do w
   tower.advance(2 * seven)
   expect tower.place(2) == :shelf(if height == sedan { 2 } else { 1 })
 }
+
+// Spoiled towers
 
 // What a faulty route might leave behind. The tests of the store's rules use these too, and they're
 // here because only this module can spoil a Tower.
@@ -721,8 +740,6 @@ test "a saved timetable that can't be followed is replaced, and the stored cars 
   tower.book(3, 2 * seven)
   expect tower.passes_audit()
 }
-
-type Level = Int where 1 <= it <= 4
 
 type Mistake =
   | fetch(Level, Level)

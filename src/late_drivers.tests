@@ -5,11 +5,9 @@ import ./audit
 import ./fairness
 import ./layout { CarNumber, Shelf }
 import ./planner
-import ./samples { sample_lift, sedan }
+import ./samples { pick, sample_lift, sedan }
 import ./tower { Tower }
 import ./work { Chore, Work }
-
-fn pick(edit rng: random.Rng, options: [Int]) -> Int { options[rng.below(options.size)] }
 
 // The lowest shelves are vacant. Cars 1 to 7 are stored and booked, and 8 to 10 are out.
 fn booked_tower(edit rng: random.Rng) -> Tower {

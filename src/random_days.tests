@@ -10,7 +10,7 @@ import ./lift { Lift }
 import ./movement { Movement }
 import ./refusal { Refusal }
 import ./routine { Routine, Week }
-import ./samples { sample_lift }
+import ./samples { pick, sample_lift }
 import ./tower { Tower }
 
 type Event =
@@ -31,7 +31,88 @@ type Event =
   | set_extra_time(car: Int, seconds: Int)
   | correct(car: Int, height: Height?, shelf: ShelfNumber??)
 
-fn pick(edit rng: random.Rng, options: [Int]) -> Int { options[rng.below(options.size)] }
+// The car that the event is about.
+fn Event.car(self) -> Int? {
+  match self {
+    :book(car, _) | :late(car, _) | :cancel(car) | :collect(car) => car
+    :park(car) | :cancel_parking(car) => car
+    :add_car(car, _, _) | :remove_car(car) | :correct(car, _, _) => car
+    :set_routine(car, _) | :remove_routine(car) | :set_extra_time(car, _) => car
+    :wait(_) | :set_shelf(_, _) | :remove_shelf(_) | :set_lift(_) => none
+  }
+}
+
+fn play(edit tower: Tower, event: Event) {
+  match event {
+    :book(car, at) => tower.book(car, at)
+    :late(car, at) => tower.report_late(car, at)
+    :cancel(car) => tower.cancel(car)
+    :collect(car) => tower.collect(car)
+    :park(car) => tower.park(car)
+    :cancel_parking(car) => tower.cancel_parking(car)
+    :wait(seconds) => tower.advance(tower.now + seconds)
+    :add_car(car, height, shelf) => tower.add_car(car, height, shelf.map(on => on))
+    :remove_car(car) => tower.remove_car(car)
+    :set_shelf(number, shelf) => tower.set_shelf(number, shelf)
+    :remove_shelf(number) => tower.remove_shelf(number)
+    :set_lift(lift) => tower.set_lift(lift)
+    :set_routine(car, routine) => tower.set_routine(car, routine)
+    :remove_routine(car) => tower.remove_routine(car)
+    :set_extra_time(car, seconds) => tower.set_extra_time(car, seconds)
+    :correct(car, height, shelf) => tower.correct_car(car, height, shelf)
+  }
+}
+
+fn is_away(tower: Tower, car: CarNumber) -> Bool {
+  tower.layout.cars.get(car)?.place == :outside and not tower.is_waiting(car)
+}
+
+// Whether the car is shown on its shelf with a missed pickup, as it is if its driver left unseen.
+fn may_have_left(tower: Tower, car: CarNumber) -> Bool {
+  tower.missed.has(car)
+    and tower.layout.cars.get(car)?.place is some(:shelf(_))
+    and not tower.is_moving(car)
+}
+
+// Whether the put-back after the car's missed pickup has yet to end.
+fn is_going_back_unclaimed(tower: Tower, car: CarNumber) -> Bool {
+  tower.missed.has(car)
+    and tower.movements().any(step => step.action is :put_back(carried, _) and carried == car)
+}
+
+// The car's record, once it says what the attendant sent.
+fn corrected(was: Car, height: Height?, shelf: ShelfNumber??) -> Car {
+  place: Place = match shelf {
+    none => was.place
+    some(none) => :outside
+    some(some(number)) => :shelf(number)
+  }
+
+  Car { ..was, height_mm: height else was.height_mm, place }
+}
+
+// Choosing the events
+
+// How often each kind of event happens, on each kind of day.
+table Mix          | traffic: Int | routines: Int | extra_time: Int | corrections: Int {
+  plain            | 23           | 0             | 0               | 0
+  with_routines    | 23           | 7             | 0               | 0
+  with_extra_time  | 23           | 7             | 6               | 0
+  with_corrections | 23           | 7             | 6               | 9
+}
+
+fn random_event(edit rng: random.Rng, tower: Tower, mix: Mix) -> Event {
+  draw = rng.below(mix.traffic + mix.routines + mix.extra_time + mix.corrections)
+  if draw < mix.traffic {
+    random_traffic(edit rng, tower)
+  } else if draw < mix.traffic + mix.routines {
+    random_change_of_routine(edit rng, tower) else random_traffic(edit rng, tower)
+  } else if draw < mix.traffic + mix.routines + mix.extra_time {
+    random_extra_time(edit rng, tower)
+  } else {
+    random_correction(edit rng, tower)
+  }
+}
 
 fn random_height(edit rng: random.Rng) -> Int { pick(edit rng, [1_550, 1_550, 1_800, 2_000]) }
 
@@ -60,7 +141,8 @@ fn random_time(edit rng: random.Rng, tower: Tower) -> Int {
   near + pick(edit rng, [0, 0, 1, 40, 250, 700, -100, -700])
 }
 
-fn random_event(edit rng: random.Rng, tower: Tower) -> Event {
+// Cars come and go, time passes, and the attendant changes the tower.
+fn random_traffic(edit rng: random.Rng, tower: Tower) -> Event {
   (car, shelf) = (1 + rng.below(8), 1 + rng.below(9))
   next_car = tower.pickups.first()?.car else car
   either_car = pick(edit rng, [car, next_car])
@@ -101,29 +183,26 @@ fn random_routine(edit rng: random.Rng, tower: Tower) -> Routine {
   Routine { times: Week { mon: usual, tue, wed, thu, fri, sat, sun }, skip }
 }
 
-// A route only lets through a routine for a car that's registered.
-fn random_commuter_event(edit rng: random.Rng, tower: Tower) -> Event {
-  any_car = rng.choice(tower.layout.cars.keys()) else return random_event(edit rng, tower)
+// A route only lets through a routine for a car that's registered, so this is none if no car is.
+fn random_change_of_routine(edit rng: random.Rng, tower: Tower) -> Event? {
+  any_car = try rng.choice(tower.layout.cars.keys())
   car = pick(edit rng, [any_car, any_car, tower.layout.car_at_entrance() else any_car])
-  match rng.below(30) {
+  match rng.below(7) {
     0..=3 => :set_routine(car, random_routine(edit rng, tower))
     4..=5 => :set_routine(car, tower.routines.get(car) else random_routine(edit rng, tower))
-    6 => :remove_routine(car)
-    else => random_event(edit rng, tower)
+    else => :remove_routine(car)
   }
 }
 
 // Half of the requests are for a car that's booked.
-fn random_slow_driver_event(edit rng: random.Rng, tower: Tower) -> Event {
-  if rng.below(6) > 0 { return random_commuter_event(edit rng, tower) }
+fn random_extra_time(edit rng: random.Rng, tower: Tower) -> Event {
   any_car = 1 + rng.below(8)
   car = pick(edit rng, [any_car, rng.choice(tower.pickups)?.car else any_car])
   :set_extra_time(car, pick(edit rng, [0, 1, 40, 120, 600]))
 }
 
 // Half of the shelves are ones that a car is about to be put on.
-fn random_correcting_event(edit rng: random.Rng, tower: Tower) -> Event {
-  if rng.below(5) > 0 { return random_slow_driver_event(edit rng, tower) }
+fn random_correction(edit rng: random.Rng, tower: Tower) -> Event {
   planned = tower.movements().filter_map(step => match step.action {
     :park(_, to) | :lower(_, _, to) => some(Int(to))
     else => none
@@ -138,38 +217,6 @@ fn random_correcting_event(edit rng: random.Rng, tower: Tower) -> Event {
 
   height: Height? = if rng.below(2) == 0 { random_height(edit rng) } else { none }
   :correct(1 + rng.below(8), height, shelf)
-}
-
-// The car's record, once it says what the attendant sent.
-fn corrected(was: Car, height: Height?, shelf: ShelfNumber??) -> Car {
-  place: Place = match shelf {
-    none => was.place
-    some(none) => :outside
-    some(some(number)) => :shelf(number)
-  }
-
-  Car { ..was, height_mm: height else was.height_mm, place }
-}
-
-fn play(edit tower: Tower, event: Event) {
-  match event {
-    :book(car, at) => tower.book(car, at)
-    :late(car, at) => tower.report_late(car, at)
-    :cancel(car) => tower.cancel(car)
-    :collect(car) => tower.collect(car)
-    :park(car) => tower.park(car)
-    :cancel_parking(car) => tower.cancel_parking(car)
-    :wait(seconds) => tower.advance(tower.now + seconds)
-    :add_car(car, height, shelf) => tower.add_car(car, height, shelf.map(on => on))
-    :remove_car(car) => tower.remove_car(car)
-    :set_shelf(number, shelf) => tower.set_shelf(number, shelf)
-    :remove_shelf(number) => tower.remove_shelf(number)
-    :set_lift(lift) => tower.set_lift(lift)
-    :set_routine(car, routine) => tower.set_routine(car, routine)
-    :remove_routine(car) => tower.remove_routine(car)
-    :set_extra_time(car, seconds) => tower.set_extra_time(car, seconds)
-    :correct(car, height, shelf) => tower.correct_car(car, height, shelf)
-  }
 }
 
 // The building
@@ -335,30 +382,34 @@ fn is_slower(lift: Lift, was: Lift) -> Bool {
     or lift.boarding_seconds > was.boarding_seconds
 }
 
-// Says whose pickup an event is about, and whether it's an excuse for delaying the others.
-fn excuse(before: Tower, event: Event) -> (Int?, Bool) {
-  in_the_way = before.layout.car_at_entrance().map(car => Int(car))
+// Whether an event may replace or drop its own car's pickup.
+fn may_end_its_pickup(event: Event) -> Bool {
   match event {
-    :book(car, _) | :collect(car) | :cancel_parking(car) | :remove_car(car) => (car, false)
-    :set_routine(car, _) | :remove_routine(car) => (car, false)
-    :late(car, _) | :cancel(car) => (car, in_the_way == car)
-    :park(_) | :add_car(_, _, _) | :set_shelf(_, _) | :remove_shelf(_) => (none, false)
-    :set_extra_time(_, _) => (none, false)
+    :book(_, _) | :late(_, _) | :cancel(_) | :collect(_) | :cancel_parking(_) => true
+    :remove_car(_) | :set_routine(_, _) | :remove_routine(_) => true
+    :correct(_, _, shelf) => shelf is some(none)
+    else => false
+  }
+}
+
+// Whether an event is an excuse for moving promises later.
+fn excuses_a_delay(before: Tower, event: Event) -> Bool {
+  match event {
+    :late(car, _) | :cancel(car) => before.layout.car_at_entrance() == car
     :correct(car, height, shelf) => {
       was = before.layout.cars.get(car) else panic("it was corrected")
       real = corrected(was, height, shelf)
       has_moved = real.shelf() is not none and real.shelf() != was.shelf()
-      (if shelf is some(none) { car } else { none }, has_moved or real.height_mm != was.height_mm)
+      has_moved or real.height_mm != was.height_mm
     }
-    :set_lift(lift) => (none, is_slower(lift, before.timetable.lift))
+    :set_lift(lift) => is_slower(lift, before.timetable.lift)
     :wait(seconds) => {
       boarding = before.timetable.lift.boarding_seconds
-      is_overdue = before.pickups.any(pickup => {
+      before.pickups.any(pickup => {
         pickup.promised + boarding + before.layout.extra_seconds(pickup.car) < before.now + seconds
       })
-
-      (none, is_overdue)
     }
+    else => false
   }
 }
 
@@ -367,7 +418,8 @@ fn puts_back_next(tower: Tower) -> Bool {
 }
 
 fn expect_fair(before: Tower, event: Event, after: Tower) {
-  (subject, may_delay) = excuse(before, event)
+  subject = if may_end_its_pickup(event) { event.car() } else { none }
+  may_delay = excuses_a_delay(before, event)
   for was in before.pickups.filter(pickup => subject != pickup.car) {
     if after.pickup(was.car) is some(now) {
       expect now == was or (may_delay and now.promised > was.promised)
@@ -429,13 +481,8 @@ fn expect_corrected(before: Tower, event: Event, after: Tower) {
 
 // The store's rules that are only checked mustn't turn a fair change away.
 fn expect_allowed(before: Tower, event: Event, after: Tower) {
-  subject: Int? = match event {
-    :park(car) | :add_car(car, _, _) | :set_extra_time(car, _) | :correct(car, _, _) => car
-    else => excuse(before, event).0
-  }
-
   expect fairness.does_one_thing(before, after) and fairness.delays_only_with_cause(before, after)
-  expect fairness.cars_acted_on(before, after).all(car => subject == car)
+  expect fairness.cars_acted_on(before, after).all(car => event.car() == car)
 }
 
 // The routines
@@ -583,7 +630,9 @@ fn would_delay_a_pickup(tower: Tower, car: Int, extra: Int) -> Bool {
   false
 }
 
-fn play_a_day(seed: u64, events: Int, next_event: fn(edit random.Rng, Tower) -> Event) {
+// Whole days
+
+fn play_a_day(seed: u64, events: Int, mix: Mix) {
   var rng = random.new(seed), building = Building {}, diary = Diary {}
   var tower = Tower(random_lift(edit rng))
   tower.advance(86_400)
@@ -592,7 +641,7 @@ fn play_a_day(seed: u64, events: Int, next_event: fn(edit random.Rng, Tower) -> 
     event: Event = if turn < 8 {
       :add_car(turn + 1, random_height(edit rng), if rng.below(4) > 0 { turn + 1 } else { none })
     } else {
-      next_event(edit rng, tower)
+      random_event(edit rng, tower, mix)
     }
 
     before = copy tower
@@ -624,51 +673,28 @@ fn play_a_day(seed: u64, events: Int, next_event: fn(edit random.Rng, Tower) -> 
   }
 }
 
-fn is_away(tower: Tower, car: CarNumber) -> Bool {
-  tower.layout.cars.get(car)?.place == :outside and not tower.is_waiting(car)
-}
-
-// Whether the car is shown on its shelf with a missed pickup, as it is if its driver left unseen.
-fn may_have_left(tower: Tower, car: CarNumber) -> Bool {
-  tower.missed.has(car)
-    and tower.layout.cars.get(car)?.place is some(:shelf(_))
-    and not tower.is_moving(car)
-}
-
-// Whether the put-back after the car's missed pickup has yet to end.
-fn is_going_back_unclaimed(tower: Tower, car: CarNumber) -> Bool {
-  tower.missed.has(car)
-    and tower.movements().any(step => step.action is :put_back(carried, _) and carried == car)
-}
-
 test "whatever happens, a real lift could follow the plan, and promises move only with cause" (
   seed: u64,
 ) {
   set_time_limit(120s)
-  for day in 0..20 { play_a_day(seed +% u64(day), events: 300, random_event) }
+  for day in 0..20 { play_a_day(seed +% u64(day), events: 300, :plain) }
 }
 
 test "the same holds among commuters, whose routines book just what they expect" (seed: u64) {
   set_time_limit(120s)
-  for day in 0..10 {
-    play_a_day(seed +% u64(day), events: 400, random_commuter_event)
-  }
+  for day in 0..10 { play_a_day(seed +% u64(day), events: 400, :with_routines) }
 }
 
 test "the same holds when drivers ask for extra time, and each gets all of theirs" (seed: u64) {
   set_time_limit(120s)
-  for day in 0..10 {
-    play_a_day(seed +% u64(day), events: 400, random_slow_driver_event)
-  }
+  for day in 0..10 { play_a_day(seed +% u64(day), events: 400, :with_extra_time) }
 }
 
 test "the same holds as cars' records are corrected, and no true correction is refused" (
   seed: u64,
 ) {
   set_time_limit(120s)
-  for day in 0..10 {
-    play_a_day(seed +% u64(day), events: 400, random_correcting_event)
-  }
+  for day in 0..10 { play_a_day(seed +% u64(day), events: 400, :with_corrections) }
 }
 
 // Lowering

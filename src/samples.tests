@@ -1,4 +1,5 @@
-// Sample towers for the tests.
+// Sample towers, and the other helpers that several files of tests share.
+import random
 import ./calendar { ClockTime }
 import ./layout { Height, Shelf }
 import ./lift { Lift }
@@ -46,3 +47,5 @@ pub fn daily_at(hour: Int, minute: Int = 0) -> Routine {
   at = ClockTime { hour, minute }
   Routine { times: Week { mon: at, tue: at, wed: at, thu: at, fri: at, sat: at, sun: at } }
 }
+
+pub fn pick(edit rng: random.Rng, options: [Int]) -> Int { options[rng.below(options.size)] }

@@ -1,12 +1,13 @@
 // Chooses the lift's movements for pickups that are already in order, and fits the chores into the
 // gaps between them. audit.stet checks whatever is chosen here before it's saved.
-import ./layout { CarNumber, Height, Layout, ShelfNumber }
+import ./layout { CarNumber, Layout, ShelfNumber }
 import ./lift { Elevation, Lift, travel_seconds }
 import ./movement { Action, Time, shelvings }
 import ./pickup { Pickup }
 import ./promises { is_same_booking }
+import ./shelver { Shelver }
 import ./timetable { Timetable }
-import ./vacancies { Spot, Vacancies, spot_of }
+import ./vacancies { Spot }
 import ./work { Chore, Unplannable, Work }
 
 // A car is lowered no sooner than this before its pickup. So the low shelves are still vacant when
@@ -72,12 +73,7 @@ pub fn plan(
       == shelvings((old start).movements) + work.chores.map(chore => chore.shelving())
   }
 
-  var planner = Planner {
-    layout,
-    timetable: start,
-    vacancies: Vacancies(layout),
-    may_raise: work.raises,
-  }
+  var planner = Planner { timetable: start, shelver: Shelver(layout), may_raise: work.raises }
 
   planner.chores = match strategy {
     :as_before => work.chores
@@ -108,13 +104,12 @@ pub spec fn serves_in_order(served: [Pickup], asked: [Pickup]) -> Bool {
 }
 
 type Planner {
-  layout: read Layout,
   timetable: Timetable,
-  vacancies: Vacancies,
+  shelver: Shelver,
   may_raise: Bool,
-  moved_to: Map<CarNumber, Spot> = Map(),     // the cars that this plan has put on a new shelf
-  chores: List<Chore> = [],                   // those that are still to do
-  kept: Map<CarNumber, ShelfNumber> = Map(),  // the low shelves that are spoken for
+  chores: List<Chore> = [],  // those that are still to do
+  // the last plan's lowerings, if the strategy keeps them
+  kept: Map<CarNumber, ShelfNumber> = Map(),
   served: List<Pickup> = [],
   next_to_lower: Size = 0,  // an index into the pickups
 }
@@ -122,7 +117,9 @@ type Planner {
     @timetable.begins_like(old @timetable) and @timetable.lift == old @timetable.lift
   }
   claim every method {
-    if (old @timetable).allows_extra_time(old @layout) { @timetable.allows_extra_time(old @layout) }
+    if (old @timetable).allows_extra_time(old @shelver.layout) {
+      @timetable.allows_extra_time(old @shelver.layout)
+    }
   }
 
 // The shelves that the plan has given to cars, and then those that the chores still have to.
@@ -137,7 +134,7 @@ spec fn Planner.has_shelves(self) -> Bool {
 fn Planner.do_work(edit self, now: Time, work: Work, strategy: Strategy) {
   spec is_plain = strategy is :as_before
     and (old @chores).is_empty()
-    and work.pickups.all(pickup => (old @layout).is_stored(pickup.car))
+    and work.pickups.all(pickup => (old @shelver.layout).is_stored(pickup.car))
   spec keeps_shelves = strategy is :as_before and (old self).has_shelves()
   claim if is_plain { succeeds }
   claim if succeeds and keeps_shelves {
@@ -153,7 +150,7 @@ fn Planner.do_work(edit self, now: Time, work: Work, strategy: Strategy) {
   @clear_entrance(now, if work.puts_back { none } else { work.pickups.first() })
   while work.pickups.get(@served.size) is some(pickup) {
     invariant if is_plain { @chores.is_empty() }
-    invariant identical(@layout, old @layout)
+    invariant identical(@shelver.layout, old @shelver.layout)
     invariant if keeps_shelves {
       @has_shelves() and @all_shelvings() == (old self).all_shelvings()
     }
@@ -169,23 +166,15 @@ fn Planner.do_work(edit self, now: Time, work: Work, strategy: Strategy) {
   @do_chores(before: none)
 }
 
-fn Planner.height_of(self, car: CarNumber) -> Height {
-  @layout.cars.get(car)?.height_mm else fail Unplannable {}
-}
-
-// Where the car is at this point in the plan, or none if it's outside.
-fn Planner.spot(self, car: CarNumber) -> Spot? {
-  @moved_to.get(car) else spot_of(@layout, try @layout.cars.get(car)?.shelf())
-}
-
-fn Planner.is_kept(self, spot: Spot) -> Bool { @kept.any((_, shelf) => shelf == spot.number) }
+// A kept shelf is reserved for the whole plan, since its car's turn to be lowered may come late.
+fn Planner.is_kept(self, shelf: ShelfNumber) -> Bool { @kept.any((_, kept) => kept == shelf) }
 
 // Pickups
 
 // A car that's at the entrance, or on its way down, has to be off the lift before anything else. If
 // its driver is overdue, the others are planned as if that driver left now.
 fn Planner.clear_entrance(edit self, now: Time, next: Pickup?) {
-  car = @layout.car_at_entrance() else return @timetable.hold_until(now)
+  car = @shelver.layout.car_at_entrance() else return @timetable.hold_until(now)
   if next is some(pickup) and pickup.car == car and @may_stand_for(pickup, now) {
     @hand_over(pickup)
     @timetable.hold_until(now)
@@ -201,7 +190,7 @@ fn Planner.may_stand_for(self, pickup: Pickup, now: Time) -> Bool {
     and not @has_chore(pickup.car)
 }
 
-fn Planner.stored_spot(self, car: CarNumber) -> Spot { @spot(car) else fail Unplannable {} }
+fn Planner.stored_spot(self, car: CarNumber) -> Spot { @shelver.spot(car) else fail Unplannable {} }
 
 fn Planner.fetch_seconds(self, car: CarNumber, from: Spot) -> Int {
   Action.fetch(car, from.number).seconds(@timetable.lift, from.elevation, 0)
@@ -216,7 +205,7 @@ fn Planner.fetch(edit self, pickup: Pickup) {
 
 fn Planner.hand_over(edit self, pickup: Pickup) {
   promised = max(pickup.promised, @timetable.free_at())
-  extra_seconds = @layout.extra_seconds(pickup.car)
+  extra_seconds = @shelver.layout.extra_seconds(pickup.car)
   @timetable.add(:hand_over(pickup.car), 0, 0, not_before: promised, extra_seconds)
   @served.push(Pickup { ..pickup, promised })
 }
@@ -258,21 +247,20 @@ fn Planner.move_for(self, chore: Chore) -> Move? {
     move.action().shelving() == [chore.shelving()]
   }
 
-  from = @spot(chore.car())
-  usable = @vacancies.usable(@height_of(chore.car()), from)
+  from = @shelver.spot(chore.car())
   match chore {
-    // A car that comes home goes as high as it can, which leaves the low shelves for departures.
-    :park(car, shelf) => {
-      to = try usable.last_where(spot => if shelf is none {
-        not @is_kept(spot)
-      } else {
-        shelf == spot.number
-      })
-
+    :park(car, none) => {
+      to = try @shelver.for_parking(car, own: none, shelf => @is_kept(shelf))
       Move { car, from, to, not_before: 0 }
     }
+    :park(car, some(shelf)) => Move {
+      car,
+      from,
+      to: try @shelver.exactly(car, shelf),
+      not_before: 0,
+    }
     :lower(car, shelf, start) => {
-      to = try usable.first_where(spot => spot.number == shelf)
+      to = try @shelver.exactly(car, shelf)
       if to.elevation >= (try from).elevation and not @may_raise { return none }
       holds_up_a_driver = @chores.any(each => each is :park(_, _))
       Move { car, from, to, not_before: if holds_up_a_driver { 0 } else { start } }
@@ -295,7 +283,7 @@ fn Planner.lower_departures(edit self, next: Pickup, pickups: [Pickup], strategy
     from = @stored_spot(pickup.car).elevation
     is_chosen = strategy.lowers_all
       or @kept.has(pickup.car)
-      or is_rushed(@layout, @timetable.lift, pickups, @next_to_lower, from)
+      or is_rushed(@shelver.layout, @timetable.lift, pickups, @next_to_lower, from)
     if is_chosen and @lowering_for(pickup) is some(move) {
       if @end_of(move) > quiet_until or not @leaves_time_for(next, move) { return }
       @make(move)
@@ -316,12 +304,9 @@ pub fn is_rushed(layout: Layout, lift: Lift, pickups: [Pickup], at: Size, from: 
 }
 
 fn Planner.lowering_for(self, pickup: Pickup) -> Move? {
-  from = @stored_spot(pickup.car)
-  usable = @vacancies.usable(@height_of(pickup.car), from)
-  below = usable.filter(spot => spot.elevation < from.elevation)
-  own = below.first_where(spot => @kept.get(pickup.car) == spot.number)
-  to = own else try below.first_where(spot => not @is_kept(spot))
-  Move { car: pickup.car, from, to, not_before: lowering_time(pickup) }
+  car = pickup.car
+  to = try @shelver.for_lowering(car, own: @kept.get(car), shelf => @is_kept(shelf))
+  Move { car, from: @stored_spot(car), to, not_before: lowering_time(pickup) }
 }
 
 // Moves
@@ -349,6 +334,5 @@ fn Planner.leaves_time_for(self, next: Pickup, move: Move) -> Bool {
 
 fn Planner.make(edit self, move: Move) {
   @timetable.add(move.action(), move.origin(), move.to.elevation, move.not_before)
-  @vacancies.move_car(@height_of(move.car), move.from, move.to)
-  @moved_to[move.car] = move.to
+  @shelver.move_car(move.car, move.to)
 }

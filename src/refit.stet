@@ -1,7 +1,8 @@
 // Finds shelves for a list of chores that may no longer fit, because one has been dropped or moved,
 // or a car isn't where it was thought to be. A chore keeps its shelf if it can.
-import ./layout { CarNumber, Height, Layout, ShelfNumber }
-import ./vacancies { Spot, Vacancies, spot_of }
+import ./layout { CarNumber, Layout, ShelfNumber }
+import ./shelver { Shelver }
+import ./vacancies { Spot }
 import ./work { Chore, Unplannable }
 
 // A lowering that has no shelf to go down to is dropped. A car in the queue waits for the lowerings
@@ -11,68 +12,36 @@ pub fn refit(layout: Layout, chores: [Chore], cannot_wait: CarNumber? = none) ->
     every chore in result { chore is not :park(_, none) }
   }
 
-  var fitter = Fitter { layout, vacancies: Vacancies(layout), left: copy chores }
-  while fitter.left.first() is some(next) {
-    waits = next is :park(car, _) and car != cannot_wait and fitter.spare_shelf(next) is none
-    at = if waits {
-      fitter.left.find_where(chore => chore is :lower(_, _, _)) else 0
-    } else {
-      0
+  var shelver = Shelver(layout), left = copy chores, fitted = List<Chore>()
+  while left.first() is some(next) {
+    waits =
+      next is :park(car, _) and car != cannot_wait and spare_shelf(shelver, next, left) is none
+    at = if waits { left.find_where(chore => chore is :lower(_, _, _)) else 0 } else { 0 }
+    chore = left.remove(at)
+    spare = spare_shelf(shelver, chore, left)
+    to = match chore {
+      :park(car, _) => spare
+        else shelver.for_parking(car, own: none, _ => false)
+        else fail Unplannable {}
+      :lower(_, _, _) => spare else continue
     }
 
-    fitter.fit(fitter.left.remove(at))
+    shelver.move_car(chore.car(), to)
+    fitted.push(chore.to_shelf(to.number))
   }
 
-  fitter.fitted
+  fitted
 }
 
-type Fitter {
-  layout: read Layout,
-  vacancies: Vacancies,
-  moved_to: Map<CarNumber, Spot> = Map(),
-  left: List<Chore>,
-  fitted: List<Chore> = [],
-}
-
-fn Fitter.fit(edit self, chore: Chore) {
-  (car, spare) = (chore.car(), @spare_shelf(chore))
-  to = match chore {
-    :park(_, _) => spare else @usable(car).last() else fail Unplannable {}
-    :lower(_, _, _) => spare else return
-  }
-
-  @vacancies.move_car(@height_of(car), @spot(car), to)
-  @moved_to[car] = to
-  @fitted.push(chore.to_shelf(to.number))
-}
-
-// The chore's own shelf, or else the best one that no later lowering has.
-fn Fitter.spare_shelf(self, chore: Chore) -> Spot? {
-  usable = @usable(chore.car())
+// The chore's own shelf, or else the best one that none of the lowerings that are `left` is to
+// have.
+fn spare_shelf(shelver: Shelver, chore: Chore, left: [Chore]) -> Spot? {
   match chore {
-    :park(_, own) => usable.first_where(spot => own == spot.number)
-      else usable.last_where(spot => not @is_kept(spot.number))
-    :lower(car, own, _) => {
-      from = try @spot(car)
-      below = usable.filter(spot => spot.elevation < from.elevation)
-      below.first_where(spot => own == spot.number)
-        else below.first_where(spot => not @is_kept(spot.number))
-    }
+    :park(car, own) => shelver.for_parking(car, own, shelf => has_lowering_to(left, shelf))
+    :lower(car, own, _) => shelver.for_lowering(car, own, shelf => has_lowering_to(left, shelf))
   }
 }
 
-fn Fitter.is_kept(self, shelf: ShelfNumber) -> Bool {
-  @left.any(chore => chore is :lower(_, to, _) and to == shelf)
-}
-
-fn Fitter.usable(self, car: CarNumber) -> List<Spot> {
-  @vacancies.usable(@height_of(car), @spot(car))
-}
-
-fn Fitter.height_of(self, car: CarNumber) -> Height {
-  @layout.cars.get(car)?.height_mm else fail Unplannable {}
-}
-
-fn Fitter.spot(self, car: CarNumber) -> Spot? {
-  @moved_to.get(car) else spot_of(@layout, try @layout.cars.get(car)?.shelf())
+fn has_lowering_to(chores: [Chore], shelf: ShelfNumber) -> Bool {
+  chores.any(chore => chore is :lower(_, to, _) and to == shelf)
 }

@@ -1,7 +1,7 @@
 // Chooses the lift's movements for pickups that are already in order, and fits the chores into the
 // gaps between them. audit.stet checks whatever is chosen here before it's saved.
 import ./layout { CarNumber, Layout, ShelfNumber }
-import ./lift { Elevation, Lift, travel_seconds }
+import ./lift { Elevation, Lift }
 import ./movement { Action, Time, shelvings }
 import ./pickup { Pickup }
 import ./promises { is_same_booking }
@@ -192,14 +192,10 @@ fn Planner.may_stand_for(self, pickup: Pickup, now: Time) -> Bool {
 
 fn Planner.stored_spot(self, car: CarNumber) -> Spot { @shelver.spot(car) else fail Unplannable {} }
 
-fn Planner.fetch_seconds(self, car: CarNumber, from: Spot) -> Int {
-  Action.fetch(car, from.number).seconds(@timetable.lift, from.elevation, 0)
-}
-
 // The car comes down just in time, since the lift can do nothing else while it's at the entrance.
 fn Planner.fetch(edit self, pickup: Pickup) {
   from = @stored_spot(pickup.car)
-  not_before = pickup.promised - @fetch_seconds(pickup.car, from)
+  not_before = pickup.promised - @timetable.lift.fetch_seconds(from.elevation)
   @timetable.add(:fetch(pickup.car, from.number), from.elevation, 0, not_before)
 }
 
@@ -298,9 +294,7 @@ pub fn is_rushed(layout: Layout, lift: Lift, pickups: [Pickup], at: Size, from: 
   previous = pickups.get(at - 1) else return false
   pickup = pickups.get(at) else return false
   up = Action.empty.seconds(lift, 0, from)
-  down = travel_seconds(from, 0, lift.loaded_mm_per_second) + lift.transfer_seconds
-  free_at = previous.promised + lift.boarding_seconds + layout.extra_seconds(previous.car)
-  free_at + up + down > pickup.promised
+  previous.due_out(layout, lift) + up + lift.fetch_seconds(from) > pickup.promised
 }
 
 fn Planner.lowering_for(self, pickup: Pickup) -> Move? {
@@ -329,7 +323,7 @@ fn Planner.end_of(self, move: Move) -> Int {
 fn Planner.leaves_time_for(self, next: Pickup, move: Move) -> Bool {
   from = if move.car == next.car { move.to } else { @stored_spot(next.car) }
   empty_seconds = Action.empty.seconds(@timetable.lift, move.to.elevation, from.elevation)
-  @end_of(move) + empty_seconds + @fetch_seconds(next.car, from) <= next.promised
+  @end_of(move) + empty_seconds + @timetable.lift.fetch_seconds(from.elevation) <= next.promised
 }
 
 fn Planner.make(edit self, move: Move) {

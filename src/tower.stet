@@ -173,8 +173,7 @@ spec fn only_delayed(was: [Pickup], now: [Pickup]) -> Bool {
 }
 
 fn Tower.last_call(self, pickup: Pickup) -> Int {
-  to_drive_out = @timetable.lift.boarding_seconds + @layout.extra_seconds(pickup.car)
-  pickup.promised + to_drive_out + patience_seconds
+  pickup.due_out(@layout, @timetable.lift) + patience_seconds
 }
 
 fn Tower.give_up_on(edit self, missed: Pickup) {

@@ -73,7 +73,7 @@ pub fn plan(
       == shelvings((old start).movements) + work.chores.map(chore => chore.shelving())
   }
 
-  var planner = Planner { timetable: start, shelver: Shelver(layout), may_raise: work.raises }
+  var planner = Planner { timetable: start, shelver: Shelver(layout) }
 
   planner.chores = match strategy {
     :as_before => work.chores
@@ -106,7 +106,6 @@ pub spec fn serves_in_order(served: [Pickup], asked: [Pickup]) -> Bool {
 type Planner {
   timetable: Timetable,
   shelver: Shelver,
-  may_raise: Bool,
   chores: List<Chore> = [],  // those that are still to do
   // the last plan's lowerings, if the strategy keeps them
   kept: Map<CarNumber, ShelfNumber> = Map(),
@@ -157,13 +156,13 @@ fn Planner.do_work(edit self, now: Time, work: Work, strategy: Strategy) {
 
     invariant if (old @served).is_empty() { serves_in_order(@served, work.pickups) }
 
-    @do_chores(before: pickup)
+    @do_chores(work, before: pickup)
     if strategy is not :as_before { @lower_departures(pickup, work.pickups, strategy) }
     @fetch(pickup)
     @hand_over(pickup)
   }
 
-  @do_chores(before: none)
+  @do_chores(work, before: none)
 }
 
 // A kept shelf is reserved for the whole plan, since its car's turn to be lowered may come late.
@@ -212,7 +211,7 @@ fn Planner.has_chore(self, car: CarNumber) -> Bool { @chores.any(chore => chore.
 
 // Does as many chores as there's time for. They stay in order, since one may free the shelf for the
 // next, so a pickup has to wait for all of them up to its own car's.
-fn Planner.do_chores(edit self, before: Pickup?) {
+fn Planner.do_chores(edit self, work: Work, before: Pickup?) {
   claim if (old @chores).is_empty() { succeeds and @chores.is_empty() }
   claim if succeeds and before is none { @chores.is_empty() }
   claim if (old self).has_shelves() and succeeds {
@@ -224,7 +223,7 @@ fn Planner.do_chores(edit self, before: Pickup?) {
       @has_shelves() and @all_shelvings() == (old self).all_shelvings()
     }
 
-    var move = @move_for(chore) else fail Unplannable {}
+    var move = @move_for(chore, work) else fail Unplannable {}
     if before is some(next) {
       if @has_chore(next.car) {
         move.not_before = min(move.not_before, lowering_time(next))
@@ -238,7 +237,7 @@ fn Planner.do_chores(edit self, before: Pickup?) {
   }
 }
 
-fn Planner.move_for(self, chore: Chore) -> Move? {
+fn Planner.move_for(self, chore: Chore, work: Work) -> Move? {
   claim if succeeds and result is some(move) and chore is not :park(_, none) {
     move.action().shelving() == [chore.shelving()]
   }
@@ -257,7 +256,7 @@ fn Planner.move_for(self, chore: Chore) -> Move? {
     }
     :lower(car, shelf, start) => {
       to = try @shelver.exactly(car, shelf)
-      if to.elevation >= (try from).elevation and not @may_raise { return none }
+      if not work.allows_lowering((try from).elevation, to.elevation) { return none }
       holds_up_a_driver = @chores.any(each => each is :park(_, _))
       Move { car, from, to, not_before: if holds_up_a_driver { 0 } else { start } }
     }

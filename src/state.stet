@@ -109,7 +109,7 @@ pub State is saved_state.Stored {
     var was = before.tower else return
     was.advance(whole_seconds(tx.now))
 
-    // An older version may have saved one that doesn't, and a promise may depend on it.
+    // `Work.allows_lowering` explains the exception.
     tx.guard_rule(
       "a lowering takes its car down",
       audit.lowerings_go_down(movements) or not audit.lowerings_go_down(was.timetable.movements),

@@ -26,9 +26,16 @@ fn Tower.lowerings(self) -> List<Action> {
 }
 
 // Plans these lowerings and parkings, which have to keep these promises.
-fn Tower.arrange(edit self, promises: [(CarNumber, Time)], chores: [Chore], raises: Bool = false) {
+fn Tower.arrange(
+  edit self,
+  promises: [(CarNumber, Time)],
+  chores: [Chore],
+  has_old_raise: Bool = false,
+) {
   pickups = promises.map(((car, at)) => Pickup { car, wanted: at, promised: at })
-  @adopt(@plan(Work { pickups, chores, raises }, :as_before) else panic("its shelves are usable"))
+  @adopt(
+    @plan(Work { pickups, chores, has_old_raise }, :as_before) else panic("its shelves are usable")
+  )
   expect @pickups == pickups
 }
 
@@ -716,7 +723,7 @@ pub fn tower_with_a_raised_car() -> Tower {
   tower.set_shelf(20, sample_shelf(20))
   tower.add_car(2, sedan, 20)
   promises: List<(CarNumber, Time)> = [(1, seven), (2, seven + 82)]
-  tower.arrange(promises, [:lower(1, 1, 3_600), :lower(2, 2, 3_600)], raises: true)
+  tower.arrange(promises, [:lower(1, 1, 3_600), :lower(2, 2, 3_600)], has_old_raise: true)
   tower
 }
 

@@ -1,5 +1,6 @@
 // What the lift has to get done, before any of it is timed.
 import ./layout { CarNumber, ShelfNumber }
+import ./lift { Elevation }
 import ./movement { Movement, Time, shelvings }
 import ./pickup { Pickup }
 import ./promises { one_for_each_car }
@@ -34,14 +35,21 @@ pub spec fn Chore.shelving(self) -> (CarNumber, ShelfNumber?) {
   }
 }
 
-// Each list is in the order that it's to be done. `puts_back` says whether the last plan sent the
-// car at the entrance back to its shelf. `raises` says whether it had a lowering that doesn't go
-// down, as an older version may have saved. That has to be allowed, if its promises are to be kept.
+// Each list is in the order that it's to be done.
 pub data Work {
   pickups: List<Pickup>,
   chores: List<Chore>,
-  puts_back: Bool = false,
-  raises: Bool = false,
+  puts_back: Bool = false,  // whether the last plan sent the car at the entrance back to its shelf
+  has_old_raise: Bool = false,  // whether it had a lowering that doesn't go down
+}
+
+// A lowering has to take its car down, with one exception. An older version could plan to raise a
+// car, so as to free its shelf, and a promise that it saved may depend on that. So while the last
+// plan has such a move, the listed lowerings may be planned again whichever way they go, and the
+// store's rule lets them through. A newly chosen shelf is always lower, so the exception ends with
+// the first plan that has no such move.
+pub fn Work.allows_lowering(self, from: Elevation, to: Elevation) -> Bool {
+  to < from or @has_old_raise
 }
 
 // Whether every chore's shelf has been chosen.
@@ -68,8 +76,8 @@ pub fn Work.new(pickups: [Pickup], planned: [Movement]) -> Work {
   }
 
   puts_back = planned.any(step => step.action is :put_back(_, _))
-  raises = planned.any(step => step.action is :lower(_, _, _) and step.to >= step.from)
-  Work { pickups, chores, puts_back, raises }
+  has_old_raise = planned.any(step => step.action is :lower(_, _, _) and step.to >= step.from)
+  Work { pickups, chores, puts_back, has_old_raise }
 }
 
 // The shelf that each booked car is to be lowered to.

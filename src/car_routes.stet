@@ -4,7 +4,7 @@ import json { Json }
 import server/http { Request, Response, SignedIn, Staff }
 import server/verbs { Verbs }
 import ./access
-import ./layout { CarNumber, Height, ShelfNumber }
+import ./layout { CarNumber, Correction, Height, RealPlace, ShelfNumber }
 import ./state { database, State }
 import ./views { CarView }
 
@@ -56,17 +56,26 @@ fn register(caller: Staff<Text>, request: Request, new: NewCar) -> Response {
 }
 
 // What's left out stays as it was. Only the shelf may be null, for a car that's away.
-data Correction { resident: Text?, height_mm: Height?, shelf: ShelfNumber?? }
-Correction is Json { null_is_none = false }
+data CarChanges { resident: Text?, height_mm: Height?, shelf: ShelfNumber?? }
+CarChanges is Json { null_is_none = false }
 
-fn correct(caller: Staff<Text>, request: Request, car: CarNumber, sent: Correction) -> Response {
+fn CarChanges.correction(self) -> Correction {
+  place: RealPlace = match @shelf {
+    none => :as_recorded
+    some(none) => :away
+    some(some(number)) => :shelf(number)
+  }
+
+  Correction { height_mm: @height_mm, place }
+}
+
+fn correct(caller: Staff<Text>, request: Request, car: CarNumber, sent: CarChanges) -> Response {
   database.write(request, caller, (state, tx) => {
     permit = access.permit_to_change(state, tx, car)
     resident = sent.resident.map(
       name => error.check_field("resident", tx.members.by_name(name), "has no account")
     )
-    changed =
-      state.change_tower(tx.now, tower => tower.correct_car(permit.car, sent.height_mm, sent.shelf))
+    changed = state.change_tower(tx.now, tower => tower.correct_car(permit.car, sent.correction()))
     if resident is some(member) { state.owners.put(car, member.id) }
     http.json_of(200, views.of_car(changed, permit, state.resident_name(tx.members, car)))
   })

@@ -32,6 +32,11 @@ pub fn Car.shelf(self) -> ShelfNumber? {
   }
 }
 
+// What's really so of a car. It keeps its height if none is given.
+pub data Correction { height_mm: Height? = none, place: RealPlace = :as_recorded }
+
+pub type RealPlace = as_recorded | away | shelf(ShelfNumber)
+
 pub type Layout {
   pub readonly shelves: Map<ShelfNumber, Shelf> = Map(),
   pub readonly cars: Map<CarNumber, Car> = Map(),
@@ -91,10 +96,15 @@ pub fn Layout.car_at_entrance(self) -> CarNumber? {
   none
 }
 
-// Why a car of this height can't be put on the shelf.
-fn Layout.shelf_refusal(self, number: ShelfNumber, height: Height) -> Refusal? {
+// Why a car of this height can't be put on the shelf. Its `own` shelf doesn't count as taken.
+fn Layout.shelf_refusal(
+  self,
+  number: ShelfNumber,
+  height: Height,
+  own: ShelfNumber? = none,
+) -> Refusal? {
   shelf = @shelves.get(number) else return :no_such_shelf
-  if @is_taken(number) { return :shelf_taken }
+  if own != number and @is_taken(number) { return :shelf_taken }
   if height > shelf.max_height_mm { :too_tall } else { none }
 }
 
@@ -143,61 +153,53 @@ pub fn Layout.remove_car(edit self, number: CarNumber) {
   if @cars.swap_remove(number) is none { fail Refusal.no_such_car }
 }
 
-// Leaves the height or the place as it is if that's none. A shelf of `some(none)` means outside.
-pub fn Layout.correct_car(edit self, number: CarNumber, height: Height?, shelf: ShelfNumber??) {
-  claim if succeeds { @is_corrected_from(old self, number, height, shelf) }
-
-  car = @cars.get(number) else fail Refusal.no_such_car
-  height_mm = height else car.height_mm
-  var corrected = Car { ..car, height_mm }
-  if shelf is some(real) {
-    corrected.place = if real is some(on) { :shelf(on) } else { :outside }
+// The lift has no part in this.
+pub fn Layout.correct_car(edit self, number: CarNumber, correction: Correction) {
+  claim if succeeds {
+    @is_corrected_from(old self, number, correction)
+  } else {
+    identical(self, old self)
   }
 
-  if corrected.shelf() is some(on) {
-    limit = @shelves.get(on)?.max_height_mm else fail Refusal.no_such_shelf
-    if car.shelf() != on and @is_taken(on) { fail Refusal.shelf_taken }
-    if height_mm > limit { fail Refusal.too_tall }
+  was = @cars.get(number) else fail Refusal.no_such_car
+  place: Place = match correction.place {
+    :as_recorded => was.place
+    :away => :outside
+    :shelf(on) => :shelf(on)
   }
 
-  @cars[number] = corrected
+  car = Car { ..was, height_mm: correction.height_mm else was.height_mm, place }
+  if car.shelf() is some(on)
+      and @shelf_refusal(on, car.height_mm, own: was.shelf()) is some(refusal) {
+    fail refusal
+  }
+
+  @cars[number] = car
 }
 
-// The car has the height and the shelf that were given, and all else is as it was.
+// The car has the height and the place that were given, and all else is as it was.
 pub spec fn Layout.is_corrected_from(
   self,
   was: Layout,
   number: CarNumber,
-  height: Height?,
-  shelf: ShelfNumber??,
+  correction: Correction,
 ) -> Bool {
   @shelves == was.shelves
     and (every other: CarNumber { other == number or @cars.get(other) == was.cars.get(other) })
     and was.cars.get(number) is some(before)
     and @cars.get(number) is some(after)
-    and after.height_mm == (height else before.height_mm)
+    and after.height_mm == (correction.height_mm else before.height_mm)
     and after.extra_seconds == before.extra_seconds
-    and if shelf is some(real) {
-      after.shelf() == real and after.place is not :entrance(_)
-    } else {
-      after.place == before.place
+    and match correction.place {
+      :as_recorded => after.place == before.place
+      :away => after.place is :outside
+      :shelf(on) => after.place == :shelf(on)
     }
 }
 
 pub fn Layout.set_extra_time(edit self, number: CarNumber, extra_seconds: ExtraSeconds) {
   car = @cars.get(number) else fail Refusal.no_such_car
   @cars[number] = Car { ..car, extra_seconds }
-}
-
-// For a car that turns out to have been driven away. The lift has no part in it.
-pub fn Layout.mark_outside(edit self, number: CarNumber) {
-  claim if succeeds { @cars.get(number)?.place == :outside }
-  claim every other: CarNumber {
-    other == number or @cars.get(other) == (old @cars).get(other)
-  }
-
-  car = @cars.get(number) else fail Refusal.no_such_car
-  @cars[number] = Car { ..car, place: :outside }
 }
 
 // Moves a car as the action says. Returns false, and changes nothing, if that can't be done.

@@ -5,7 +5,7 @@ import time
 import ./audit
 import ./calendar { ClockTime }
 import ./fairness
-import ./layout { Car, CarNumber, Height, Place, Shelf, ShelfNumber }
+import ./layout { Car, CarNumber, Correction, Height, Place, RealPlace, Shelf }
 import ./lift { Lift }
 import ./movement { Movement }
 import ./refusal { Refusal }
@@ -29,14 +29,14 @@ type Event =
   | set_routine(car: Int, routine: Routine)
   | remove_routine(car: Int)
   | set_extra_time(car: Int, seconds: Int)
-  | correct(car: Int, height: Height?, shelf: ShelfNumber??)
+  | correct(car: Int, correction: Correction)
 
 // The car that the event is about.
 fn Event.car(self) -> Int? {
   match self {
     :book(car, _) | :late(car, _) | :cancel(car) | :collect(car) => car
     :park(car) | :cancel_parking(car) => car
-    :add_car(car, _, _) | :remove_car(car) | :correct(car, _, _) => car
+    :add_car(car, _, _) | :remove_car(car) | :correct(car, _) => car
     :set_routine(car, _) | :remove_routine(car) | :set_extra_time(car, _) => car
     :wait(_) | :set_shelf(_, _) | :remove_shelf(_) | :set_lift(_) => none
   }
@@ -59,7 +59,7 @@ fn play(edit tower: Tower, event: Event) {
     :set_routine(car, routine) => tower.set_routine(car, routine)
     :remove_routine(car) => tower.remove_routine(car)
     :set_extra_time(car, seconds) => tower.set_extra_time(car, seconds)
-    :correct(car, height, shelf) => tower.correct_car(car, height, shelf)
+    :correct(car, correction) => tower.correct_car(car, correction)
   }
 }
 
@@ -81,14 +81,14 @@ fn is_going_back_unclaimed(tower: Tower, car: CarNumber) -> Bool {
 }
 
 // The car's record, once it says what the attendant sent.
-fn corrected(was: Car, height: Height?, shelf: ShelfNumber??) -> Car {
-  place: Place = match shelf {
-    none => was.place
-    some(none) => :outside
-    some(some(number)) => :shelf(number)
+fn corrected(was: Car, correction: Correction) -> Car {
+  place: Place = match correction.place {
+    :as_recorded => was.place
+    :away => :outside
+    :shelf(number) => :shelf(number)
   }
 
-  Car { ..was, height_mm: height else was.height_mm, place }
+  Car { ..was, height_mm: correction.height_mm else was.height_mm, place }
 }
 
 // Choosing the events
@@ -209,14 +209,14 @@ fn random_correction(edit rng: random.Rng, tower: Tower) -> Event {
   })
 
   any_shelf = 1 + rng.below(9)
-  shelf: ShelfNumber?? = match rng.below(6) {
-    0..=1 => none
-    2 => some(none)
-    else => some(some(pick(edit rng, [any_shelf, rng.choice(planned) else any_shelf])))
+  place: RealPlace = match rng.below(6) {
+    0..=1 => :as_recorded
+    2 => :away
+    else => :shelf(pick(edit rng, [any_shelf, rng.choice(planned) else any_shelf]))
   }
 
-  height: Height? = if rng.below(2) == 0 { random_height(edit rng) } else { none }
-  :correct(1 + rng.below(8), height, shelf)
+  height_mm: Height? = if rng.below(2) == 0 { random_height(edit rng) } else { none }
+  :correct(1 + rng.below(8), Correction { height_mm, place })
 }
 
 // The building
@@ -328,9 +328,9 @@ fn Building.note(edit self, before: Tower, event: Event) {
       _ = @extra.swap_remove(car)
     }
     :set_extra_time(car, seconds) => @extra[car] = seconds
-    :correct(car, _, some(real)) => {
+    :correct(car, correction) if correction.place is not :as_recorded => {
       @on_shelf.retain((_, each) => each != car)
-      if real is some(shelf) {
+      if correction.place is :shelf(shelf) {
         expect not @on_shelf.has(shelf)
         @on_shelf[shelf] = car
       }
@@ -387,7 +387,7 @@ fn may_end_its_pickup(event: Event) -> Bool {
   match event {
     :book(_, _) | :late(_, _) | :cancel(_) | :collect(_) | :cancel_parking(_) => true
     :remove_car(_) | :set_routine(_, _) | :remove_routine(_) => true
-    :correct(_, _, shelf) => shelf is some(none)
+    :correct(_, correction) => correction.place is :away
     else => false
   }
 }
@@ -396,9 +396,9 @@ fn may_end_its_pickup(event: Event) -> Bool {
 fn excuses_a_delay(before: Tower, event: Event) -> Bool {
   match event {
     :late(car, _) | :cancel(car) => before.layout.car_at_entrance() == car
-    :correct(car, height, shelf) => {
+    :correct(car, correction) => {
       was = before.layout.cars.get(car) else panic("it was corrected")
-      real = corrected(was, height, shelf)
+      real = corrected(was, correction)
       has_moved = real.shelf() is not none and real.shelf() != was.shelf()
       has_moved or real.height_mm != was.height_mm
     }
@@ -445,7 +445,9 @@ fn expect_fair(before: Tower, event: Event, after: Tower) {
   }
 
   for number, car in after.layout.cars {
-    leaves_queue = event is :cancel_parking(left) | :correct(left, _, some(_)) and left == number
+    leaves_queue = event is :cancel_parking(left)
+        | :correct(left, Correction { place: :away | :shelf(_), .. })
+      and left == number
     if before.is_waiting(number) and not leaves_queue and event is not :wait(_) {
       expect after.is_waiting(number) and car.place is :outside
     }
@@ -466,17 +468,17 @@ fn expect_believed(before: Tower, event: Event, after: Tower) {
 
 // A correction changes what was sent, and nothing else about any car. The diary has the bookings.
 fn expect_corrected(before: Tower, event: Event, after: Tower) {
-  :correct(car, height, shelf) = event else return
-  expect correction_refusal(before, car, height, shelf) is none
+  :correct(car, correction) = event else return
+  expect correction_refusal(before, car, correction) is none
   for number, was in before.layout.cars {
     is_its_own = number == car
     expect after.layout.cars.get(number)
-      == if is_its_own { corrected(was, height, shelf) } else { was }
+      == if is_its_own { corrected(was, correction) } else { was }
     expect after.missed.get(number)
-      == if is_its_own and shelf is some(none) { none } else { before.missed.get(number) }
+      == if is_its_own and correction.place is :away { none } else { before.missed.get(number) }
   }
 
-  if shelf is not none { expect not after.is_waiting(car) }
+  if correction.place is not :as_recorded { expect not after.is_waiting(car) }
 }
 
 // The store's rules that are only checked mustn't turn a fair change away.
@@ -532,7 +534,7 @@ fn Diary.note(edit self, event: Event, after: Tower) {
       }
     }
     :collect(car) | :cancel_parking(car) | :remove_car(car) => _ = @bookings.swap_remove(car)
-    :correct(car, _, some(none)) => _ = @bookings.swap_remove(car)
+    :correct(car, Correction { place: :away, .. }) => _ = @bookings.swap_remove(car)
     :set_routine(car, routine) => {
       @routines[car] = routine
       if @loose_booking(car)?.wanted is some(wanted) {
@@ -597,7 +599,7 @@ fn may_refuse(tower: Tower, event: Event, refusal: Refusal) -> Bool {
     (:remove_car(car), :on_the_lift) | (:set_extra_time(car, _), :on_the_lift) => {
       tower.is_moving(car) or tower.layout.car_at_entrance() == car
     }
-    (:correct(car, height, shelf), _) => correction_refusal(tower, car, height, shelf) == refusal
+    (:correct(car, correction), _) => correction_refusal(tower, car, correction) == refusal
 
     // layout.tests and tower.tests say when these are refused.
     (:add_car(_, _, _), _) | (:set_shelf(_, _), _) | (:remove_shelf(_), _) => true
@@ -606,8 +608,8 @@ fn may_refuse(tower: Tower, event: Event, refusal: Refusal) -> Bool {
 }
 
 // A fact is refused only if the car is on the lift, or no tower could have it there.
-fn correction_refusal(tower: Tower, car: Int, height: Height?, shelf: ShelfNumber??) -> Refusal? {
-  real = corrected(tower.layout.cars.get(car) else return :no_such_car, height, shelf)
+fn correction_refusal(tower: Tower, car: Int, correction: Correction) -> Refusal? {
+  real = corrected(tower.layout.cars.get(car) else return :no_such_car, correction)
   if tower.is_moving(car) or tower.layout.car_at_entrance() == car { return :on_the_lift }
   var layout = copy tower.layout
   layout.remove_car(car)

@@ -1,6 +1,6 @@
 // These tests break each of the store's rules on purpose. The routes never do, so nothing else
 // would notice if a rule were weakened or removed.
-import ./layout { Height, ShelfNumber }
+import ./layout { Correction }
 import ./lift { Lift }
 import ./samples {
   daily_at, full_tower, sample_lift, sample_shelf, sample_tower, sedan, seven, tower_with_a_queue,
@@ -204,12 +204,12 @@ test "only the attendant changes the tower" {
 
 test "the store lets only the attendant correct a car, and only then lets a promise move" {
   before = busy_tower()
-  (height, shelf): (Height?, ShelfNumber??) = each((sedan - 1, none), (none, some(5)))
-  after = before.changed(tower => tower.correct_car(3, height, shelf))
+  correction = each(Correction { height_mm: sedan - 1 }, Correction { place: :shelf(5) })
+  after = before.changed(tower => tower.correct_car(3, correction))
   expect rule_broken_by(before, after, role: 0) == "only the attendant corrects a car"
   expect rule_broken_by(before, spoiled(after, :moved_promise(2, by: 1))) is none
 
-  away = before.changed(tower => tower.correct_car(3, none, some(none)))
+  away = before.changed(tower => tower.correct_car(3, Correction { place: :away }))
   expect rule_broken_by(before, spoiled(away, :moved_promise(2, by: 1)))
     == "a promise moves later only with cause"
 }

@@ -2,7 +2,7 @@
 import server/store
 import ./audit
 import ./calendar { day_of }
-import ./layout { CarNumber, Height, Layout, Shelf, ShelfNumber }
+import ./layout { CarNumber, Correction, Height, Layout, Shelf, ShelfNumber }
 import ./lift { ExtraSeconds, Lift }
 import ./movement { Action, Movement, Time, shelvings }
 import ./pickup { Pickup }
@@ -297,11 +297,10 @@ pub fn Tower.remove_car(edit self, car: CarNumber) {
   @replan_on_time(@work().without_car(car))
 }
 
-// Leaves the height or the place as it is if that's none. A shelf of `some(none)` means away. These
-// are facts, so they're accepted even if promises have to move.
-pub fn Tower.correct_car(edit self, car: CarNumber, height: Height?, shelf: ShelfNumber??) {
+// A car's height and place are facts, so they're accepted even if promises have to move.
+pub fn Tower.correct_car(edit self, car: CarNumber, correction: Correction) {
   claim if succeeds {
-    @layout.is_corrected_from(old @layout, car, height, shelf)
+    @layout.is_corrected_from(old @layout, car, correction)
   } else {
     identical(self, old self)
   }
@@ -312,7 +311,7 @@ pub fn Tower.correct_car(edit self, car: CarNumber, height: Height?, shelf: Shel
     other == car or @missed.get(other) == (old @missed).get(other)
   }
 
-  claim if succeeds and shelf is some(none) {
+  claim if succeeds and correction.place is :away {
     same_bookings(old @pickups, @pickups, except: car)
       and @pickup(car) is none
       and not @missed.has(car)
@@ -325,27 +324,25 @@ pub fn Tower.correct_car(edit self, car: CarNumber, height: Height?, shelf: Shel
       and (not @layout.is_stored(car)
         or @layout.cars.get(car)?.shelf() == (old @layout).cars.get(car)?.shelf()) {
     every promise in old @pickups {
-      @pickups.has(promise) or (promise.car == car and shelf is some(none))
+      @pickups.has(promise) or (promise.car == car and correction.place is :away)
     }
   }
 
   was = @layout.cars.get(car) else fail Refusal.no_such_car
   if @is_on_the_lift(car) { fail Refusal.on_the_lift }
-  if height is none and shelf is none { return }
+  if correction.height_mm is none and correction.place is :as_recorded { return }
 
-  var layout = copy @layout
-  layout.correct_car(car, height, shelf)
-  if not layout.has_room_for_all() { fail Refusal.no_room }
-  var work = match shelf {
-    none => @work()
-    some(none) => @work().without_car(car)
-    some(_) => @work().without_parking(car)
+  layout = @layout_after(changed => changed.correct_car(car, correction))
+  var work = match correction.place {
+    :as_recorded => @work()
+    :away => @work().without_car(car)
+    :shelf(_) => @work().without_parking(car)
   }
 
   var corrected = Tower { ..self, layout, timetable: @timetable.cleared(@timetable.lift) }
-  if shelf is some(none) { _ = corrected.missed.swap_remove(car) }
-  is_resized = height is some(real) and real != was.height_mm
-  is_misplaced = shelf is some(some(real)) and was.shelf() != real
+  if correction.place is :away { _ = corrected.missed.swap_remove(car) }
+  is_resized = correction.height_mm is some(real) and real != was.height_mm
+  is_misplaced = correction.place is :shelf(real) and was.shelf() != real
   if is_resized or is_misplaced {
     work.chores = refit(layout, work.chores) catch Unplannable {} { fail Refusal.no_room }
     corrected.revise(work, :fact)
@@ -357,13 +354,19 @@ pub fn Tower.correct_car(edit self, car: CarNumber, height: Height?, shelf: Shel
 }
 
 fn Tower.change_layout(edit self, change: fn(edit Layout) fails Refusal) {
-  var layout = copy @layout
-  change(edit layout)
-  if not layout.has_room_for_all() { fail Refusal.no_room }
+  layout = @layout_after(change)
   changed = Tower { ..self, layout, timetable: @timetable.cleared(@timetable.lift) }
   plan = changed.punctual_plan(@work()) else fail Refusal.promise_at_risk
   @layout = layout
   @timetable = plan.timetable
+}
+
+// The layout as the change would leave it, which has to have room for every car that's out.
+fn Tower.layout_after(self, change: fn(edit Layout) fails Refusal) -> Layout {
+  var layout = copy @layout
+  change(edit layout)
+  if not layout.has_room_for_all() { fail Refusal.no_room }
+  layout
 }
 
 // What a driver does
@@ -477,7 +480,7 @@ fn Tower.may_have_left(self, car: CarNumber) -> Bool { @missed.has(car) and @lay
 // Takes the driver's word that they drove off. The caller plans the movements again.
 fn Tower.record_as_left(edit self, car: CarNumber) {
   if @is_on_the_lift(car) { fail Refusal.on_the_lift }
-  @layout.mark_outside(car)
+  @layout.correct_car(car, Correction { place: :away })
   _ = @missed.swap_remove(car)
 }
 

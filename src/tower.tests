@@ -1,4 +1,4 @@
-import ./layout { Place }
+import ./layout { Place, RealPlace }
 import ./samples {
   daily_at, full_tower, sample_lift, sample_shelf, sample_tower, sedan, seven, tower_with_a_queue,
 }
@@ -911,9 +911,9 @@ test "a corrected car keeps its missed pickup unless it's away, and its routine 
   var tower = sample_tower(2, cars_on: [1])
   tower.set_routine(1, daily_at(7))
   tower.advance(next_morning + 3_600)
-  shelf: ShelfNumber? = each(none, 2)
-  tower.correct_car(1, sedan - 1, some(shelf))
-  expect tower.missed.has(1) == (shelf == 2) and tower.pickups.is_empty()
+  place: RealPlace = each(:away, :shelf(2))
+  tower.correct_car(1, Correction { height_mm: sedan - 1, place })
+  expect tower.missed.has(1) == (place is not :away) and tower.pickups.is_empty()
 }
 
 test "a waiting car whose shelf turns out to be taken waits for the lowering that a promise needs" {
@@ -922,7 +922,7 @@ test "a waiting car whose shelf turns out to be taken waits for the lowering tha
   for car in [1, 2] { tower.book(car, seven) }
   tower.park(3)
   expect tower.start_of(:park(3, 4)) == 0
-  tower.correct_car(4, none, some(4))
+  tower.correct_car(4, Correction { place: :shelf(4) })
   expect tower.promised(2) == seven + 76 and tower.start_of(:park(3, 3)) == 36
 }
 
@@ -931,5 +931,5 @@ test "a car can't be recorded on a shelf that another is already on its way to" 
   tower.add_car(2, sedan, none)
   tower.book(1, seven)
   tower.advance(3_601)
-  expect tower.correct_car(2, none, some(1)) fails :shelf_taken
+  expect tower.correct_car(2, Correction { place: :shelf(1) }) fails :shelf_taken
 }

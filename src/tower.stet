@@ -6,7 +6,7 @@ import ./layout { CarNumber, Correction, Height, Layout, Shelf, ShelfNumber }
 import ./lift { ExtraSeconds, Lift }
 import ./movement { Action, Movement, Time, shelvings }
 import ./pickup { Pickup }
-import ./planner { Plan, Strategy }
+import ./planner { Plan }
 import ./promises {
   all_stand_but_routine, has_booking, is_same_booking, none_is_earlier, one_for_each_car,
   only_replacements_are_earlier, others_stand, same_bookings,
@@ -15,8 +15,9 @@ import ./refit { refit }
 import ./refusal { Refusal }
 import ./revision { Reviser }
 import ./routine { Routine, keeps_what_it_books, max_notice_days }
+import ./search { Offer, Search }
 import ./timetable { Timetable }
-import ./work { Chore, Unplannable, Work }
+import ./work { Unplannable, Work }
 
 const max_notice_seconds = max_notice_days * 24 * 3_600
 
@@ -256,7 +257,7 @@ fn Tower.start_afresh(edit self) {
   }
 
   work = Work { pickups: @pickups.filter(pickup => @layout.is_stored(pickup.car)), chores: [] }
-  @adopt(@plan(work, :as_before) else panic("a stored car can always be fetched"))
+  @adopt(@search().listed_plan(work) else panic("a stored car can always be fetched"))
 }
 
 // What the attendant records
@@ -339,7 +340,7 @@ pub fn Tower.correct_car(edit self, car: CarNumber, correction: Correction) {
     :shelf(_) => @work().without_parking(car)
   }
 
-  var corrected = Tower { ..self, layout, timetable: @timetable.cleared(@timetable.lift) }
+  var corrected = Tower { ..self, layout }
   if correction.place is :away { _ = corrected.missed.swap_remove(car) }
   is_resized = correction.height_mm is some(real) and real != was.height_mm
   is_misplaced = correction.place is :shelf(real) and was.shelf() != real
@@ -355,8 +356,7 @@ pub fn Tower.correct_car(edit self, car: CarNumber, correction: Correction) {
 
 fn Tower.change_layout(edit self, change: fn(edit Layout) fails Refusal) {
   layout = @layout_after(change)
-  changed = Tower { ..self, layout, timetable: @timetable.cleared(@timetable.lift) }
-  plan = changed.punctual_plan(@work()) else fail Refusal.promise_at_risk
+  plan = Search(layout, @timetable, @now).punctual_plan(@work()) else fail Refusal.promise_at_risk
   @layout = layout
   @timetable = plan.timetable
 }
@@ -389,7 +389,8 @@ pub fn Tower.book(edit self, car: CarNumber, wanted: Int) {
   if @pickup(car) is not none and not is_replacing { fail Refusal.already_booked }
   if @is_away(car) { fail Refusal.not_parked }
   earliest = @earliest_for(wanted)
-  offer = @first_offer(@work().without_pickup(car), car, earliest) else fail Refusal.promise_at_risk
+  offer = @search().first_offer(@work().without_pickup(car), car, earliest)
+    else fail Refusal.promise_at_risk
   @pickups.retain(other => other.car != car)
   @accept(offer)
 }
@@ -410,7 +411,7 @@ pub fn Tower.report_late(edit self, car: CarNumber, wanted: Int) {
   pickup = @pickup(car) else fail Refusal.no_pickup
   if wanted <= pickup.promised { fail Refusal.not_later }
   earliest = @earliest_for(wanted)
-  if @first_offer(@work().without_pickup(car), car, earliest) is some(offer) {
+  if @search().first_offer(@work().without_pickup(car), car, earliest) is some(offer) {
     @pickups.retain(other => other.car != car)
     @accept(offer)
   } else {
@@ -492,26 +493,13 @@ pub fn Tower.park(edit self, car: CarNumber) {
 
   if @may_have_left(car) { @record_as_left(car) }
   if @layout.cars.get(car)?.place != :outside or @is_waiting(car) { fail Refusal.not_away }
-  @replan_on_time(Work { ..@work(), chores: @chores_with_parking(car) })
+  work = @work()
+  @replan_on_time(Work { ..work, chores: @search().chores_with_parking(work, car) })
 
   // A car that lost its turn to a discarded timetable still has a missed pickup here, which
   // would keep its routine paused.
   if @routines.has(car) { _ = @missed.swap_remove(car) }
   @book_from_routine(car)
-}
-
-// The car is behind those that are waiting, and ahead of as many lowerings as the promises allow.
-fn Tower.chores_with_parking(self, car: CarNumber) -> List<Chore> {
-  var work = @work()
-  work.chores = @needed_chores(work)
-  last_waiting = work.chores.find_last_where(chore => chore is :park(_, _)) else -1
-  for turn in last_waiting + 1..work.chores.size {
-    work.chores.insert(turn, :park(car, none))
-    if @is_on_time_as_listed(work) { return work.chores }
-    _ = work.chores.remove(turn)
-  }
-
-  work.chores + [:park(car, none)]
 }
 
 // The car has left the queue, so any pickup that it had is canceled too.
@@ -608,46 +596,14 @@ fn Tower.book_from_routine(edit self, car: CarNumber) {
 
   if @is_away(car) or @pickup(car) is not none or @missed.has(car) { return }
   wanted = @routines.get(car)?.next_time(@now) else return
-  @accept(@first_offer(@work(), car, wanted, from_routine: true) else return)
+  @accept(@search().first_offer(@work(), car, wanted, from_routine: true) else return)
 }
 
 // Planning
 
-// A place for a new pickup among the others, which keep their promised times.
-data Offer { slot: Size, pickup: Pickup, timetable: Timetable }
+fn Tower.work(self) -> Work { Work(@pickups, @timetable.movements) }
 
-fn Tower.first_offer(
-  self,
-  work: Work,
-  car: CarNumber,
-  wanted: Time,
-  from_routine: Bool = false,
-) -> Offer? {
-  claim if result is some(offer) { offer.pickup.car == car and offer.pickup.wanted == wanted }
-  claim if result is some(offer) { offer.pickup.from_routine == from_routine }
-  claim if result is some(offer) { @may_follow(offer.timetable) }
-
-  chores = @needed_chores(work)
-  first_slot = work.pickups.count(pickup => pickup.promised <= wanted)
-  for slot in first_slot..=work.pickups.size {
-    var asked = Work { ..work, chores }
-    asked.pickups.insert(slot, Pickup { car, wanted, promised: wanted, from_routine })
-
-    // In these, all of the delay is the new pickup's own.
-    fair = @plans(asked).filter(plan => {
-      plan.delay(asked.pickups) == plan.pickups[slot].promised - wanted
-    })
-
-    best = fair.min_by(plan => plan.pickups[slot].promised) else continue
-    pickup = Pickup { car, wanted, promised: best.pickups[slot].promised, from_routine }
-
-    // Now that the time is settled, the other departures can have any low shelves that are left.
-    filled = @punctual_plan(Work(best.pickups, best.timetable.movements)) else best
-    return Offer { slot, pickup, timetable: filled.timetable }
-  }
-
-  none
-}
+fn Tower.search(self) -> Search { Search(@layout, @timetable, @now) }
 
 fn Tower.accept(edit self, take offer: Offer) {
   proved require @pickup(offer.pickup.car) is none and @may_follow(offer.timetable)
@@ -664,8 +620,6 @@ spec fn Tower.may_follow(self, timetable: Timetable) -> Bool {
     and timetable.allows_extra_time(@layout)
 }
 
-fn Tower.work(self) -> Work { Work(@pickups, @timetable.movements) }
-
 // Plans the movements again, and moves any promise that can no longer be kept.
 fn Tower.revise(edit self, work: Work, cause: Cause) {
   proved require one_for_each_car(work.pickups)
@@ -676,7 +630,7 @@ fn Tower.revise(edit self, work: Work, cause: Cause) {
   claim if fails { identical(self, old self) }
   claim (old self).may_follow(@timetable)
 
-  plans = @plans(work)
+  plans = @search().plans(work)
   best = cause.best(plans, work) else fail Refusal.no_room
   if best.delay(work.pickups) == 0 { return @adopt(best) }
 
@@ -704,7 +658,7 @@ fn Cause.best(self, plans: [Plan], work: Work) -> read Plan? {
 fn Tower.replan_on_time(edit self, work: Work) {
   proved require one_for_each_car(work.pickups)
 
-  @timetable = @punctual_plan(work)?.timetable else fail Refusal.promise_at_risk
+  @timetable = @search().punctual_plan(work)?.timetable else fail Refusal.promise_at_risk
   @pickups = work.pickups
 }
 
@@ -724,36 +678,4 @@ fn Tower.adopt(edit self, take plan: Plan) {
 
   @pickups = plan.pickups
   @timetable = plan.timetable
-}
-
-fn Tower.punctual_plan(self, work: Work) -> Plan? {
-  needed = Work { ..work, chores: @needed_chores(work) }
-  @plans(needed).first_where(plan => plan.delay(work.pickups) == 0)
-}
-
-// The chores, less each lowering that the promises can do without. The last is tried first, since
-// an earlier one may only be there to free its shelf.
-fn Tower.needed_chores(self, work: Work) -> List<Chore> {
-  var needed = copy work
-  for at, chore in reverse work.chores {
-    if chore is :park(_, _) { continue }
-    _ = needed.chores.remove(at)
-    if not @is_on_time_as_listed(needed) { needed.chores.insert(at, chore) }
-  }
-
-  needed.chores
-}
-
-fn Tower.is_on_time_as_listed(self, work: Work) -> Bool {
-  @plan(work, :as_before)?.delay(work.pickups) == 0
-}
-
-fn Tower.plans(self, work: Work) -> List<Plan> {
-  claim every made in result { made.serves(work.pickups) and @may_follow(made.timetable) }
-
-  Strategy.all.filter_map(strategy => @plan(work, strategy))
-}
-
-fn Tower.plan(self, work: Work, strategy: Strategy) -> Plan? {
-  planner.plan(@layout, @timetable.cleared(@timetable.lift), @now, work, strategy)
 }

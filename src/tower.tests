@@ -3,6 +3,7 @@ import ./samples {
   daily_at, full_tower, sample_lift, sample_shelf, sample_tower, sedan, seven, tower_with_a_queue,
 }
 import ./views
+import ./work { Chore }
 
 const minivan = 2_000
 
@@ -33,9 +34,8 @@ fn Tower.arrange(
   has_old_raise: Bool = false,
 ) {
   pickups = promises.map(((car, at)) => Pickup { car, wanted: at, promised: at })
-  @adopt(
-    @plan(Work { pickups, chores, has_old_raise }, :as_before) else panic("its shelves are usable")
-  )
+  work = Work { pickups, chores, has_old_raise }
+  @adopt(@search().listed_plan(work) else panic("its shelves are usable"))
   expect @pickups == pickups
 }
 

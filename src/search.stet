@@ -34,10 +34,10 @@ fn Search.plan(self, work: Work, strategy: Strategy) -> Plan? {
 pub fn Search.listed_plan(self, work: Work) -> Plan? { @plan(work, :as_before) }
 
 // Each strategy's plan, if it has one, from the most preferred to the least.
-pub fn Search.plans(self, work: Work) -> List<Plan> {
+pub fn Search.plans(self, work: Work, except: Strategy? = none) -> List<Plan> {
   claim every made in result { made.serves(work.pickups) and @admits(made.timetable) }
 
-  Strategy.all.filter_map(strategy => @plan(work, strategy))
+  Strategy.all.filter_map(strategy => if strategy == except { none } else { @plan(work, strategy) })
 }
 
 // The most preferred plan that moves no promise.

@@ -13,8 +13,8 @@ import ./promises {
 }
 import ./refit { refit }
 import ./refusal { Refusal }
-import ./revision { Reviser }
 import ./routine { Routine, keeps_what_it_books, max_notice_days }
+import ./running_late { Cause }
 import ./search { Offer, Search }
 import ./timetable { Timetable }
 import ./work { Unplannable, Work }
@@ -193,7 +193,7 @@ fn Tower.run_until(edit self, time: Time) {
     or @has_shelves_of(old self)
     or any step in (old @timetable).movements { step.action is :hand_over(_) and step.end < @now }
   claim @plan_discarded_at == @now
-    or revision.shelves_no_other_car(shelvings(old @timetable.movements), @timetable)
+    or running_late.shelves_no_other_car(shelvings(old @timetable.movements), @timetable)
   claim @now == max(old @now, time) and @carries_on_from(old self)
   claim only_delayed(old @pickups, @pickups)
   claim @layout.has_extra_time_of(old @layout, except: none)
@@ -201,7 +201,7 @@ fn Tower.run_until(edit self, time: Time) {
   @now = max(@now, time)
   @begin_due_movements()
   if @timetable.overdue_since(@now) is not none {
-    @postpone() catch Unplannable {} { @start_afresh() }
+    @wait_for_driver() catch Unplannable {} { @start_afresh() }
   }
 }
 
@@ -630,27 +630,7 @@ fn Tower.revise(edit self, work: Work, cause: Cause) {
   claim if fails { identical(self, old self) }
   claim (old self).may_follow(@timetable)
 
-  plans = @search().plans(work)
-  best = cause.best(plans, work) else fail Refusal.no_room
-  if best.delay(work.pickups) == 0 { return @adopt(best) }
-
-  // The last of the plans has the chores that were listed.
-  reviser = Reviser { layout: @layout, start: @timetable.cleared(@timetable.lift), now: @now, work }
-  var late: List<Plan> = [best]
-  if plans.last() is some(listed) { late.push_unique(listed) }
-  revised = late.map(plan => reviser.give_way(plan))
-  @adopt(cause.best([best] + revised, work) else best)
-}
-
-// Why promises may have to move: a driver is late, or the attendant has recorded a fact.
-type Cause = driver | fact
-
-// A late driver delays nobody for the sake of a later pickup. A fact costs the least that it can.
-fn Cause.best(self, plans: [Plan], work: Work) -> read Plan? {
-  match self {
-    :driver => plans.min_by(plan => revision.times(plan.pickups))
-    :fact => plans.min_by(plan => plan.delay(work.pickups))
-  }
+  @adopt(running_late.revise(@search(), work, cause) else fail Refusal.no_room)
 }
 
 // Plans the movements again, for a change that's no excuse for moving a promise. The last plan's
@@ -662,15 +642,16 @@ fn Tower.replan_on_time(edit self, work: Work) {
   @pickups = work.pickups
 }
 
-// Pushes the movements back behind a driver who is overdue.
-fn Tower.postpone(edit self) {
+// Holds the lift for a driver who is overdue, and pushes the movements back. A chore that would
+// hold up a pickup may be put off or given another shelf, and a lowering may be dropped.
+fn Tower.wait_for_driver(edit self) {
   // No car joins or leaves the queue, and no other is lowered.
-  claim revision.keeps_cars(@layout, shelvings(old @timetable.movements), @timetable)
+  claim running_late.keeps_cars(@layout, shelvings(old @timetable.movements), @timetable)
   claim only_delayed(old @pickups, @pickups)
   claim (old self).may_follow(@timetable)
 
   saved = Plan { timetable: @timetable, pickups: @pickups }
-  @adopt(revision.wait_for_driver(@layout, saved, @now) else fail Unplannable {})
+  @adopt(running_late.wait_for_driver(@layout, saved, @now) else fail Unplannable {})
 }
 
 fn Tower.adopt(edit self, take plan: Plan) {

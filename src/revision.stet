@@ -1,144 +1,0 @@
-// Revises a plan that's running late, so that its chores give way to its pickups. The planner keeps
-// chores in order, and so has a pickup wait for all of them up to its own car's.
-import ./layout { CarNumber, Layout, ShelfNumber }
-import ./movement { Time, shelvings }
-import ./pickup { Pickup }
-import ./planner { Plan }
-import ./refit { refit }
-import ./reorder { Gap, gaps_in, has_detour }
-import ./timetable { Timetable }
-import ./work { Chore, Unplannable, Work }
-
-// `start` is an empty timetable, which says where and when the lift is free.
-pub data Reviser { layout: read Layout, start: Timetable, now: Time, work: Work }
-
-// Takes each late pickup in turn, and tries other orders of the chores to have it ready sooner.
-// No pickup is made later for the sake of one that follows it.
-pub fn Reviser.give_way(self, take late: Plan) -> Plan {
-  proved require late.serves(@work.pickups)
-  claim result.serves(@work.pickups)
-  claim identical(result, old late) or @is_revision(result)
-
-  var plan = late, gaps = gaps_in(plan)
-  for at, pickup in @work.pickups {
-    invariant plan.serves(@work.pickups) and gaps.size == @work.pickups.size + 1
-    invariant identical(plan, old late) or @is_revision(plan)
-
-    if not is_held_up(plan.pickups, @work.pickups, gaps[at], at) { continue }
-
-    listed = reorder.as_listed(gaps)
-    orders = [
-      reorder.unbooked_cars_last(gaps, at, plan.pickups),
-      reorder.needed_first(gaps, at, plan, @layout),
-      reorder.own_car_only(gaps, at, pickup.car),
-    ]
-
-    for order in orders {
-      if order != listed
-          and @plan_refitted(order, cannot_wait: pickup.car) is some(other)
-          and times(other.pickups[..=at]) < times(plan.pickups[..=at]) {
-        gaps = gaps_in(other)
-        plan = other
-      }
-    }
-  }
-
-  plan
-}
-
-// Whether the pickup is late with chores just ahead of it. Its own car's parking doesn't count if
-// the delay is only passed on, or a long queue would be reordered again for every car in it.
-fn is_held_up(planned: [Pickup], promised: [Pickup], gap: Gap, at: Size) -> Bool {
-  delay = planned[at].promised - promised[at].promised
-  is_passed_on = at == 0 or delay == planned[at - 1].promised - promised[at - 1].promised
-  delay > 0 and if is_passed_on { has_detour(gap, planned[at].car) } else { not gap.is_empty() }
-}
-
-pub fn times(pickups: [Pickup]) -> List<Time> { pickups.map(pickup => pickup.promised) }
-
-fn Reviser.plan_refitted(self, order: [Chore], cannot_wait: CarNumber) -> Plan? {
-  claim if result is some(plan) { plan.serves(@work.pickups) and @is_revision(plan) }
-
-  chores = refit(@layout, order, cannot_wait) catch Unplannable {} { return none }
-  if not @has_same_cars(chores) { return none }
-  planner.plan(@layout, @start, @now, Work { ..@work, chores }, :as_before)
-}
-
-// No audit would notice a car that had lost its turn to drive in, so that's checked here.
-fn Reviser.has_same_cars(self, chores: [Chore]) -> Bool {
-  chores.all(chore => @work.chores.any(listed => listed.car() == chore.car()))
-    and @work.chores.all(listed => {
-      @layout.is_stored(listed.car()) or chores.any(chore => chore.car() == listed.car())
-    })
-}
-
-// Holds the lift until `now` for a driver who is overdue. A read does this without saving it, and
-// a time that one read shows mustn't be earlier in the next. So every read takes the same steps,
-// and each step starts from the promises that the last one left. The movements are pushed back
-// until a chore is about to hold up a pickup, and are then revised in that very second.
-pub fn wait_for_driver(layout: Layout, take saved: Plan, now: Time) -> Plan? {
-  proved require saved.timetable.allows_extra_time(layout)
-  claim if result is some(plan) { postpones(plan, old saved, layout) }
-
-  var plan = saved, was = copy plan.pickups
-  while plan.timetable.overdue_since(now) is some(end) {
-    spare = leeway(plan, was) else now - end
-    reviser = Reviser {
-      layout,
-      start: plan.timetable.cleared(plan.timetable.lift),
-      now: min(end + max(spare, 1), now),
-      work: Work(plan.pickups, plan.timetable.movements),
-    }
-
-    pushed = try planner.plan(layout, reviser.start, reviser.now, reviser.work, :as_before)
-    was = plan.pickups
-    plan = if spare > 0 { pushed } else { reviser.give_way(pushed) }
-  }
-
-  plan
-}
-
-// How much longer the first movement can last before a chore holds up a pickup, if one ever would.
-// A pickup that has just slipped from where it `was` has only chores that it's better off with.
-fn leeway(plan: Plan, was: [Pickup]) -> Int? {
-  gaps = gaps_in(plan)
-  for at, pickup in plan.pickups {
-    if has_detour(gaps[at], pickup.car) and was.has(pickup) {
-      return plan.timetable.idle_seconds(until: pickup.promised)
-    }
-  }
-
-  none
-}
-
-// Terms for the claims
-
-spec fn Reviser.is_revision(self, plan: Plan) -> Bool {
-  plan.timetable.begins_like(@start)
-    and plan.timetable.lift == @start.lift
-    and if @start.movements.is_empty() {
-      plan.timetable.allows_extra_time(@layout)
-        and keeps_cars(@layout, @work.chores.map(chore => chore.shelving()), plan.timetable)
-    }
-}
-
-spec fn postpones(plan: Plan, saved: Plan, layout: Layout) -> Bool {
-  plan.serves(saved.pickups)
-    and plan.timetable.begins_like(saved.timetable)
-    and plan.timetable.lift == saved.timetable.lift
-    and plan.timetable.allows_extra_time(layout)
-    and keeps_cars(layout, shelvings(saved.timetable.movements), plan.timetable)
-}
-
-// Whether no other car is given a shelf, and each that's waiting to drive in still gets one.
-pub spec fn keeps_cars(layout: Layout, was: [(CarNumber, ShelfNumber?)], now: Timetable) -> Bool {
-  shelves_no_other_car(was, now) and every before in was {
-    layout.is_stored(before.0) or any after in shelvings(now.movements) { before.0 == after.0 }
-  }
-}
-
-pub spec fn shelves_no_other_car(was: [(CarNumber, ShelfNumber?)], now: Timetable) -> Bool {
-  every after in shelvings(now.movements) {
-    any before in was { before.0 == after.0 }
-  }
-}

@@ -6,18 +6,18 @@ import ./layout { CarNumber, Correction, Height, Layout, Shelf, ShelfNumber }
 import ./lift { ExtraSeconds, Lift }
 import ./movement { Action, Movement, Time, shelvings }
 import ./pickup { Pickup }
-import ./planner { Plan }
+import ./planning/planner { Plan }
 import ./promises {
   all_stand_but_routine, has_booking, is_same_booking, none_is_earlier, one_for_each_car,
   only_replacements_are_earlier, others_stand, same_bookings,
 }
-import ./refit { refit }
+import ./planning/reshelve { reshelve }
 import ./refusal { Refusal }
 import ./routine { Routine, keeps_what_it_books, max_notice_days }
-import ./running_late { Cause }
-import ./search { Offer, Search }
+import ./planning/running_late { Cause }
+import ./planning/search { Offer, Search }
 import ./timetable { Timetable }
-import ./work { Unplannable, Work }
+import ./planning/work { Unplannable, Work }
 
 const max_notice_seconds = max_notice_days * 24 * 3_600
 
@@ -345,7 +345,7 @@ pub fn Tower.correct_car(edit self, car: CarNumber, correction: Correction) {
   is_resized = correction.height_mm is some(real) and real != was.height_mm
   is_misplaced = correction.place is :shelf(real) and was.shelf() != real
   if is_resized or is_misplaced {
-    work.chores = refit(layout, work.chores) catch Unplannable {} { fail Refusal.no_room }
+    work.chores = reshelve(layout, work.chores) catch Unplannable {} { fail Refusal.no_room }
     corrected.revise(work, :fact)
   } else {
     corrected.replan_on_time(work)

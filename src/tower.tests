@@ -3,7 +3,7 @@ import ./samples {
   daily_at, full_tower, sample_lift, sample_shelf, sample_tower, sedan, seven, tower_with_a_queue,
 }
 import ./views
-import ./work { Chore }
+import ./planning/work { Chore }
 
 const minivan = 2_000
 

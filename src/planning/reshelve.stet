@@ -1,13 +1,13 @@
 // Finds shelves for a list of chores that may no longer fit, because one has been dropped or moved,
 // or a car isn't where it was thought to be. A chore keeps its shelf if it can.
-import ./layout { CarNumber, Layout, ShelfNumber }
+import ../layout { CarNumber, Layout, ShelfNumber }
 import ./shelver { Shelver }
 import ./vacancies { Spot }
 import ./work { Chore, Unplannable }
 
 // A lowering that has no shelf to go down to is dropped. A car in the queue waits for the lowerings
 // if they need every shelf that it could have, unless it's the one that `cannot_wait`.
-pub fn refit(layout: Layout, chores: [Chore], cannot_wait: CarNumber? = none) -> List<Chore> {
+pub fn reshelve(layout: Layout, chores: [Chore], cannot_wait: CarNumber? = none) -> List<Chore> {
   claim if succeeds {
     every chore in result { chore is not :park(_, none) }
   }

@@ -1,7 +1,7 @@
 // Which shelves a car may be put on, as a plan goes along. A shelf that's only freed by a pickup
 // doesn't count until the driver has left, so no plan depends on a driver turning up.
-import ./layout { Height, Layout, ShelfNumber }
-import ./lift { Elevation }
+import ../layout { Height, Layout, ShelfNumber }
+import ../lift { Elevation }
 import ./work { Unplannable }
 
 pub data Spot { number: ShelfNumber, elevation: Elevation, limit: Height }

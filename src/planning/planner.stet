@@ -1,12 +1,12 @@
 // Chooses the lift's movements for pickups that are already in order, and fits the chores into the
 // gaps between them. audit.stet checks whatever is chosen here before it's saved.
-import ./layout { CarNumber, Layout, ShelfNumber }
-import ./lift { Elevation, Lift }
-import ./movement { Action, Time, shelvings }
-import ./pickup { Pickup }
-import ./promises { is_same_booking }
+import ../layout { CarNumber, Layout, ShelfNumber }
+import ../lift { Elevation, Lift }
+import ../movement { Action, Time, shelvings }
+import ../pickup { Pickup }
+import ../promises { is_same_booking }
 import ./shelver { Shelver }
-import ./timetable { Timetable }
+import ../timetable { Timetable }
 import ./vacancies { Spot }
 import ./work { Chore, Unplannable, Work }
 

@@ -2,7 +2,7 @@
 //
 // A car keeps its `own` shelf, which is the one that it was to have, if it still can. Otherwise it
 // gets the best one that isn't reserved for another car. The caller says which are reserved.
-import ./layout { CarNumber, Height, Layout, ShelfNumber }
+import ../layout { CarNumber, Height, Layout, ShelfNumber }
 import ./vacancies { Spot, Vacancies, spot_of }
 import ./work { Unplannable }
 

@@ -1,7 +1,7 @@
 // Corners that a Tower seldom reaches, since it can usually choose another strategy's plan.
-import ./audit
-import ./lift { Lift }
-import ./samples { sample_lift, sample_tower, sedan }
+import ../audit
+import ../lift { Lift }
+import ../samples { sample_lift, sample_tower, sedan }
 
 fn asked(car: CarNumber, at: Time) -> Pickup { Pickup { car, wanted: at, promised: at } }
 

@@ -1,10 +1,10 @@
 // Searches for plans, by trying the planner's strategies on the tower as it stands. Nothing here
 // changes the tower, which decides what to do with each plan that's found.
-import ./layout { CarNumber, Layout }
-import ./movement { Time }
-import ./pickup { Pickup }
+import ../layout { CarNumber, Layout }
+import ../movement { Time }
+import ../pickup { Pickup }
 import ./planner { Plan, Strategy }
-import ./timetable { Timetable }
+import ../timetable { Timetable }
 import ./work { Chore, Work }
 
 pub type Search {

@@ -1,13 +1,13 @@
 // What happens when the lift is behind, and promises may have to move. `revise` plans again after a
 // change, and `wait_for_driver` as the clock runs on. Both have the chores give way to the pickups.
-import ./layout { CarNumber, Layout, ShelfNumber }
-import ./movement { Time, shelvings }
-import ./pickup { Pickup }
+import ../layout { CarNumber, Layout, ShelfNumber }
+import ../movement { Time, shelvings }
+import ../pickup { Pickup }
 import ./planner { Plan }
-import ./refit { refit }
-import ./reorder { Gap, gaps_in, has_detour }
+import ./reshelve { reshelve }
+import ./chore_orders { Gap, gaps_in, has_detour }
 import ./search { Search }
-import ./timetable { Timetable }
+import ../timetable { Timetable }
 import ./work { Chore, Unplannable, Work }
 
 // After a change
@@ -96,11 +96,11 @@ fn give_way(search: Search, work: Work, take late: Plan) -> Plan {
 
     if not is_held_up(plan.pickups, work.pickups, gaps[at], at) { continue }
 
-    listed = reorder.as_listed(gaps)
+    listed = chore_orders.as_listed(gaps)
     orders = [
-      reorder.unbooked_cars_last(gaps, at, plan.pickups),
-      reorder.needed_first(gaps, at, plan, search.layout),
-      reorder.own_car_only(gaps, at, pickup.car),
+      chore_orders.unbooked_cars_last(gaps, at, plan.pickups),
+      chore_orders.needed_first(gaps, at, plan, search.layout),
+      chore_orders.own_car_only(gaps, at, pickup.car),
     ]
 
     for order in orders {
@@ -129,7 +129,7 @@ fn plan_in_order(search: Search, work: Work, order: [Chore], cannot_wait: CarNum
     plan.serves(work.pickups) and is_revision(plan, search, work)
   }
 
-  chores = refit(search.layout, order, cannot_wait) catch Unplannable {} { return none }
+  chores = reshelve(search.layout, order, cannot_wait) catch Unplannable {} { return none }
   if not has_same_cars(search.layout, work.chores, chores) { return none }
   search.listed_plan(Work { ..work, chores })
 }

@@ -1,8 +1,8 @@
 // Other orders for a plan's chores, each of which may have a late pickup ready sooner. `at` is that
-// pickup's position. The chores keep their shelves here, so an order has to be refitted.
-import ./layout { CarNumber, Layout, ShelfNumber }
-import ./movement { Movement }
-import ./pickup { Pickup }
+// pickup's position. The chores keep their shelves here, so an order has to be reshelved.
+import ../layout { CarNumber, Layout, ShelfNumber }
+import ../movement { Movement }
+import ../pickup { Pickup }
 import ./planner { Plan }
 import ./work { Chore, Work }
 

@@ -4,10 +4,10 @@ import random
 import ./audit
 import ./fairness
 import ./layout { CarNumber, Shelf }
-import ./planner
+import ./planning/planner
 import ./samples { pick, sample_lift, sedan }
 import ./tower { Tower }
-import ./work { Chore, Work }
+import ./planning/work { Chore, Work }
 
 // The lowest shelves are vacant. Cars 1 to 7 are stored and booked, and 8 to 10 are out.
 fn booked_tower(edit rng: random.Rng) -> Tower {

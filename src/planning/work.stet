@@ -1,9 +1,9 @@
 // What the lift has to get done, before any of it is timed.
-import ./layout { CarNumber, ShelfNumber }
-import ./lift { Elevation }
-import ./movement { Movement, Time, shelvings }
-import ./pickup { Pickup }
-import ./promises { one_for_each_car }
+import ../layout { CarNumber, ShelfNumber }
+import ../lift { Elevation }
+import ../movement { Movement, Time, shelvings }
+import ../pickup { Pickup }
+import ../promises { one_for_each_car }
 
 // Putting a car on a shelf, which has no promised time and waits for a gap between pickups. The
 // shelf and the start are those of the last plan. A car that has just come home has no shelf yet.

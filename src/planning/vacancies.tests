@@ -1,5 +1,5 @@
-import ./movement { Action }
-import ./samples { sample_shelf }
+import ../movement { Action }
+import ../samples { sample_shelf }
 
 // Car 1 is on shelf 5 or outside, and cars 2 and 3 are outside. This tries every mix of heights.
 test "a shelf is usable just when the move is possible and leaves room for all" {

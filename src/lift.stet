@@ -29,11 +29,6 @@ pub fn Lift.is_slower_than(self, other: Lift) -> Bool {
     or @boarding_seconds > other.boarding_seconds
 }
 
-// How long it takes to bring a car down from a shelf that's this high, or to put it back.
-pub fn Lift.fetch_seconds(self, shelf: Elevation) -> Int {
-  @transfer_seconds + travel_seconds(shelf, 0, @loaded_mm_per_second)
-}
-
 // How long a journey takes, rounded up to a whole second.
 pub fn travel_seconds(from: Elevation, to: Elevation, speed: Speed) -> Int {
   claim result * speed >= (to - from).abs()

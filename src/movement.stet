@@ -29,7 +29,7 @@ pub fn Action.seconds(self, lift: Lift, from: Elevation, to: Elevation) -> Int {
   loaded = travel_seconds(from, to, lift.loaded_mm_per_second)
   match self {
     :empty => travel_seconds(from, to, lift.empty_mm_per_second)
-    :fetch(_, _) | :put_back(_, _) => lift.fetch_seconds((to - from).abs())
+    :fetch(_, _) | :put_back(_, _) => loaded + lift.transfer_seconds
     :hand_over(_) => loaded + lift.boarding_seconds
     :park(_, _) => lift.boarding_seconds + loaded + lift.transfer_seconds
     :lower(_, _, _) => lift.transfer_seconds + loaded + lift.transfer_seconds

@@ -58,7 +58,7 @@ pub fn needed_first(gaps: [Gap], at: Size, plan: Plan, layout: Layout) -> List<C
       :park(car, to) => (car, to, turns.has(car))
       :lower(car, from, to) => {
         is_rushed = turns.get(car) is some(turn)
-          and planner.is_rushed(layout, plan.timetable.lift, plan.pickups, turn, step.from)
+          and planner.is_rushed(layout, plan.timetable.lift, plan.pickups, turn, from, step.from)
         (car, to, is_rushed or shelves.has(from))
       }
       else => continue

@@ -191,10 +191,14 @@ fn Planner.may_stand_for(self, pickup: Pickup, now: Time) -> Bool {
 
 fn Planner.stored_spot(self, car: CarNumber) -> Spot { @shelver.spot(car) else fail Unplannable {} }
 
+fn Planner.fetch_seconds(self, car: CarNumber, from: Spot) -> Int {
+  Action.fetch(car, from.number).seconds(@timetable.lift, from.elevation, 0)
+}
+
 // The car comes down just in time, since the lift can do nothing else while it's at the entrance.
 fn Planner.fetch(edit self, pickup: Pickup) {
   from = @stored_spot(pickup.car)
-  not_before = pickup.promised - @timetable.lift.fetch_seconds(from.elevation)
+  not_before = pickup.promised - @fetch_seconds(pickup.car, from)
   @timetable.add(:fetch(pickup.car, from.number), from.elevation, 0, not_before)
 }
 
@@ -275,10 +279,10 @@ fn Planner.lower_departures(edit self, next: Pickup, pickups: [Pickup], strategy
 
   @next_to_lower = max(@next_to_lower, @served.size)
   while pickups.get(@next_to_lower) is some(pickup) {
-    from = @stored_spot(pickup.car).elevation
+    Spot { number, elevation, .. } = @stored_spot(pickup.car)
     is_chosen = strategy.lowers_all
       or @kept.has(pickup.car)
-      or is_rushed(@shelver.layout, @timetable.lift, pickups, @next_to_lower, from)
+      or is_rushed(@shelver.layout, @timetable.lift, pickups, @next_to_lower, number, elevation)
     if is_chosen and @lowering_for(pickup) is some(move) {
       if @end_of(move) > quiet_until or not @leaves_time_for(next, move) { return }
       @make(move)
@@ -288,12 +292,20 @@ fn Planner.lower_departures(edit self, next: Pickup, pickups: [Pickup], strategy
   }
 }
 
-// Whether a pickup follows the one before it too closely to be fetched from this elevation.
-pub fn is_rushed(layout: Layout, lift: Lift, pickups: [Pickup], at: Size, from: Elevation) -> Bool {
+// Whether a pickup follows the one before it too closely to be fetched from this shelf.
+pub fn is_rushed(
+  layout: Layout,
+  lift: Lift,
+  pickups: [Pickup],
+  at: Size,
+  shelf: ShelfNumber,
+  elevation: Elevation,
+) -> Bool {
   previous = pickups.get(at - 1) else return false
   pickup = pickups.get(at) else return false
-  up = Action.empty.seconds(lift, 0, from)
-  previous.due_out(layout, lift) + up + lift.fetch_seconds(from) > pickup.promised
+  up = Action.empty.seconds(lift, 0, elevation)
+  down = Action.fetch(pickup.car, shelf).seconds(lift, elevation, 0)
+  previous.due_out(layout, lift) + up + down > pickup.promised
 }
 
 fn Planner.lowering_for(self, pickup: Pickup) -> Move? {
@@ -322,7 +334,7 @@ fn Planner.end_of(self, move: Move) -> Int {
 fn Planner.leaves_time_for(self, next: Pickup, move: Move) -> Bool {
   from = if move.car == next.car { move.to } else { @stored_spot(next.car) }
   empty_seconds = Action.empty.seconds(@timetable.lift, move.to.elevation, from.elevation)
-  @end_of(move) + empty_seconds + @timetable.lift.fetch_seconds(from.elevation) <= next.promised
+  @end_of(move) + empty_seconds + @fetch_seconds(next.car, from) <= next.promised
 }
 
 fn Planner.make(edit self, move: Move) {

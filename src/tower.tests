@@ -524,6 +524,25 @@ test "putting a car back delays the next driver only if there's no time for it" 
   expect tower.promised(1) == seven + 76 + delay
 }
 
+// Car 2 is to be lowered, and then car 3 parked and fetched, with no time to spare. Once the lift
+// is behind, either both pickups slip a little, or the lowering is dropped and car 2's slips by 114
+// s.
+test "after a late driver the earlier promise wins, but after a slower lift the least delay does" {
+  var tower = sample_tower(3, cars_on: [3])
+  tower.set_shelf(20, sample_shelf(20))
+  tower.add_car(2, sedan, 20)
+  tower.add_car(3, sedan, none)
+  tower.arrange([(1, 28), (3, 322), (2, 398)], [:lower(2, 1, 128), :park(3, 2)])
+  tower.advance(88)
+  if each(true, false) {
+    tower.cancel(1)
+    expect [3, 2].map(car => tower.promised(car)) == [322, 398 + 114]
+  } else {
+    tower.set_lift(Lift { ..sample_lift, boarding_seconds: 65 })
+    expect [3, 2].map(car => tower.promised(car)) == [322 + 10, 398 + 15]
+  }
+}
+
 test "a driver who has delayed a neighbour can't keep the lift by asking for a new time" {
   var tower = full_tower()
   for car in [20, 1] { tower.book(car, seven) }

@@ -10,19 +10,28 @@ pub State is saved_state.Stored {
     is_attendant = tx.role >= attendant_role
 
     if is_attendant { guard_attendant(edit tx) } else { guard_resident(before, after, edit tx) }
-    guard_records(before, after, edit tx)
-    if tower is some(now) { guard_cars(after, now, edit tx) }
+    tx.guard_rule("the tower is never removed", tower is not none or before.tower is none)
+    if tower is some(now) { guard_records(after, now, edit tx) }
 
-    // A tower that hasn't changed isn't looked at. So a sign-up works even if the saved timetable
+    // A tower that hasn't changed isn't audited. So a sign-up works even if the saved timetable
     // is one that the next request will replace.
     if tower is some(now) and before.tower != now {
       guard_timetable(now, edit tx)
       if before.tower is some(saved) {
+        // What the clock has done since the last change doesn't count as a part of this one.
         var was = copy saved
         was.advance(whole_seconds(tx.now))
-        guard_movements(was, now, edit tx)
+
+        // Keep a proved rule in this function. Without one, the groups' rules would have to be
+        // proved here for any change at all, instead of for each route's.
+        kept_lift = tx.keeps_rule(
+          "only time passing moves the lift",
+          fairness.leaves_the_lift_alone(was, now),
+        )
+        proved require kept_lift
+
         if not is_attendant { guard_residents_cars(before, was, now, edit tx) }
-        guard_promises(was, now, edit tx)
+        guard_replanning(was, now, edit tx)
       }
     }
   }
@@ -30,11 +39,7 @@ pub State is saved_state.Stored {
 
 // The records
 
-fn guard_records(before: State, after: State, edit tx: Tx) {
-  tx.guard_rule("the tower is never removed", after.tower is not none or before.tower is none)
-}
-
-fn guard_cars(state: State, tower: Tower, edit tx: Tx) {
+fn guard_records(state: State, tower: Tower, edit tx: Tx) {
   is_owned = state.owners.all().keys() == tower.layout.cars.keys().sorted()
   tx.guard_rule("each registered car has an owner, and no other does", is_owned)
 
@@ -42,7 +47,7 @@ fn guard_cars(state: State, tower: Tower, edit tx: Tx) {
   tx.guard_rule("only a registered car has a routine", is_registered)
 }
 
-// The timetable and the promises. `was` is the saved tower, brought up to the time of the change.
+// The timetable and the promises
 
 fn guard_timetable(tower: Tower, edit tx: Tx) {
   movements = tower.timetable.movements
@@ -52,18 +57,12 @@ fn guard_timetable(tower: Tower, edit tx: Tx) {
   tx.guard_rule("the movements keep every promise", audit.keeps_promises(movements, tower.pickups))
 }
 
-inline fn guard_movements(was: Tower, now: Tower, edit tx: Tx) {
+fn guard_replanning(was: Tower, now: Tower, edit tx: Tx) {
   // `Work.allows_lowering` explains the exception.
   has_old_raise = not audit.lowerings_go_down(was.timetable.movements)
   goes_down = audit.lowerings_go_down(now.timetable.movements)
   tx.guard_rule("a lowering takes its car down", goes_down or has_old_raise)
 
-  kept_lift =
-    tx.keeps_rule("only time passing moves the lift", fairness.leaves_the_lift_alone(was, now))
-  proved require kept_lift
-}
-
-inline fn guard_promises(was: Tower, now: Tower, edit tx: Tx) {
   kept_not_earlier = tx.keeps_rule(
     "no promise moves earlier",
     only_replacements_are_earlier(was.pickups, now.pickups),
@@ -94,7 +93,7 @@ fn guard_resident(before: State, after: State, edit tx: Tx) {
   tx.guard_rule("only the attendant changes the tower", is_same_tower)
 }
 
-inline fn guard_residents_cars(before: State, was: Tower, now: Tower, edit tx: Tx) {
+fn guard_residents_cars(before: State, was: Tower, now: Tower, edit tx: Tx) {
   tx.guard_rule("only the attendant corrects a car", not fairness.corrects_a_car(was, now))
 
   is_own_booking = before.owns_all_missing(tx.user_id, was.pickups, now.pickups)

@@ -5,7 +5,7 @@ import ../lift { Elevation, Lift }
 import ../movement { Action, Time, shelvings }
 import ../pickup { Pickup }
 import ../promises { is_same_booking }
-import ./shelver { Shelver }
+import ./shelver { Move, Shelver }
 import ../timetable { Timetable }
 import ./vacancies { Spot }
 import ./work { Chore, Unplannable, Work }
@@ -74,7 +74,6 @@ pub fn plan(
   }
 
   var planner = Planner { timetable: start, shelver: Shelver(layout) }
-
   planner.chores = match strategy {
     :as_before => work.chores
     else => work.chores.filter_map(chore => {
@@ -106,9 +105,8 @@ pub spec fn serves_in_order(served: [Pickup], asked: [Pickup]) -> Bool {
 type Planner {
   timetable: Timetable,
   shelver: Shelver,
-  chores: List<Chore> = [],  // those that are still to do
-  // the last plan's lowerings, if the strategy keeps them
-  kept: Map<CarNumber, ShelfNumber> = Map(),
+  chores: List<Chore> = [],                   // those that are still to do
+  kept: Map<CarNumber, ShelfNumber> = Map(),  // the low shelves that the strategy keeps
   served: List<Pickup> = [],
   next_to_lower: Size = 0,  // an index into the pickups
 }
@@ -246,23 +244,14 @@ fn Planner.move_for(self, chore: Chore, work: Work) -> Move? {
     move.action().shelving() == [chore.shelving()]
   }
 
-  from = @shelver.spot(chore.car())
   match chore {
-    :park(car, none) => {
-      to = try @shelver.for_parking(car, own: none, shelf => @is_kept(shelf))
-      Move { car, from, to, not_before: 0 }
-    }
-    :park(car, some(shelf)) => Move {
-      car,
-      from,
-      to: try @shelver.exactly(car, shelf),
-      not_before: 0,
-    }
+    :park(car, none) => @shelver.for_parking(car, own: none, shelf => @is_kept(shelf))
+    :park(car, some(shelf)) => @shelver.exactly(car, shelf)
     :lower(car, shelf, start) => {
-      to = try @shelver.exactly(car, shelf)
-      if not work.allows_lowering((try from).elevation, to.elevation) { return none }
+      move = try @shelver.exactly(car, shelf)
+      if not work.allows_lowering((try move.from).elevation, move.to.elevation) { return none }
       holds_up_a_driver = @chores.any(each => each is :park(_, _))
-      Move { car, from, to, not_before: if holds_up_a_driver { 0 } else { start } }
+      Move { ..move, not_before: if holds_up_a_driver { 0 } else { start } }
     }
   }
 }
@@ -310,20 +299,11 @@ pub fn is_rushed(
 
 fn Planner.lowering_for(self, pickup: Pickup) -> Move? {
   car = pickup.car
-  to = try @shelver.for_lowering(car, own: @kept.get(car), shelf => @is_kept(shelf))
-  Move { car, from: @stored_spot(car), to, not_before: lowering_time(pickup) }
+  move = try @shelver.for_lowering(car, own: @kept.get(car), shelf => @is_kept(shelf))
+  Move { ..move, not_before: lowering_time(pickup) }
 }
 
 // Moves
-
-// A car's journey to a new shelf, from another or from outside.
-data Move { car: CarNumber, from: Spot?, to: Spot, not_before: Time }
-
-fn Move.action(self) -> Action {
-  if @from is some(from) { :lower(@car, from.number, @to.number) } else { :park(@car, @to.number) }
-}
-
-fn Move.origin(self) -> Elevation { @from?.elevation else 0 }
 
 fn Planner.end_of(self, move: Move) -> Int {
   start = max(move.not_before, @timetable.arrival_at(move.origin()))
@@ -339,5 +319,5 @@ fn Planner.leaves_time_for(self, next: Pickup, move: Move) -> Bool {
 
 fn Planner.make(edit self, move: Move) {
   @timetable.add(move.action(), move.origin(), move.to.elevation, move.not_before)
-  @shelver.move_car(move.car, move.to)
+  @shelver.record(move)
 }

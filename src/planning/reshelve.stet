@@ -1,8 +1,7 @@
 // Finds shelves for a list of chores that may no longer fit, because one has been dropped or moved,
 // or a car isn't where it was thought to be. A chore keeps its shelf if it can.
 import ../layout { CarNumber, Layout, ShelfNumber }
-import ./shelver { Shelver }
-import ./vacancies { Spot }
+import ./shelver { Move, Shelver }
 import ./work { Chore, Unplannable }
 
 // A lowering that has no shelf to go down to is dropped. A car in the queue waits for the lowerings
@@ -15,27 +14,26 @@ pub fn reshelve(layout: Layout, chores: [Chore], cannot_wait: CarNumber? = none)
   var shelver = Shelver(layout), left = copy chores, fitted = List<Chore>()
   while left.first() is some(next) {
     waits =
-      next is :park(car, _) and car != cannot_wait and spare_shelf(shelver, next, left) is none
+      next is :park(car, _) and car != cannot_wait and to_spare_shelf(shelver, next, left) is none
     at = if waits { left.find_where(chore => chore is :lower(_, _, _)) else 0 } else { 0 }
     chore = left.remove(at)
-    spare = spare_shelf(shelver, chore, left)
-    to = match chore {
+    spare = to_spare_shelf(shelver, chore, left)
+    move = match chore {
       :park(car, _) => spare
         else shelver.for_parking(car, own: none, _ => false)
         else fail Unplannable {}
       :lower(_, _, _) => spare else continue
     }
 
-    shelver.move_car(chore.car(), to)
-    fitted.push(chore.to_shelf(to.number))
+    shelver.record(move)
+    fitted.push(chore.to_shelf(move.to.number))
   }
 
   fitted
 }
 
-// The chore's own shelf, or else the best one that none of the lowerings that are `left` is to
-// have.
-fn spare_shelf(shelver: Shelver, chore: Chore, left: [Chore]) -> Spot? {
+// A shelf is reserved only while its lowering is `left` to do, so dropping one frees its shelf.
+fn to_spare_shelf(shelver: Shelver, chore: Chore, left: [Chore]) -> Move? {
   match chore {
     :park(car, own) => shelver.for_parking(car, own, shelf => has_lowering_to(left, shelf))
     :lower(car, own, _) => shelver.for_lowering(car, own, shelf => has_lowering_to(left, shelf))

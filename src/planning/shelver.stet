@@ -3,8 +3,19 @@
 // A car keeps its `own` shelf, which is the one that it was to have, if it still can. Otherwise it
 // gets the best one that isn't reserved for another car. The caller says which are reserved.
 import ../layout { CarNumber, Height, Layout, ShelfNumber }
+import ../lift { Elevation }
+import ../movement { Action, Time }
 import ./vacancies { Spot, Vacancies, spot_of }
 import ./work { Unplannable }
+
+// A car's journey to a new shelf, from another or from outside. The planner says when it may start.
+pub data Move { car: CarNumber, from: Spot?, to: Spot, not_before: Time = 0 }
+
+pub fn Move.action(self) -> Action {
+  if @from is some(from) { :lower(@car, from.number, @to.number) } else { :park(@car, @to.number) }
+}
+
+pub fn Move.origin(self) -> Elevation { @from?.elevation else 0 }
 
 pub type Shelver {
   pub readonly layout: read Layout,  // as it is before the plan
@@ -25,10 +36,12 @@ pub fn Shelver.for_parking(
   car: CarNumber,
   own: ShelfNumber?,
   is_reserved: fn(ShelfNumber) -> Bool,
-) -> Spot? {
-  usable = @usable(car, @spot(car))
-  usable.first_where(spot => own == spot.number)
-    else usable.last_where(spot => not is_reserved(spot.number))
+) -> Move? {
+  from = @spot(car)
+  usable = @usable(car, from)
+  to = usable.first_where(spot => own == spot.number)
+    else try usable.last_where(spot => not is_reserved(spot.number))
+  Move { car, from, to }
 }
 
 // A car that's lowered goes as low as it can, and only ever to a shelf below the one that it's on.
@@ -37,23 +50,25 @@ pub fn Shelver.for_lowering(
   car: CarNumber,
   own: ShelfNumber?,
   is_reserved: fn(ShelfNumber) -> Bool,
-) -> Spot? {
+) -> Move? {
   from = try @spot(car)
   var below = @usable(car, from)
   below.retain(spot => spot.elevation < from.elevation)
-  below.first_where(spot => own == spot.number)
-    else below.first_where(spot => not is_reserved(spot.number))
+  to = below.first_where(spot => own == spot.number)
+    else try below.first_where(spot => not is_reserved(spot.number))
+  Move { car, from, to }
 }
 
 // This shelf or none, for a plan that has to do a chore just as it was listed.
-pub fn Shelver.exactly(self, car: CarNumber, shelf: ShelfNumber) -> Spot? {
-  @usable(car, @spot(car)).first_where(spot => spot.number == shelf)
+pub fn Shelver.exactly(self, car: CarNumber, shelf: ShelfNumber) -> Move? {
+  from = @spot(car)
+  Move { car, from, to: try @usable(car, from).first_where(spot => spot.number == shelf) }
 }
 
-// Records a move to a shelf that was chosen here.
-pub fn Shelver.move_car(edit self, car: CarNumber, to: Spot) {
-  @vacancies.move_car(@height_of(car), @spot(car), to)
-  @moved_to[car] = to
+// The move has to be one that was chosen here, since the last was recorded.
+pub fn Shelver.record(edit self, move: Move) {
+  @vacancies.move_car(@height_of(move.car), move.from, move.to)
+  @moved_to[move.car] = move.to
 }
 
 fn Shelver.usable(self, car: CarNumber, from: Spot?) -> List<Spot> {

@@ -5,9 +5,9 @@ import ./audit
 import ./fairness
 import ./layout { CarNumber, Shelf }
 import ./planning/planner
+import ./planning/work { Chore, Work }
 import ./samples { pick, sample_lift, sedan }
 import ./tower { Tower }
-import ./planning/work { Chore, Work }
 
 // The lowest shelves are vacant. Cars 1 to 7 are stored and booked, and 8 to 10 are out.
 fn booked_tower(edit rng: random.Rng) -> Tower {

@@ -7,17 +7,17 @@ import ./lift { ExtraSeconds, Lift }
 import ./movement { Action, Movement, Time, shelvings }
 import ./pickup { Pickup }
 import ./planning/planner { Plan }
+import ./planning/reshelve { reshelve }
+import ./planning/running_late { Cause }
+import ./planning/search { Offer, Search }
+import ./planning/work { Unplannable, Work }
 import ./promises {
   all_stand_but_routine, has_booking, is_same_booking, none_is_earlier, one_for_each_car,
   only_replacements_are_earlier, others_stand, same_bookings,
 }
-import ./planning/reshelve { reshelve }
 import ./refusal { Refusal }
 import ./routine { Routine, keeps_what_it_books, max_notice_days }
-import ./planning/running_late { Cause }
-import ./planning/search { Offer, Search }
 import ./timetable { Timetable }
-import ./planning/work { Unplannable, Work }
 
 const max_notice_seconds = max_notice_days * 24 * 3_600
 

@@ -1,9 +1,9 @@
 import ./layout { Place, RealPlace }
+import ./planning/work { Chore }
 import ./samples {
   daily_at, full_tower, sample_lift, sample_shelf, sample_tower, sedan, seven, tower_with_a_queue,
 }
 import ./views
-import ./planning/work { Chore }
 
 const minivan = 2_000
 
@@ -525,8 +525,7 @@ test "putting a car back delays the next driver only if there's no time for it" 
 }
 
 // Car 2 is to be lowered, and then car 3 parked and fetched, with no time to spare. Once the lift
-// is behind, either both pickups slip a little, or the lowering is dropped and car 2's slips by 114
-// s.
+// is behind, either both pickups slip a little, or car 2 isn't lowered and slips a lot.
 test "after a late driver the earlier promise wins, but after a slower lift the least delay does" {
   var tower = sample_tower(3, cars_on: [3])
   tower.set_shelf(20, sample_shelf(20))

@@ -5,8 +5,8 @@ import ../lift { Elevation, Lift }
 import ../movement { Action, Time, shelvings }
 import ../pickup { Pickup }
 import ../promises { is_same_booking }
-import ./shelver { Move, Shelver }
 import ../timetable { Timetable }
+import ./shelver { Move, Shelver }
 import ./vacancies { Spot }
 import ./work { Chore, Unplannable, Work }
 

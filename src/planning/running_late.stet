@@ -3,11 +3,11 @@
 import ../layout { CarNumber, Layout, ShelfNumber }
 import ../movement { Time, shelvings }
 import ../pickup { Pickup }
+import ../timetable { Timetable }
+import ./chore_orders { Gap, gaps_in, has_detour }
 import ./planner { Plan }
 import ./reshelve { reshelve }
-import ./chore_orders { Gap, gaps_in, has_detour }
 import ./search { Search }
-import ../timetable { Timetable }
 import ./work { Chore, Unplannable, Work }
 
 // After a change

@@ -3,8 +3,8 @@
 import ../layout { CarNumber, Layout }
 import ../movement { Time }
 import ../pickup { Pickup }
-import ./planner { Plan, Strategy }
 import ../timetable { Timetable }
+import ./planner { Plan, Strategy }
 import ./work { Chore, Work }
 
 pub type Search {

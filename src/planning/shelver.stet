@@ -37,11 +37,9 @@ pub fn Shelver.for_parking(
   own: ShelfNumber?,
   is_reserved: fn(ShelfNumber) -> Bool,
 ) -> Move? {
+  if own is some(shelf) and @exactly(car, shelf) is some(move) { return move }
   from = @spot(car)
-  usable = @usable(car, from)
-  to = usable.first_where(spot => own == spot.number)
-    else try usable.last_where(spot => not is_reserved(spot.number))
-  Move { car, from, to }
+  Move { car, from, to: try @usable(car, from).last_where(spot => not is_reserved(spot.number)) }
 }
 
 // A car that's lowered goes as low as it can, and only ever to a shelf below the one that it's on.
@@ -62,7 +60,7 @@ pub fn Shelver.for_lowering(
 // This shelf or none, for a plan that has to do a chore just as it was listed.
 pub fn Shelver.exactly(self, car: CarNumber, shelf: ShelfNumber) -> Move? {
   from = @spot(car)
-  Move { car, from, to: try @usable(car, from).first_where(spot => spot.number == shelf) }
+  Move { car, from, to: try @vacancies.if_usable(shelf, @height_of(car), from) }
 }
 
 // The move has to be one that was chosen here, since the last was recorded.

@@ -36,6 +36,24 @@ pub fn Vacancies.new(layout: Layout) -> Vacancies {
 // The vacant shelves that fit a car, and that the cars outside can do without, lowest first. `from`
 // is the shelf that the car would leave, or none if it's outside.
 pub fn Vacancies.usable(self, height: Height, from: Spot?) -> List<Spot> {
+  needed = @needed_by_others(height, from)
+  var usable = copy @spots  // Most are usable, so this is quicker than growing a list.
+  usable.retain(spot => spot.suits(height, needed))
+  usable
+}
+
+// This shelf, if it's among the usable ones.
+pub fn Vacancies.if_usable(self, shelf: ShelfNumber, height: Height, from: Spot?) -> Spot? {
+  spot = try @spots.first_where(each => each.number == shelf)
+  if spot.suits(height, @needed_by_others(height, from)) { spot } else { none }
+}
+
+fn Spot.suits(self, height: Height, needed: Height?) -> Bool {
+  height <= @limit and not (needed is some(least) and @limit >= least)
+}
+
+// The height from which every shelf is needed for the other cars outside, as this one moves.
+fn Vacancies.needed_by_others(self, height: Height, from: Spot?) -> Height? {
   var limits = copy @limits, others = copy @outside
   if from is some(spot) {
     add_one(edit limits, spot.limit)
@@ -43,12 +61,7 @@ pub fn Vacancies.usable(self, height: Height, from: Spot?) -> List<Spot> {
     remove_one(edit others, height)
   }
 
-  reserved = reserved_from(limits, others)
-  var usable = copy @spots  // Most are usable, so this is quicker than growing a list.
-  usable.retain(
-    spot => height <= spot.limit and not (reserved is some(least) and spot.limit >= least)
-  )
-  usable
+  needed_from(limits, others)
 }
 
 // Records a move to one of the usable shelves.
@@ -67,7 +80,7 @@ pub fn Vacancies.move_car(edit self, height: Height, from: Spot?, to: Spot) {
 
 // The least height at which there are only as many shelves as cars. Every shelf that's at least
 // that tall is spoken for. Both lists have the tallest first.
-fn reserved_from(limits: [Height], heights: [Height]) -> Height? {
+fn needed_from(limits: [Height], heights: [Height]) -> Height? {
   for i, height in reverse heights {
     has_spare = limits.get(i + 1) is some(spare) and spare >= height
     if not has_spare { return height }

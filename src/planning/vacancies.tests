@@ -26,6 +26,9 @@ fn expect_usable_shelves(layout: Layout) {
     after.apply(action) and after.has_room_for_all()
   })
 
-  usable = Vacancies(layout).usable(car.height_mm, car.shelf().map(on => spot_of(layout, on)))
-  expect usable.map(spot => spot.number) == possible
+  (vacancies, spot) = (Vacancies(layout), car.shelf().map(on => spot_of(layout, on)))
+  expect vacancies.usable(car.height_mm, spot).map(to => to.number) == possible
+  for to, _ in layout.shelves {
+    expect (vacancies.if_usable(to, car.height_mm, spot)?.number == to) == possible.has(to)
+  }
 }

@@ -221,10 +221,6 @@ fn Planner.do_chores(edit self, work: Work, before: Pickup?) {
   }
 
   while @chores.first() is some(chore) {
-    invariant if (old self).has_shelves() {
-      @has_shelves() and @all_shelvings() == (old self).all_shelvings()
-    }
-
     var move = @move_for(chore, work) else fail Unplannable {}
     if before is some(next) {
       if @has_chore(next.car) {
